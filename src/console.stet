@@ -12,6 +12,10 @@ pub fn answer(state: State, query: Query) -> Text {
       reply.ok(state.tables.size().with_noun("table", "tables"), state.tables.all().keys())
     }
     :show_table(name) => reply.ok("{name} {wording.columns(state.table(name).columns)}")
+    :list_versions => {
+      reply.ok(state.versions.size().with_noun("version", "versions"), state.versions.all().keys())
+    }
+    :show_version(name) => reply.ok(name, wording.usages(state.version(name)))
   }
 }
 
@@ -22,6 +26,10 @@ pub fn run(edit state: State, command: Command) -> Text {
     :describe_table(name, columns) => {
       state.describe_table(name, columns)
       reply.ok("{name} has {columns.size.with_noun("column", "columns")}")
+    }
+    :describe_version(name, base, mentions) => {
+      state.describe_version(name, base, mentions)
+      reply.ok("{name} is described")
     }
   }
 }

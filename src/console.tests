@@ -35,3 +35,55 @@ test "HELP lists the commands" {
   var state = state_after([])
   expect send(edit state, "HELP").starts_with("OK commands\n  TABLE table column[!] ...\n")
 }
+
+// ## Versions
+
+test "a version is described from nothing, or from an earlier one" {
+  var state = state_after([
+    "VERSION v1 READS users.name,id orders.id WRITES users.id,name updates orders.total",
+    "VERSION v1.1-rc+2 from v1 READS -users.name users.nick -orders.id UPDATES -orders.total",
+  ])
+  expect send(edit state, "VERSIONS") == "OK 2 versions\n  v1\n  v1.1-rc+2"
+  expect send(edit state, "VERSIONS v1") == """
+    OK v1
+      READS orders.id
+      UPDATES orders.total
+      READS users.id,name
+      WRITES users.id,name
+    """
+  expect send(edit state, "VERSIONS v1.1-rc+2") == """
+    OK v1.1-rc+2
+      READS users.id,nick
+      WRITES users.id,name
+    """
+}
+
+test "a version inserts rows until it has no WRITES left" {
+  var state = state_after([
+    "VERSION v1 WRITES t.a",
+    "VERSION v2 FROM v1 UPDATES t.b",
+    "VERSION v3 FROM v1 WRITES -t.a UPDATES t.b",
+  ])
+  expect send(edit state, "VERSIONS v2") == "OK v2\n  WRITES t.a,b"
+  expect send(edit state, "VERSIONS v3") == "OK v3\n  UPDATES t.b"
+}
+
+test "a malformed version is refused" {
+  var state = state_after(["VERSION v1 READS t.a"])
+  expect send(edit state, "VERSION v2 {each("", "t.a t.b", "READS a", "READS t.a,", "FROM")}")
+    .starts_with("ERR syntax: ")
+  expect send(edit state, "VERSION v/2 READS t.a").starts_with("ERR syntax: a version's name")
+  expect send(edit state, "VERSION v2 FROM v0") == "ERR missing: there's no version v0"
+  expect send(edit state, "VERSION v2 FROM v1 WRITES -t.a")
+    == "ERR missing: t.a isn't there to take away"
+}
+
+test "versions have limits" {
+  var state = state_after(["VERSION big READS t.{List.filled_by(10_000, i => "c{i}").join(",")}"])
+  expect send(edit state, "VERSION big FROM big WRITES t.c0")
+    == "ERR limit: a version can have 10000 reads and writes"
+
+  for i in 1..200 { send_all(edit state, ["VERSION v{i} READS t.a"]) }
+  expect send(edit state, "VERSION more READS t.a") == "ERR limit: there's room for 200 versions"
+  send_all(edit state, ["VERSION v1 READS t.b"])
+}

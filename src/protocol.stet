@@ -1,13 +1,16 @@
 // Parses a line into a request. Keywords may be in either case, but names are exact.
-import ./names { Name }
+import ./names { Name, VersionName }
 import ./refusal { Refusal }
 import ./tables { Columns, Presence, max_columns }
+import ./versions { Access, Mention }
 
 pub type Request = query(Query) | command(Command) | quit
 
-pub type Query = help | list_tables | show_table(Name)
+pub type Query = help | list_tables | show_table(Name) | list_versions | show_version(VersionName)
 
-pub type Command = | describe_table(Name, Columns)
+pub type Command =
+  | describe_table(Name, Columns)
+  | describe_version(name: VersionName, base: VersionName?, mentions: List<Mention>)
 
 pub data Syntax { keyword: Text, arguments: Text, purpose: Text }
 
@@ -20,6 +23,12 @@ pub fn Syntax.usage(self) -> Text { "{@keyword} {@arguments}".trim_end() }
 pub const syntaxes: List<Syntax> = [
   Syntax("TABLE", "table column[!] ...", "describe a table; ! marks a required column"),
   Syntax("TABLES", "[table]", "list the tables, or show one"),
+  Syntax(
+    "VERSION",
+    "version [FROM version] READS|WRITES|UPDATES [-]table.column[,column] ...",
+    "describe a version; WRITES may insert rows, UPDATES doesn't, and - takes a column away",
+  ),
+  Syntax("VERSIONS", "[version]", "list the versions, or show one"),
   Syntax("HELP", "", "show this list"),
   Syntax("QUIT", "", "close the connection"),
 ]
@@ -32,6 +41,9 @@ pub fn parse(line: [u8]) -> Request {
       :command(:describe_table(parse_name(name), parse_columns(words[2..])))
     ("TABLES", []) => :query(:list_tables)
     ("TABLES", [name]) => :query(:show_table(parse_name(name)))
+    ("VERSION", [name, _, _, ..]) => :command(parse_version(name, words[2..]))
+    ("VERSIONS", []) => :query(:list_versions)
+    ("VERSIONS", [name]) => :query(:show_version(parse_version_name(name)))
     ("HELP", []) => :query(:help)
     ("QUIT", []) => :quit
     else => fail wrong_arguments(keyword)
@@ -65,4 +77,42 @@ fn parse_columns(words: [Str]) -> Columns {
   }
 
   columns
+}
+
+fn parse_version_name(word: Str) -> VersionName {
+  VersionName.of(word)
+    else fail Refusal(:syntax, "a version's name is 1 to 64 letters, digits or any of _.-+")
+}
+
+fn parse_version(name: Str, words: [Str]) -> Command {
+  version = parse_version_name(name)
+  if words is [first, base, ..] and first.upper_ascii() == "FROM" {
+    return :describe_version(version, parse_version_name(base), parse_mentions(words[2..]))
+  }
+
+  :describe_version(version, none, parse_mentions(words))
+}
+
+// Reads words such as `READS users.id,name orders.total WRITES -users.name`.
+fn parse_mentions(words: [Str]) -> List<Mention> {
+  var mentions = List<Mention>(), current: Access? = none
+  for word in words {
+    if Access.from_name(word.lower_ascii()) is some(access) {
+      current = access
+      continue
+    }
+
+    access = current else fail wrong_arguments("VERSION")
+    (table_name, columns) = (word.strip_prefix("-") else word).cut('.')
+    for column in (columns else fail wrong_arguments("VERSION")).split(',') {
+      mentions.push(Mention {
+        access,
+        table_name: parse_name(table_name),
+        column: parse_name(column),
+        is_removed: word.starts_with("-"),
+      })
+    }
+  }
+
+  mentions
 }

@@ -1,0 +1,32 @@
+// A version of the application, and what it reads and writes.
+import ./names { Name }
+
+// What one version does with one table. If it inserts no rows, its writes only update them.
+pub data Usage { reads: Set<Name> = Set(), writes: Set<Name> = Set(), inserts: Bool = false }
+
+pub data Version { usages: Map<Name, Usage> = Map() }
+
+pub type Access = reads | writes | updates
+
+// One column in a version's description, which is added or taken away.
+pub data Mention { access: Access, table_name: Name, column: Name, is_removed: Bool }
+
+pub fn Version.apply(edit self, mention: Mention) {
+  edit usage = @usages.get_or_insert(mention.table_name, Usage {})
+  edit columns = if mention.access is :reads { usage.reads } else { usage.writes }
+  if mention.is_removed { columns.swap_remove(mention.column) } else { columns.add(mention.column) }
+
+  if mention.access is :writes and not mention.is_removed { usage.inserts = true }
+  if usage.writes.is_empty() { usage.inserts = false }
+  if usage.reads.is_empty() and usage.writes.is_empty() { @usages.swap_remove(mention.table_name) }
+}
+
+// Whether the version already reads or writes the column, as the mention says.
+pub fn Version.has(self, mention: Mention) -> Bool {
+  usage = @usages.get(mention.table_name) else return false
+  (if mention.access is :reads { usage.reads } else { usage.writes }).has(mention.column)
+}
+
+pub fn Version.mention_count(self) -> Int {
+  @usages.map((_, usage) => usage.reads.size + usage.writes.size).sum()
+}
