@@ -1,5 +1,6 @@
 // Carries out each request, and returns its reply. Nothing here waits. A command edits a draft of
 // the State, which is discarded if the command is refused.
+import ./names { VersionName }
 import ./protocol { Command, Query }
 import ./reply
 import ./state { State }
@@ -13,13 +14,22 @@ pub fn answer(state: State, query: Query) -> Text {
     }
     :show_table(name) => reply.ok("{name} {wording.columns(state.table(name).columns)}")
     :list_versions => {
-      reply.ok(state.versions.size().with_noun("version", "versions"), state.versions.all().keys())
+      lines = state.versions.all().map(row => "{row.key()} {row.value().status.name}")
+      reply.ok(lines.size.with_noun("version", "versions"), lines)
     }
-    :show_version(name) => reply.ok(name, wording.usages(state.version(name)))
+    :show_version(name) => {
+      version = state.version(name)
+      reply.ok("{name} {version.status.name}", wording.usages(version))
+    }
+    :check_version(name) => reply.ok("{name} {readiness(state, name)}", state.obstacles(name))
   }
 }
 
 fn help_for(syntax: protocol.Syntax) -> List<Text> { [syntax.usage(), "    {syntax.purpose}"] }
+
+fn readiness(state: State, name: VersionName) -> Str {
+  if state.can_run(state.version(name)) { "can run now" } else { "can't run now" }
+}
 
 pub fn run(edit state: State, command: Command) -> Text {
   match command {
@@ -29,7 +39,23 @@ pub fn run(edit state: State, command: Command) -> Text {
     }
     :describe_version(name, base, mentions) => {
       state.describe_version(name, base, mentions)
-      reply.ok("{name} is described")
+      reply.ok("{name} is described, and {readiness(state, name)}", state.obstacles(name))
+    }
+    :start(name) => {
+      state.start(name)
+      reply.ok("{name} is running")
+    }
+    :stop(name) => {
+      state.stop(name)
+      reply.ok("{name} is stopped")
+    }
+    :forget_table(name) => {
+      state.forget_table(name)
+      reply.ok("{name} is forgotten")
+    }
+    :forget_version(name) => {
+      state.forget_version(name)
+      reply.ok("{name} is forgotten")
     }
   }
 }

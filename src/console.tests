@@ -43,16 +43,16 @@ test "a version is described from nothing, or from an earlier one" {
     "VERSION v1 READS users.name,id orders.id WRITES users.id,name updates orders.total",
     "VERSION v1.1-rc+2 from v1 READS -users.name users.nick -orders.id UPDATES -orders.total",
   ])
-  expect send(edit state, "VERSIONS") == "OK 2 versions\n  v1\n  v1.1-rc+2"
+  expect send(edit state, "VERSIONS") == "OK 2 versions\n  v1 described\n  v1.1-rc+2 described"
   expect send(edit state, "VERSIONS v1") == """
-    OK v1
+    OK v1 described
       READS orders.id
       UPDATES orders.total
       READS users.id,name
       WRITES users.id,name
     """
   expect send(edit state, "VERSIONS v1.1-rc+2") == """
-    OK v1.1-rc+2
+    OK v1.1-rc+2 described
       READS users.id,nick
       WRITES users.id,name
     """
@@ -64,8 +64,8 @@ test "a version inserts rows until it has no WRITES left" {
     "VERSION v2 FROM v1 UPDATES t.b",
     "VERSION v3 FROM v1 WRITES -t.a UPDATES t.b",
   ])
-  expect send(edit state, "VERSIONS v2") == "OK v2\n  WRITES t.a,b"
-  expect send(edit state, "VERSIONS v3") == "OK v3\n  UPDATES t.b"
+  expect send(edit state, "VERSIONS v2") == "OK v2 described\n  WRITES t.a,b"
+  expect send(edit state, "VERSIONS v3") == "OK v3 described\n  UPDATES t.b"
 }
 
 test "a malformed version is refused" {
@@ -86,4 +86,60 @@ test "versions have limits" {
   for i in 1..200 { send_all(edit state, ["VERSION v{i} READS t.a"]) }
   expect send(edit state, "VERSION more READS t.a") == "ERR limit: there's room for 200 versions"
   send_all(edit state, ["VERSION v1 READS t.b"])
+}
+
+// ## Running versions
+
+const shop = [
+  "TABLE users id! name! email",
+  "VERSION v1 READS users.id,name WRITES users.id,name",
+  "START v1",
+]
+
+test "a version starts only if it fits every table" {
+  var state = state_after(shop)
+  problems = """
+      v2 reads users.nick, which wouldn't exist
+      v2 inserts rows without the required users.id,name
+      v2 writes orders.total, which wouldn't exist
+    """
+  expect send(edit state, "VERSION v2 READS users.nick WRITES users.email orders.total")
+    == "OK v2 is described, and can't run now\n{problems}"
+  expect send(edit state, "CHECK v2") == "OK v2 can't run now\n{problems}"
+  expect send(edit state, "START v2") == "ERR breaks: v2 can't start now\n{problems}"
+
+  expect send(edit state, "VERSION v2 UPDATES users.email") == "OK v2 is described, and can run now"
+  expect send(edit state, "START v2") == "OK v2 is running"
+  expect send(edit state, "STOP v1") == "OK v1 is stopped"
+  expect send(edit state, "STOP v1") == "ERR state: v1 isn't running"
+  expect send(edit state, "VERSIONS") == "OK 2 versions\n  v1 stopped\n  v2 running"
+}
+
+test "a running version can't be started, described again or forgotten" {
+  var state = state_after(shop)
+  expect send(edit state, each("START v1", "VERSION v1 READS users.id", "FORGET VERSION v1"))
+    == "ERR state: v1 is running"
+}
+
+test "a table can't be corrected or forgotten from under a running version" {
+  var state = state_after(shop)
+  expect send(edit state, "TABLE users id! email!") == """
+    ERR breaks: the running versions aren't ready for that
+      v1 reads users.name, which wouldn't exist
+      v1 writes users.name, which wouldn't exist
+      v1 inserts rows without the required users.email
+    """
+  expect send(edit state, "FORGET TABLE users").starts_with("ERR breaks: ")
+
+  send_all(edit state, ["TABLE users id! name", "STOP v1", "FORGET TABLE users"])
+  expect send(edit state, "START v1").starts_with("ERR breaks: ")
+  expect send(edit state, "FORGET VERSION v1") == "OK v1 is forgotten"
+  expect send(edit state, each("FORGET TABLE users", "FORGET VERSION v1", "START v1", "CHECK v1"))
+    .starts_with("ERR missing: ")
+}
+
+test "a problem names 20 columns, and counts the rest" {
+  var state = State()
+  expect send(edit state, "VERSION v1 READS t.{List.filled_by(23, i => "c{i}").join(",")}")
+    .ends_with(",c18,c19 and 3 more, which wouldn't exist")
 }

@@ -6,11 +6,21 @@ import ./versions { Access, Mention }
 
 pub type Request = query(Query) | command(Command) | quit
 
-pub type Query = help | list_tables | show_table(Name) | list_versions | show_version(VersionName)
+pub type Query =
+  | help
+  | list_tables
+  | show_table(Name)
+  | list_versions
+  | show_version(VersionName)
+  | check_version(VersionName)
 
 pub type Command =
   | describe_table(Name, Columns)
   | describe_version(name: VersionName, base: VersionName?, mentions: List<Mention>)
+  | start(VersionName)
+  | stop(VersionName)
+  | forget_table(Name)
+  | forget_version(VersionName)
 
 pub data Syntax { keyword: Text, arguments: Text, purpose: Text }
 
@@ -29,6 +39,10 @@ pub const syntaxes: List<Syntax> = [
     "describe a version; WRITES may insert rows, UPDATES doesn't, and - takes a column away",
   ),
   Syntax("VERSIONS", "[version]", "list the versions, or show one"),
+  Syntax("CHECK", "version", "say whether a version could start now"),
+  Syntax("START", "version", "record that a version is running; do this before deploying it"),
+  Syntax("STOP", "version", "record that a version's last instance has stopped"),
+  Syntax("FORGET", "TABLE|VERSION name", "remove a description"),
   Syntax("HELP", "", "show this list"),
   Syntax("QUIT", "", "close the connection"),
 ]
@@ -44,6 +58,13 @@ pub fn parse(line: [u8]) -> Request {
     ("VERSION", [name, _, _, ..]) => :command(parse_version(name, words[2..]))
     ("VERSIONS", []) => :query(:list_versions)
     ("VERSIONS", [name]) => :query(:show_version(parse_version_name(name)))
+    ("CHECK", [name]) => :query(:check_version(parse_version_name(name)))
+    ("START", [name]) => :command(:start(parse_version_name(name)))
+    ("STOP", [name]) => :command(:stop(parse_version_name(name)))
+    ("FORGET", [kind, name]) if kind.upper_ascii() == "TABLE" =>
+      :command(:forget_table(parse_name(name)))
+    ("FORGET", [kind, name]) if kind.upper_ascii() == "VERSION" =>
+      :command(:forget_version(parse_version_name(name)))
     ("HELP", []) => :query(:help)
     ("QUIT", []) => :quit
     else => fail wrong_arguments(keyword)

@@ -4,7 +4,8 @@ import server/store
 import ./names { Name, VersionName }
 import ./refusal { Refusal }
 import ./tables { Columns, Table }
-import ./versions { Mention, Version }
+import ./versions { Mention, Usage, Version }
+import ./wording
 
 const max_tables = 1_000
 const max_versions = 200
@@ -22,7 +23,69 @@ pub const database = saved_state.Database<State>.new()
 pub fn State.new() -> State { State {} }
 
 pub State is saved_state.Stored {
-  fn rules(_before: State, _after: State, edit _tx: saved_state.Tx) {}
+  // This runs after every change, and nothing is saved if a rule is broken. Commands make their own
+  // checks, so that they can say what's wrong.
+  fn rules(before: State, after: State, edit tx: saved_state.Tx) {
+    tables_fit = after.tables.all_changes(before.tables, (name, _, _) => after.suits_running(name))
+    tx.guard_rule("a table changes only in ways that suit the running versions", tables_fit)
+
+    versions_fit = after.versions.all_changes(before.versions, (_, _, version) => {
+      if version is some(now) and now.status is :running { after.can_run(now) } else { true }
+    })
+
+    tx.guard_rule("a version starts only if it fits every table", versions_fit)
+  }
+}
+
+// ## What fits
+
+// A table that hasn't been described has no columns that a version could use.
+fn State.table_or_empty(self, name: Name) -> Table { @tables.get(name) else Table(Map()) }
+
+pub data User { version: VersionName, usage: Usage }
+
+// The running versions that use a table.
+pub fn State.users_of(self, name: Name) -> List<User> {
+  var users = List<User>()
+  for row in @versions.all() {
+    version = row.value()
+    if version.status is :running and version.usages.get(name) is some(usage) {
+      users.push(User { version: row.key(), usage })
+    }
+  }
+
+  users
+}
+
+fn State.suits_running(self, name: Name) -> Bool {
+  table = @table_or_empty(name)
+  @users_of(name).all(user => table.fits(user.usage))
+}
+
+pub fn State.can_run(self, version: Version) -> Bool {
+  version.usages.all((name, usage) => @table_or_empty(name).fits(usage))
+}
+
+// Says what would go wrong for the running versions if the named table were like `table`.
+pub fn State.breakage(self, name: Name, table: Table) -> List<Text> {
+  @users_of(name).flat_map(user => wording.problems(user.version, name, table.problems(user.usage)))
+}
+
+// Says what would go wrong if a version started now.
+pub fn State.obstacles(self, name: VersionName) -> List<Text> {
+  var lines = List<Text>()
+  for table_name, usage in @version(name).usages {
+    lines += wording.problems(name, table_name, @table_or_empty(table_name).problems(usage))
+  }
+
+  lines
+}
+
+fn State.check_nothing_breaks(self, name: Name) {
+  if not @suits_running(name) {
+    details = @breakage(name, @table_or_empty(name))
+    fail Refusal { code: :breaks, message: "the running versions aren't ready for that", details }
+  }
 }
 
 // ## Tables
@@ -37,6 +100,13 @@ pub fn State.describe_table(edit self, name: Name, take columns: Columns) {
   }
 
   @tables.put(name, Table(columns))
+  @check_nothing_breaks(name)
+}
+
+pub fn State.forget_table(edit self, name: Name) {
+  _ = @table(name)
+  @tables.remove(name)
+  @check_nothing_breaks(name)
 }
 
 // ## Versions
@@ -52,6 +122,7 @@ pub fn State.describe_version(
   base: VersionName?,
   mentions: [Mention],
 ) {
+  @check_not_running(name)
   if not @versions.has(name) and @versions.size() >= max_versions {
     fail Refusal(:limit, "there's room for {max_versions} versions")
   }
@@ -72,4 +143,30 @@ pub fn State.describe_version(
   }
 
   @versions.put(name, version)
+}
+
+pub fn State.forget_version(edit self, name: VersionName) {
+  _ = @version(name)
+  @check_not_running(name)
+  @versions.remove(name)
+}
+
+pub fn State.start(edit self, name: VersionName) {
+  @check_not_running(name)
+  version = @version(name)
+  if not @can_run(version) {
+    fail Refusal { code: :breaks, message: "{name} can't start now", details: @obstacles(name) }
+  }
+
+  @versions.put(name, Version { ..version, status: :running })
+}
+
+pub fn State.stop(edit self, name: VersionName) {
+  version = @version(name)
+  if version.status is not :running { fail Refusal(:state, "{name} isn't running") }
+  @versions.put(name, Version { ..version, status: :stopped })
+}
+
+fn State.check_not_running(self, name: VersionName) {
+  if @versions.get(name)?.status == :running { fail Refusal(:state, "{name} is running") }
 }

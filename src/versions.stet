@@ -4,7 +4,10 @@ import ./names { Name }
 // What one version does with one table. If it inserts no rows, its writes only update them.
 pub data Usage { reads: Set<Name> = Set(), writes: Set<Name> = Set(), inserts: Bool = false }
 
-pub data Version { usages: Map<Name, Usage> = Map() }
+// Only a version that has stopped is one to roll back to. One that's just described has never run.
+pub type Status = described | running | stopped
+
+pub data Version { status: Status = :described, usages: Map<Name, Usage> = Map() }
 
 pub type Access = reads | writes | updates
 

@@ -1,7 +1,10 @@
-// Puts tables and versions into words.
-import ./names { Name }
+// Puts tables, versions and their problems into words.
+import ./names { Name, VersionName }
+import ./problems { Fault, Problem }
 import ./tables { Columns }
 import ./versions { Version }
+
+const max_columns_shown = 20
 
 // Lists columns as TABLE takes them.
 pub fn columns(listed: Columns) -> Text {
@@ -25,4 +28,26 @@ pub fn usages(version: Version) -> List<Text> {
 
 fn qualified(table_name: Name, names: Set<Name>) -> Text {
   "{table_name}.{names.keys().sorted().join(",")}"
+}
+
+// ## Problems
+
+pub fn problems(version: VersionName, table_name: Name, found: [Problem]) -> List<Text> {
+  found.map(problem => {
+    "{version} {complaint(problem.fault, some_columns(table_name, problem.columns))}"
+  })
+}
+
+fn complaint(fault: Fault, subject: Str) -> Text {
+  match fault {
+    :reads_missing => "reads {subject}, which wouldn't exist"
+    :writes_missing => "writes {subject}, which wouldn't exist"
+    :omits_required => "inserts rows without the required {subject}"
+  }
+}
+
+fn some_columns(table_name: Name, names: [Name]) -> Text {
+  shown = "{table_name}.{names.first_items(max_columns_shown).join(",")}"
+  if names.size <= max_columns_shown { return shown }
+  "{shown} and {names.size - max_columns_shown} more"
 }
