@@ -1,6 +1,7 @@
 // Carries out each request, and returns its reply. Nothing here waits. A command edits a draft of
 // the State, which is discarded if the command is refused.
 import ./names { VersionName }
+import ./plans
 import ./protocol { Command, Query }
 import ./reply
 import ./state { State }
@@ -56,6 +57,16 @@ pub fn run(edit state: State, command: Command) -> Text {
     :forget_version(name) => {
       state.forget_version(name)
       reply.ok("{name} is forgotten")
+    }
+    :propose(name, proposal) => {
+      table = state.edit_table(name, draft => draft.propose(proposal))
+      change = table.open_change()
+      details = plans.rehearsal(state, name, table) + plans.stages(table, change)
+      reply.ok(plans.title(name, change), details)
+    }
+    :withdraw(name) => {
+      _ = state.edit_table(name, draft => draft.withdraw())
+      reply.ok("{name} has no change now")
     }
   }
 }

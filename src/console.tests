@@ -1,4 +1,4 @@
-import ./sessions { send, send_all, state_after }
+import ./sessions { send, send_all, shop, state_after }
 
 // ## Tables
 
@@ -89,12 +89,6 @@ test "versions have limits" {
 }
 
 // ## Running versions
-
-const shop = [
-  "TABLE users id! name! email",
-  "VERSION v1 READS users.id,name WRITES users.id,name",
-  "START v1",
-]
 
 test "a version starts only if it fits every table" {
   var state = state_after(shop)

@@ -1,7 +1,7 @@
 // Parses a line into a request. Keywords may be in either case, but names are exact.
 import ./names { Name, VersionName }
 import ./refusal { Refusal }
-import ./tables { Columns, Presence, max_columns }
+import ./tables { Columns, Presence, Proposal }
 import ./versions { Access, Mention }
 
 pub type Request = query(Query) | command(Command) | quit
@@ -21,6 +21,8 @@ pub type Command =
   | stop(VersionName)
   | forget_table(Name)
   | forget_version(VersionName)
+  | propose(Name, Proposal)
+  | withdraw(Name)
 
 pub data Syntax { keyword: Text, arguments: Text, purpose: Text }
 
@@ -43,6 +45,12 @@ pub const syntaxes: List<Syntax> = [
   Syntax("START", "version", "record that a version is running; do this before deploying it"),
   Syntax("STOP", "version", "record that a version's last instance has stopped"),
   Syntax("FORGET", "TABLE|VERSION name", "remove a description"),
+  Syntax(
+    "PROPOSE",
+    "table RENAME old new | SPLIT old new[!] new[!] ... | DROP old",
+    "say what a change would break, and expand it into stages",
+  ),
+  Syntax("WITHDRAW", "table", "give up a change that has no stage begun"),
   Syntax("HELP", "", "show this list"),
   Syntax("QUIT", "", "close the connection"),
 ]
@@ -65,6 +73,9 @@ pub fn parse(line: [u8]) -> Request {
       :command(:forget_table(parse_name(name)))
     ("FORGET", [kind, name]) if kind.upper_ascii() == "VERSION" =>
       :command(:forget_version(parse_version_name(name)))
+    ("PROPOSE", [name, kind, ..]) =>
+      :command(:propose(parse_name(name), parse_proposal(kind, words[3..])))
+    ("WITHDRAW", [name]) => :command(:withdraw(parse_name(name)))
     ("HELP", []) => :query(:help)
     ("QUIT", []) => :quit
     else => fail wrong_arguments(keyword)
@@ -86,9 +97,7 @@ fn parse_name(word: Str) -> Name {
 }
 
 fn parse_columns(words: [Str]) -> Columns {
-  if words.size > max_columns {
-    fail Refusal(:limit, "a table can have {max_columns} columns")
-  }
+  tables.check_width(words.size)
 
   var columns = Map<Name, Presence>()
   for word in words {
@@ -136,4 +145,14 @@ fn parse_mentions(words: [Str]) -> List<Mention> {
   }
 
   mentions
+}
+
+fn parse_proposal(kind: Str, words: [Str]) -> Proposal {
+  keyword = kind.upper_ascii()
+  match (keyword[..], words) {
+    ("RENAME", [source, target]) => :rename(parse_name(source), parse_name(target))
+    ("SPLIT", [source, _, _, ..]) => :split(parse_name(source), parse_columns(words[1..]))
+    ("DROP", [source]) => :drop(parse_name(source))
+    else => fail wrong_arguments("PROPOSE")
+  }
 }

@@ -4,6 +4,12 @@ import ./protocol
 import ./reply
 import ./state { State }
 
+pub const shop = [
+  "TABLE users id! name! email",
+  "VERSION v1 READS users.id,name WRITES users.id,name",
+  "START v1",
+]
+
 // Returns the reply, without the empty line that ends it.
 pub fn send(edit state: State, line: Str) -> Text {
   var draft = copy state

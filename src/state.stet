@@ -95,6 +95,7 @@ pub fn State.table(self, name: Name) -> Table {
 }
 
 pub fn State.describe_table(edit self, name: Name, take columns: Columns) {
+  @check_no_change(name)
   if not @tables.has(name) and @tables.size() >= max_tables {
     fail Refusal(:limit, "there's room for {max_tables} tables")
   }
@@ -105,8 +106,24 @@ pub fn State.describe_table(edit self, name: Name, take columns: Columns) {
 
 pub fn State.forget_table(edit self, name: Name) {
   _ = @table(name)
+  @check_no_change(name)
   @tables.remove(name)
   @check_nothing_breaks(name)
+}
+
+fn State.check_no_change(self, name: Name) {
+  if @tables.get(name) is some(table) and table.change is not none {
+    fail Refusal(:state, "{name} has a change to finish or WITHDRAW first")
+  }
+}
+
+// Keeps an edit only if it suits the running versions, and returns the edited table.
+pub fn State.edit_table(edit self, name: Name, make_edit: fn(edit Table) fails Refusal) -> Table {
+  var table = @table(name)
+  make_edit(edit table)
+  @tables.put(name, table)
+  @check_nothing_breaks(name)
+  table
 }
 
 // ## Versions

@@ -1,0 +1,74 @@
+import ./sessions { send, send_all, shop, state_after }
+
+test "a rename says what would break, and is expanded into stages" {
+  var state = state_after(shop)
+  send_all(edit state, ["VERSION mailer READS users.email", "START mailer"])
+  send_all(edit state, ["VERSION v0 READS users.name"])
+  expect send(edit state, "PROPOSE users RENAME name full_name") == """
+    OK rename users.name to full_name
+      Done in one step, it would break running versions:
+          v1 reads users.name, which wouldn't exist
+          v1 writes users.name, which wouldn't exist
+          v1 inserts rows without the required users.full_name
+      add: Add full_name, allowing NULL.
+      write_both: Deploy until every writer writes full_name as well as name.
+      fill: Fill full_name from name in every row, even one that has a value.
+      move_reads: Deploy until every reader reads full_name in place of name.
+      constraints: Make full_name NOT NULL. Allow NULL in name.
+      stop_writes: Deploy until nothing writes name.
+      remove: Remove name.
+    """
+  expect send(edit state, "TABLES users") == "OK users id! name! email"
+}
+
+test "a split makes required only the columns that it marks" {
+  var state = state_after(shop)
+  plan = send(edit state, "PROPOSE users SPLIT name first! last")
+  expect plan.starts_with("OK split users.name into first, last\n")
+  expect plan.contains("constraints: Make first NOT NULL. Allow NULL in name.")
+  expect send(edit state, "PROPOSE users SPLIT email box! host").contains(": Make box NOT NULL.\n")
+  expect not send(edit state, "PROPOSE users SPLIT email box host").contains("constraints")
+}
+
+test "a drop skips the stages that it has no work for" {
+  var state = state_after(shop)
+  expect send(edit state, "PROPOSE users DROP email") == """
+    OK drop users.email
+      Done in one step, it would break no running version.
+      move_reads: Deploy until nothing reads email.
+      stop_writes: Deploy until nothing writes email.
+      remove: Remove email.
+    """
+}
+
+test "a change that makes no sense is refused" {
+  var state = state_after(shop)
+  send_all(edit state, [
+    "TABLE one id",
+    "TABLE wide {List.filled_by(1_600, i => "c{i}").join(" ")}",
+  ])
+  for (line, refusal) in [
+    ("PROPOSE people DROP name", "missing: there's no table people"),
+    ("PROPOSE users DROP nick", "missing: there's no column nick"),
+    ("PROPOSE users RENAME nick alias", "missing: there's no column nick"),
+    ("PROPOSE users RENAME name email", "state: there's already a column email"),
+    ("PROPOSE users SPLIT name name last", "state: there's already a column name"),
+    ("PROPOSE users SPLIT name a a", "syntax: a is listed twice"),
+    ("PROPOSE one DROP id", "state: that's the table's only column"),
+    ("PROPOSE wide RENAME c0 d", "limit: a table can have 1600 columns"),
+  ] {
+    expect send(edit state, line) == "ERR {refusal}"
+  }
+
+  expect send(edit state, "PROPOSE users {each("SPLIT name a", "RENAME name", "MERGE a b")}")
+    .starts_with("ERR syntax: write PROPOSE ")
+}
+
+test "a table with a proposal can't be corrected or forgotten until that's withdrawn" {
+  var state = state_after(["TABLE t a b", "PROPOSE t DROP a"])
+  line = each("TABLE t a", "FORGET TABLE t")
+  expect send(edit state, line) == "ERR state: t has a change to finish or WITHDRAW first"
+  expect send(edit state, "WITHDRAW t") == "OK t has no change now"
+  expect send(edit state, "WITHDRAW t") == "ERR missing: no change is proposed for that table"
+  send_all(edit state, [line])
+}
