@@ -1,14 +1,38 @@
-// The stages of a change.
+// The stages of a change, and how far it has got. Only `make` can move a checklist.
 import server/store
 
 // In order. A change skips those that it has no work for.
 pub type Stage = add | write_both | fill | move_reads | constraints | stop_writes | remove
 
-pub type Checklist { adds_columns: Bool, moves_constraints: Bool }
+// Once a version may leave the old column unwritten, its values can't be trusted again. Once it's
+// removed, they're gone.
+pub fn Stage.is_one_way(self) -> Bool { self is :stop_writes | :remove }
+
+// Where the current stage stands. Every stage before it is done, and none after it has begun.
+pub type Phase =
+  | waiting   // It hasn't been approved.
+  | warned    // It's one-way, and the user has been asked to confirm it.
+  | approved  // The user is carrying it out.
+  | finished  // It's the last stage, and it's done.
+
+// What the user tells the console about a stage.
+pub type Move = approve | confirm | done
+
+pub type Checklist {
+  adds_columns: Bool,
+  moves_constraints: Bool,
+  pub readonly current: Stage,
+  pub readonly phase: Phase = :waiting,
+}
+
 pub Checklist is store.Row
 
 pub fn Checklist.new(adds_columns: Bool, moves_constraints: Bool) -> Checklist {
-  Checklist { adds_columns, moves_constraints }
+  Checklist {
+    adds_columns,
+    moves_constraints,
+    current: if adds_columns { :add } else { :move_reads },
+  }
 }
 
 pub fn Checklist.has(self, stage: Stage) -> Bool {
@@ -20,3 +44,58 @@ pub fn Checklist.has(self, stage: Stage) -> Bool {
 }
 
 pub fn Checklist.stages(self) -> List<Stage> { Stage.all.filter(stage => @has(stage)) }
+
+pub fn Checklist.is_done(self, stage: Stage) -> Bool {
+  Int(stage) < Int(@current) or @phase is :finished
+}
+
+// Whether any of the stage's work may be in effect.
+pub fn Checklist.has_begun(self, stage: Stage) -> Bool {
+  @is_done(stage) or (stage == @current and @phase is :approved)
+}
+
+pub fn Checklist.is_untouched(self) -> Bool {
+  not Stage.all.any(stage => @has(stage) and @has_begun(stage))
+}
+
+fn Checklist.next_stage(self) -> Stage? {
+  match @current {
+    :add => :write_both
+    :write_both => :fill
+    :fill => :move_reads
+    :move_reads => if @moves_constraints { :constraints } else { :stop_writes }
+    :constraints => :stop_writes
+    :stop_writes => :remove
+    :remove => none
+  }
+}
+
+// The move on the current stage that takes the change forward.
+pub fn Checklist.forward_move(self) -> Move {
+  match @phase {
+    :waiting => :approve
+    :warned => :confirm
+    :approved | :finished => :done
+  }
+}
+
+// Returns false, and changes nothing, if the move is out of turn.
+pub fn Checklist.make(edit self, move: Move, stage: Stage) -> Bool {
+  if stage != @current { return false }
+
+  match (move, @phase) {
+    (:approve, :waiting | :warned) => @phase = if stage.is_one_way() { :warned } else { :approved }
+    (:confirm, :warned) => @phase = :approved
+    (:done, :approved) => {
+      if @next_stage() is some(next) {
+        @current = next
+        @phase = :waiting
+      } else {
+        @phase = :finished
+      }
+    }
+    else => return false
+  }
+
+  true
+}

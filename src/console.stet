@@ -1,10 +1,13 @@
 // Carries out each request, and returns its reply. Nothing here waits. A command edits a draft of
 // the State, which is discarded if the command is refused.
-import ./names { VersionName }
+import ./checklist { Move, Stage }
+import ./names { Name, VersionName }
 import ./plans
 import ./protocol { Command, Query }
+import ./refusal { Refusal }
 import ./reply
 import ./state { State }
+import ./tables { Table }
 import ./wording
 
 pub fn answer(state: State, query: Query) -> Text {
@@ -22,6 +25,7 @@ pub fn answer(state: State, query: Query) -> Text {
       version = state.version(name)
       reply.ok("{name} {version.status.name}", wording.usages(version))
     }
+    :show_checklist(name) => show_checklist(state, name, state.table(name), [])
     :check_version(name) => reply.ok("{name} {readiness(state, name)}", state.obstacles(name))
   }
 }
@@ -60,13 +64,42 @@ pub fn run(edit state: State, command: Command) -> Text {
     }
     :propose(name, proposal) => {
       table = state.edit_table(name, draft => draft.propose(proposal))
-      change = table.open_change()
-      details = plans.rehearsal(state, name, table) + plans.stages(table, change)
-      reply.ok(plans.title(name, change), details)
+      show_checklist(state, name, table, plans.rehearsal(state, name, table))
     }
+    :make(name, move, stage) => make(edit state, name, move, stage)
     :withdraw(name) => {
       _ = state.edit_table(name, draft => draft.withdraw())
       reply.ok("{name} has no change now")
     }
+  }
+}
+
+fn show_checklist(state: State, name: Name, table: Table, take preface: List<Text>) -> Text {
+  change = table.open_change()
+  details =
+    preface + plans.stages(state, name, table, change) + plans.choices(name, change.checklist)
+  reply.ok(plans.title(name, change), details)
+}
+
+fn make(edit state: State, name: Name, move: Move, stage: Stage) -> Text {
+  table = state.edit_table(name, draft => {
+    checklist = draft.open_change().checklist
+    if not draft.make(move, stage) {
+      message = "{plans.command(move, name, stage)} is out of turn"
+      fail Refusal { code: :state, message, details: plans.choices(name, checklist) }
+    }
+  })
+
+  change = table.change
+    else return reply.ok("the change is finished: {name} {wording.columns(table.columns)}")
+  choices = plans.choices(name, change.checklist)
+  if change.checklist.phase is :warned {
+    return reply.wait("{stage.name} is one-way. {plans.warning(name, change, stage)}", choices)
+  }
+
+  match move {
+    :approve | :confirm =>
+      reply.ok("{stage.name} is approved. {plans.instruction(table, change, stage)}", choices)
+    :done => reply.ok("{stage.name} is done", choices)
   }
 }

@@ -1,8 +1,10 @@
 // Puts a change's stages into words.
-import ./checklist { Stage }
+import ./checklist { Checklist, Move, Stage }
 import ./names { Name }
+import ./problems { Fault }
 import ./state { State }
 import ./tables { Change, Table }
+import ./wording
 
 pub fn title(name: Name, change: Change) -> Text {
   match change.targets.size {
@@ -27,8 +29,62 @@ pub fn rehearsal(state: State, name: Name, table: Table) -> List<Text> {
 
 fn indented(lines: [Text]) -> List<Text> { lines.map(line => "    {line}") }
 
-pub fn stages(table: Table, change: Change) -> List<Text> {
-  change.checklist.stages().map(stage => "{stage.name}: {instruction(table, change, stage)}")
+// Lists each stage, and under it the running versions that it has to replace.
+pub fn stages(state: State, name: Name, table: Table, change: Change) -> List<Text> {
+  (users, ahead) = (state.users_of(name), ready_for_removal(table))
+  var lines = List<Text>()
+  for stage in change.checklist.stages() {
+    label = if stage.is_one_way() { "{stage.name} (one-way)" } else { "{stage.name}" }
+    lines.push("[{mark(change.checklist, stage)}] {label}: {instruction(table, change, stage)}")
+    for user in users {
+      to_mend = ahead.problems(user.usage).filter(problem => mended_in(problem.fault) == stage)
+      lines += indented(wording.problems(user.version, name, to_mend))
+    }
+  }
+
+  lines
+}
+
+// Plays the change forward on a copy, up to its last stage.
+fn ready_for_removal(take table: Table) -> Table {
+  var ahead = table
+  while ahead.change is some(change) and change.checklist.current is not :remove {
+    (move, stage) = (change.checklist.forward_move(), change.checklist.current)
+    if not ahead.make(move, stage) { panic("the forward move is always in turn") }
+  }
+
+  ahead
+}
+
+fn mended_in(fault: Fault) -> Stage? {
+  match fault {
+    :skips_new => :write_both
+    :reads_old => :move_reads
+    :writes_old => :stop_writes
+    // A version that's running never has these.
+    :reads_missing | :writes_missing | :omits_required => none
+    :writes_early | :reads_early | :skips_old => none
+  }
+}
+
+fn mark(checklist: Checklist, stage: Stage) -> Str {
+  if checklist.is_done(stage) { "x" } else if checklist.has_begun(stage) { ">" } else { " " }
+}
+
+pub fn command(move: Move, name: Name, stage: Stage) -> Text {
+  "{move.name.upper_ascii()} {name} {stage.name}"
+}
+
+// What the user can type now.
+pub fn choices(name: Name, checklist: Checklist) -> List<Text> {
+  ["Next: {command(checklist.forward_move(), name, checklist.current)}"]
+}
+
+// What the user gives up by confirming a one-way stage.
+pub fn warning(name: Name, change: Change, stage: Stage) -> Text {
+  column = "{name}.{change.source}"
+  if stage is :remove { return "The values in {column} will be lost for good." }
+  "{column} will go stale. No stage can be undone after that, and no version that reads it can start."
 }
 
 // What the user has to do in a stage.

@@ -10,13 +10,17 @@ test "a rename says what would break, and is expanded into stages" {
           v1 reads users.name, which wouldn't exist
           v1 writes users.name, which wouldn't exist
           v1 inserts rows without the required users.full_name
-      add: Add full_name, allowing NULL.
-      write_both: Deploy until every writer writes full_name as well as name.
-      fill: Fill full_name from name in every row, even one that has a value.
-      move_reads: Deploy until every reader reads full_name in place of name.
-      constraints: Make full_name NOT NULL. Allow NULL in name.
-      stop_writes: Deploy until nothing writes name.
-      remove: Remove name.
+      [ ] add: Add full_name, allowing NULL.
+      [ ] write_both: Deploy until every writer writes full_name as well as name.
+          v1 writes rows without maintaining users.full_name
+      [ ] fill: Fill full_name from name in every row, even one that has a value.
+      [ ] move_reads: Deploy until every reader reads full_name in place of name.
+          v1 still reads users.name
+      [ ] constraints: Make full_name NOT NULL. Allow NULL in name.
+      [ ] stop_writes (one-way): Deploy until nothing writes name.
+          v1 still writes users.name
+      [ ] remove (one-way): Remove name.
+      Next: APPROVE users add
     """
   expect send(edit state, "TABLES users") == "OK users id! name! email"
 }
@@ -35,9 +39,10 @@ test "a drop skips the stages that it has no work for" {
   expect send(edit state, "PROPOSE users DROP email") == """
     OK drop users.email
       Done in one step, it would break no running version.
-      move_reads: Deploy until nothing reads email.
-      stop_writes: Deploy until nothing writes email.
-      remove: Remove email.
+      [ ] move_reads: Deploy until nothing reads email.
+      [ ] stop_writes (one-way): Deploy until nothing writes email.
+      [ ] remove (one-way): Remove email.
+      Next: APPROVE users move_reads
     """
 }
 

@@ -5,6 +5,12 @@ pub type Fault =
   | reads_missing   // It reads a column that doesn't exist.
   | writes_missing  // It writes one.
   | omits_required  // It inserts rows without a required column.
+  | writes_early    // It writes a new column before write_both has begun.
+  | reads_early     // It reads a new column before move_reads has begun.
+  | skips_old       // It writes a new column but not the old one, before stop_writes has begun.
+  | skips_new       // It's a writer that leaves out a new column, once write_both is done.
+  | reads_old       // It reads the old column, once move_reads is done.
+  | writes_old      // It writes the old column, once stop_writes is done.
 
 // A fault, and the columns that it's about.
 pub data Problem { fault: Fault, columns: List<Name> }

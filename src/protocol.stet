@@ -1,4 +1,5 @@
 // Parses a line into a request. Keywords may be in either case, but names are exact.
+import ./checklist { Move, Stage }
 import ./names { Name, VersionName }
 import ./refusal { Refusal }
 import ./tables { Columns, Presence, Proposal }
@@ -13,6 +14,7 @@ pub type Query =
   | list_versions
   | show_version(VersionName)
   | check_version(VersionName)
+  | show_checklist(Name)
 
 pub type Command =
   | describe_table(Name, Columns)
@@ -23,6 +25,7 @@ pub type Command =
   | forget_version(VersionName)
   | propose(Name, Proposal)
   | withdraw(Name)
+  | make(Name, Move, Stage)
 
 pub data Syntax { keyword: Text, arguments: Text, purpose: Text }
 
@@ -51,6 +54,10 @@ pub const syntaxes: List<Syntax> = [
     "say what a change would break, and expand it into stages",
   ),
   Syntax("WITHDRAW", "table", "give up a change that has no stage begun"),
+  Syntax("CHECKLIST", "table", "show how far a change has got"),
+  Syntax("APPROVE", "table stage", "get the go-ahead for the next stage"),
+  Syntax("CONFIRM", "table stage", "accept that a stage can't be rolled back, after APPROVE warns"),
+  Syntax("DONE", "table stage", "record that an approved stage is complete"),
   Syntax("HELP", "", "show this list"),
   Syntax("QUIT", "", "close the connection"),
 ]
@@ -76,6 +83,9 @@ pub fn parse(line: [u8]) -> Request {
     ("PROPOSE", [name, kind, ..]) =>
       :command(:propose(parse_name(name), parse_proposal(kind, words[3..])))
     ("WITHDRAW", [name]) => :command(:withdraw(parse_name(name)))
+    ("CHECKLIST", [name]) => :query(:show_checklist(parse_name(name)))
+    (_, [name, stage]) if Move.from_name(keyword.lower_ascii()) is some(move) =>
+      :command(:make(parse_name(name), move, parse_stage(stage)))
     ("HELP", []) => :query(:help)
     ("QUIT", []) => :quit
     else => fail wrong_arguments(keyword)
@@ -155,4 +165,9 @@ fn parse_proposal(kind: Str, words: [Str]) -> Proposal {
     ("DROP", [source]) => :drop(parse_name(source))
     else => fail wrong_arguments("PROPOSE")
   }
+}
+
+fn parse_stage(word: Str) -> Stage {
+  Stage.from_name(word.lower_ascii())
+    else fail Refusal(:syntax, "the stages are {Stage.all.map(stage => stage.name).join(", ")}")
 }

@@ -3,6 +3,9 @@ import ./refusal { Refusal }
 
 pub fn ok(summary: Str, details: [Text] = []) -> Text { format("OK {summary}", details) }
 
+// The request was in order, but the user mustn't act on it yet.
+pub fn wait(summary: Str, details: [Text]) -> Text { format("WAIT {summary}", details) }
+
 pub fn refused(refusal: Refusal) -> Text {
   format("ERR {refusal.code.name}: {refusal.message}", refusal.details)
 }

@@ -39,3 +39,43 @@ pub fn state_after(lines: [Str]) -> State {
   send_all(edit state, lines)
   state
 }
+
+// Returns only the reply's first line.
+pub fn status(edit state: State, line: Str) -> Text { send(edit state, line).cut('\n').0 }
+
+// A whole rename, in which v2 writes both columns, v3 reads the new one and v4 leaves the old one.
+pub const rename = [
+  "PROPOSE users RENAME name full_name",
+  "VERSION v2 FROM v1 WRITES users.full_name",
+  "VERSION v3 FROM v2 READS -users.name users.full_name",
+  "VERSION v4 FROM v3 WRITES -users.name",
+  "APPROVE users add",
+  "DONE users add",
+  "APPROVE users write_both",
+  "START v2",
+  "STOP v1",
+  "DONE users write_both",
+  "APPROVE users fill",
+  "DONE users fill",
+  "APPROVE users move_reads",
+  "START v3",
+  "STOP v2",
+  "DONE users move_reads",
+  "APPROVE users constraints",
+  "DONE users constraints",
+  "APPROVE users stop_writes",
+  "CONFIRM users stop_writes",
+  "START v4",
+  "STOP v3",
+  "DONE users stop_writes",
+  "APPROVE users remove",
+  "CONFIRM users remove",
+  "DONE users remove",
+]
+
+// The state just after one of the rename's lines.
+pub fn renamed_through(last: Str) -> State {
+  var state = state_after(shop)
+  send_all(edit state, rename[..=rename.find(last) else panic("{last} isn't in the rename")])
+  state
+}

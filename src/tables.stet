@@ -1,6 +1,6 @@
 // One table of the user's database, and what it asks of the versions that use it.
 import server/store
-import ./checklist { Checklist }
+import ./checklist { Checklist, Move, Stage }
 import ./names { Name }
 import ./problems { Fault, Problem }
 import ./refusal { Refusal }
@@ -32,8 +32,9 @@ pub fn Table.open_change(self) -> Change {
   @change else fail Refusal(:missing, "no change is proposed for that table")
 }
 
-// This replaces any earlier proposal.
+// This replaces any earlier proposal that has no stage begun.
 pub fn Table.propose(edit self, proposal: Proposal) {
+  @check_untouched()
   (source, targets) = match proposal {
     :rename(from, to) => (from, Map.of_pairs([(to, @presence(from))]))
     :split(from, parts) => (from, parts)
@@ -67,7 +68,22 @@ fn Table.presence(self, name: Name) -> Presence {
 
 pub fn Table.withdraw(edit self) {
   _ = @open_change()
+  @check_untouched()
   @change = none
+}
+
+fn Table.check_untouched(self) {
+  if @change is some(change) and not change.checklist.is_untouched() {
+    fail Refusal(:state, "a change is under way on that table")
+  }
+}
+
+// Returns false, and changes nothing, if the move is out of turn. The last move ends the change.
+pub fn Table.make(edit self, move: Move, stage: Stage) -> Bool {
+  edit change = @change else return false
+  if not change.checklist.make(move, stage) { return false }
+  if change.checklist.phase is :finished { self = @after_change() }
+  true
 }
 
 // The table as its change will leave it.
@@ -94,10 +110,60 @@ pub fn Table.problems(self, usage: Usage) -> List<Problem> {
 
 fn Table.columns_at_fault(self, fault: Fault, usage: Usage) -> List<Name> {
   match fault {
-    :reads_missing => usage.reads.keys().filter(name => not @columns.has(name))
-    :writes_missing => usage.writes.keys().filter(name => not @columns.has(name))
-    :omits_required => @columns.keys().filter(name => {
-      usage.inserts and @columns.get(name) == :required and not usage.writes.has(name)
-    })
+    :reads_missing => usage.reads.keys().filter(name => not @knows(name))
+    :writes_missing => usage.writes.keys().filter(name => not @knows(name))
+    :omits_required if usage.inserts =>
+      @columns.keys().filter(name => @must_be_inserted(name) and not usage.writes.has(name))
+    :omits_required => []
+    :writes_early | :reads_early | :skips_old | :skips_new | :reads_old | :writes_old => {
+      change = @change else return []
+      change.columns().filter(name => change.is_at_fault(fault, usage, name))
+    }
   }
+}
+
+// A change's new columns count from when it's proposed, since it has its own faults for them.
+fn Table.knows(self, name: Name) -> Bool {
+  @columns.has(name) or (@change is some(change) and change.targets.has(name))
+}
+
+// A required old column allows NULL from the constraints stage on. But an insert that left it out
+// would end the chance of rollback, so that has to wait for stop_writes.
+fn Table.must_be_inserted(self, name: Name) -> Bool {
+  is_released =
+    @change is some(change) and name == change.source and change.checklist.has_begun(:stop_writes)
+  @columns.get(name) == :required and not is_released
+}
+
+fn Change.columns(self) -> List<Name> {
+  var names = @targets.keys()
+  names.push(@source)
+  names
+}
+
+// Approving a stage lets its new kind of version start, and finishing it shuts the old kind out. In
+// between, they run side by side.
+fn Change.is_at_fault(self, fault: Fault, usage: Usage, name: Name) -> Bool {
+  (is_old, is_new) = (name == @source, @targets.has(name))
+  (is_read, is_written) = (usage.reads.has(name), usage.writes.has(name))
+  match fault {
+    :writes_early => is_new and is_written and not @checklist.has_begun(:write_both)
+    :reads_early => is_new and is_read and not @checklist.has_begun(:move_reads)
+    :skips_old =>
+      is_old and not is_written and @writes_new(usage) and not @checklist.has_begun(:stop_writes)
+    :skips_new =>
+      is_new and not is_written and @is_writer(usage) and @checklist.is_done(:write_both)
+    :reads_old => is_old and is_read and @checklist.is_done(:move_reads)
+    :writes_old => is_old and is_written and @checklist.is_done(:stop_writes)
+    :reads_missing | :writes_missing | :omits_required => false
+  }
+}
+
+fn Change.writes_new(self, usage: Usage) -> Bool {
+  @targets.any((name, _) => usage.writes.has(name))
+}
+
+// An inserter counts even if it leaves the old column out, since a default may fill that in.
+fn Change.is_writer(self, usage: Usage) -> Bool {
+  usage.inserts or usage.writes.has(@source) or @writes_new(usage)
 }

@@ -43,6 +43,12 @@ fn complaint(fault: Fault, subject: Str) -> Text {
     :reads_missing => "reads {subject}, which wouldn't exist"
     :writes_missing => "writes {subject}, which wouldn't exist"
     :omits_required => "inserts rows without the required {subject}"
+    :writes_early => "writes {subject}, which needs write_both to be approved"
+    :reads_early => "reads {subject}, which needs move_reads to be approved"
+    :skips_old => "would let {subject} go stale, which needs stop_writes to be confirmed"
+    :skips_new => "writes rows without maintaining {subject}"
+    :reads_old => "still reads {subject}"
+    :writes_old => "still writes {subject}"
   }
 }
 
