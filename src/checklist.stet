@@ -13,10 +13,11 @@ pub type Phase =
   | waiting   // It hasn't been approved.
   | warned    // It's one-way, and the user has been asked to confirm it.
   | approved  // The user is carrying it out.
+  | undoing   // The user is reversing it.
   | finished  // It's the last stage, and it's done.
 
 // What the user tells the console about a stage.
-pub type Move = approve | confirm | done
+pub type Move = approve | confirm | done | undo | undone
 
 pub type Checklist {
   adds_columns: Bool,
@@ -51,11 +52,26 @@ pub fn Checklist.is_done(self, stage: Stage) -> Bool {
 
 // Whether any of the stage's work may be in effect.
 pub fn Checklist.has_begun(self, stage: Stage) -> Bool {
-  @is_done(stage) or (stage == @current and @phase is :approved)
+  @is_done(stage) or (stage == @current and @phase is :approved | :undoing)
 }
 
 pub fn Checklist.is_untouched(self) -> Bool {
   not Stage.all.any(stage => @has(stage) and @has_begun(stage))
+}
+
+// Until the first one-way stage is confirmed, every stage can be undone. After that, none can.
+pub fn Checklist.can_roll_back(self) -> Bool { not @has_begun(:stop_writes) }
+
+fn Checklist.previous_stage(self) -> Stage? {
+  match @current {
+    :add => none
+    :write_both => :add
+    :fill => :write_both
+    :move_reads => if @adds_columns { :fill } else { none }
+    :constraints => :move_reads
+    :stop_writes => if @moves_constraints { :constraints } else { :move_reads }
+    :remove => :stop_writes
+  }
 }
 
 fn Checklist.next_stage(self) -> Stage? {
@@ -73,18 +89,40 @@ fn Checklist.next_stage(self) -> Stage? {
 // The move on the current stage that takes the change forward.
 pub fn Checklist.forward_move(self) -> Move {
   match @phase {
-    :waiting => :approve
+    :waiting | :undoing => :approve
     :warned => :confirm
     :approved | :finished => :done
   }
 }
 
+// The move that takes the change back, unless it's at the start or rollback has ended.
+pub fn Checklist.backward_move(self) -> (Move, Stage)? {
+  if not @can_roll_back() { return none }
+
+  match @phase {
+    :waiting | :warned => (:undo, try @previous_stage())
+    :approved => (:undo, @current)
+    :undoing => (:undone, @current)
+    :finished => none
+  }
+}
+
 // Returns false, and changes nothing, if the move is out of turn.
 pub fn Checklist.make(edit self, move: Move, stage: Stage) -> Bool {
+  if @backward_move() == (move, stage) {
+    @current = stage
+    @phase = if move is :undo { :undoing } else { :waiting }
+    return true
+  }
+
   if stage != @current { return false }
 
   match (move, @phase) {
-    (:approve, :waiting | :warned) => @phase = if stage.is_one_way() { :warned } else { :approved }
+    (:approve, :waiting | :warned | :undoing) => @phase = if stage.is_one_way() {
+      :warned
+    } else {
+      :approved
+    }
     (:confirm, :warned) => @phase = :approved
     (:done, :approved) => {
       if @next_stage() is some(next) {

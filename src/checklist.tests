@@ -25,6 +25,8 @@ test "the checklist marks what's done and what's under way, and who is in the wa
           v3 still writes users.name
       [ ] remove (one-way): Remove name.
       Next: DONE users move_reads
+      Rollback: all the way, starting with UNDO users move_reads
+          v1 can start again after UNDO users write_both
     """
 }
 
@@ -121,4 +123,109 @@ test "each table has a checklist of its own" {
   send_all(edit state, ["TABLE t a b", "PROPOSE t DROP a", "APPROVE t move_reads"])
   expect send(edit state, "CHECKLIST t").contains("Next: DONE t move_reads")
   expect send(edit state, "CHECKLIST users").contains("Next: APPROVE users write_both")
+}
+
+// ## Rollback
+
+test "a rename rolls all the way back from its last warning" {
+  var state = renamed_through("APPROVE users stop_writes")
+  for (line, reply) in [
+    ("UNDO users move_reads", "ERR state: UNDO users move_reads is out of turn"),
+    (
+      "UNDO users constraints",
+      "OK constraints is being undone. Make name NOT NULL. Allow NULL in full_name.",
+    ),
+    ("CONFIRM users stop_writes", "ERR state: CONFIRM users stop_writes is out of turn"),
+    ("DONE users constraints", "ERR state: DONE users constraints is out of turn"),
+    ("UNDONE users constraints", "OK constraints is undone"),
+    (
+      "UNDO users move_reads",
+      "OK move_reads is being undone. Deploy until every reader reads name in place of full_name.",
+    ),
+    ("START v2", "OK v2 is running"),
+    ("UNDONE users move_reads", "ERR breaks: the running versions aren't ready for that"),
+    ("STOP v3", "OK v3 is stopped"),
+    ("UNDONE users move_reads", "OK move_reads is undone"),
+    ("START v1", "ERR breaks: v1 can't start now"),
+  ] {
+    expect status(edit state, line) == reply
+  }
+
+  send_all(edit state, [
+    "UNDO users fill",
+    "UNDONE users fill",
+    "UNDO users write_both",
+    "START v1",
+  ])
+  expect send(edit state, "CHECKLIST users").contains("\n  [<] write_both: ")
+
+  // The new column can't be removed while v2 writes it.
+  expect status(edit state, "UNDONE users write_both").starts_with("ERR breaks: ")
+  expect status(edit state, "UNDO users add").ends_with("is out of turn")
+  send_all(edit state, ["STOP v2", "UNDONE users write_both"])
+  expect status(edit state, "UNDO users add") == "OK add is being undone. Remove full_name."
+  expect status(edit state, "WITHDRAW users").starts_with("ERR state: ")
+
+  send_all(edit state, ["UNDONE users add", "WITHDRAW users"])
+  expect send(edit state, "TABLES users") == "OK users id! name! email"
+}
+
+test "after an old writer comes back, the rows have to be filled again" {
+  var state = renamed_through("DONE users fill")
+  send_all(edit state, [
+    "UNDO users fill",
+    "UNDONE users fill",
+    "UNDO users write_both",
+    "START v1",
+    "STOP v1",
+    "APPROVE users write_both",
+    "DONE users write_both",
+  ])
+  expect send(edit state, "APPROVE users move_reads")
+    .contains("out of turn\n  Next: APPROVE users fill")
+}
+
+test "rollback ends at the confirmation" {
+  var state = renamed_through(each("CONFIRM users stop_writes", "DONE users stop_writes"))
+  reply = send(edit state, "{each("UNDO", "UNDONE")} users {each(Stage.all).name}")
+  expect reply.starts_with("ERR state: ")
+  expect reply.ends_with("\n  Rollback: ended when stop_writes was confirmed")
+}
+
+test "the checklist says how far back each stopped version is" {
+  var state = renamed_through("DONE users constraints")
+  send_all(edit state, [
+    "TABLE gone a",
+    "VERSION report READS users.id gone.a",
+    "START report",
+    "STOP report",
+    "FORGET TABLE gone",
+    "STOP v3",
+  ])
+  expect send(edit state, "CHECKLIST users").ends_with("""
+      Rollback: all the way, starting with UNDO users constraints
+          report is held back by another table; see CHECK report
+          v1 can start again after UNDO users write_both
+          v2 can start again after UNDO users move_reads
+          v3 can start again now
+    """)
+
+  send_all(edit state, ["APPROVE users stop_writes", "CONFIRM users stop_writes"])
+  expect send(edit state, "CHECKLIST users")
+    .ends_with("v1 can't start again\n      v2 can't start again\n      v3 can start again now")
+}
+
+test "a required column is still inserted until its drop is confirmed" {
+  var state = state_after([
+    "TABLE t id! code!",
+    "VERSION v2 WRITES t.id",
+    "PROPOSE t DROP code",
+    "APPROVE t move_reads",
+    "DONE t move_reads",
+    "APPROVE t constraints",
+    "DONE t constraints",
+    "APPROVE t stop_writes",
+  ])
+  expect send(edit state, "START v2").ends_with("v2 inserts rows without the required t.code")
+  send_all(edit state, ["CONFIRM t stop_writes", "START v2"])
 }

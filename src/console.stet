@@ -76,8 +76,10 @@ pub fn run(edit state: State, command: Command) -> Text {
 
 fn show_checklist(state: State, name: Name, table: Table, take preface: List<Text>) -> Text {
   change = table.open_change()
-  details =
-    preface + plans.stages(state, name, table, change) + plans.choices(name, change.checklist)
+  details = preface
+    + plans.stages(state, name, table, change)
+    + plans.choices(name, change.checklist)
+    + plans.ways_back(state, name, table)
   reply.ok(plans.title(name, change), details)
 }
 
@@ -101,5 +103,10 @@ fn make(edit state: State, name: Name, move: Move, stage: Stage) -> Text {
     :approve | :confirm =>
       reply.ok("{stage.name} is approved. {plans.instruction(table, change, stage)}", choices)
     :done => reply.ok("{stage.name} is done", choices)
+    :undo => {
+      instruction = plans.undo_instruction(table, change, stage)
+      reply.ok("{stage.name} is being undone. {instruction}", choices)
+    }
+    :undone => reply.ok("{stage.name} is undone", choices)
   }
 }

@@ -4,6 +4,7 @@ import ./names { Name }
 import ./problems { Fault }
 import ./state { State }
 import ./tables { Change, Table }
+import ./versions { Usage }
 import ./wording
 
 pub fn title(name: Name, change: Change) -> Text {
@@ -68,7 +69,9 @@ fn mended_in(fault: Fault) -> Stage? {
 }
 
 fn mark(checklist: Checklist, stage: Stage) -> Str {
-  if checklist.is_done(stage) { "x" } else if checklist.has_begun(stage) { ">" } else { " " }
+  if checklist.is_done(stage) { return "x" }
+  if not checklist.has_begun(stage) { return " " }
+  if checklist.phase is :undoing { "<" } else { ">" }
 }
 
 pub fn command(move: Move, name: Name, stage: Stage) -> Text {
@@ -77,7 +80,48 @@ pub fn command(move: Move, name: Name, stage: Stage) -> Text {
 
 // What the user can type now.
 pub fn choices(name: Name, checklist: Checklist) -> List<Text> {
-  ["Next: {command(checklist.forward_move(), name, checklist.current)}"]
+  [
+    "Next: {command(checklist.forward_move(), name, checklist.current)}",
+    "Rollback: {reach_of_rollback(name, checklist)}",
+  ]
+}
+
+fn reach_of_rollback(name: Name, checklist: Checklist) -> Text {
+  if not checklist.can_roll_back() { return "ended when stop_writes was confirmed" }
+  (move, stage) = checklist.backward_move() else return "nothing to undo"
+  "all the way, starting with {command(move, name, stage)}"
+}
+
+// Says how far to roll back before each stopped version of the table can start again.
+pub fn ways_back(state: State, name: Name, table: Table) -> List<Text> {
+  var lines = List<Text>()
+  for row in state.versions.all() {
+    version = row.value()
+    if version.status is not :stopped { continue }
+    usage = version.usages.get(name) else continue
+    way = if state.fits_other_tables(version, name) {
+      way_back(name, table, usage)
+    } else {
+      "is held back by another table; see CHECK {row.key()}"
+    }
+
+    lines.push("    {row.key()} {way}")
+  }
+
+  lines
+}
+
+// Plays the change backward on a copy, until the version fits.
+fn way_back(name: Name, table: Table, usage: Usage) -> Text {
+  if table.fits(usage) { return "can start again now" }
+
+  var earlier = copy table
+  while earlier.change?.checklist.backward_move() is some((move, stage)) {
+    if not earlier.make(move, stage) { panic("the backward move is always in turn") }
+    if earlier.fits(usage) { return "can start again after {command(move, name, stage)}" }
+  }
+
+  "can't start again"
 }
 
 // What the user gives up by confirming a one-way stage.
@@ -97,14 +141,31 @@ pub fn instruction(table: Table, change: Change, stage: Stage) -> Text {
     :fill => "Fill {targets(change)} from {source} in every row, even one that has a value."
     :move_reads if change.targets.is_empty() => "Deploy until nothing reads {source}."
     :move_reads => "Deploy until every reader reads {targets(change)} in place of {source}."
-    :constraints => {
-      tightened = change.targets.filter((_, presence) => presence is :required).keys()
-      loosened = table.columns.filter((name, presence) => name == source and presence is :required)
-      set_constraints(tightened, loosened.keys())
-    }
+    :constraints => set_constraints(required_targets(change), required_source(table, change))
     :stop_writes => "Deploy until nothing writes {source}."
     :remove => "Remove {source}."
   }
+}
+
+// What the user has to do to reverse a stage.
+pub fn undo_instruction(table: Table, change: Change, stage: Stage) -> Text {
+  match stage {
+    :add => "Remove {targets(change)}."
+    :write_both => "Deploy until nothing writes {targets(change)}."
+    :fill => "Stop any fill that's running. The values can stay, but they won't count as filled."
+    :move_reads if change.targets.is_empty() => "Versions may read {change.source} again."
+    :move_reads => "Deploy until every reader reads {change.source} in place of {targets(change)}."
+    :constraints => set_constraints(required_source(table, change), required_targets(change))
+    :stop_writes | :remove => panic("a one-way stage is never undone")
+  }
+}
+
+fn required_targets(change: Change) -> List<Name> {
+  change.targets.filter((_, presence) => presence is :required).keys()
+}
+
+fn required_source(table: Table, change: Change) -> List<Name> {
+  if table.columns.get(change.source) == :required { [change.source] } else { [] }
 }
 
 fn set_constraints(tightened: [Name], loosened: [Name]) -> Text {

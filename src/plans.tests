@@ -21,6 +21,7 @@ test "a rename says what would break, and is expanded into stages" {
           v1 still writes users.name
       [ ] remove (one-way): Remove name.
       Next: APPROVE users add
+      Rollback: nothing to undo
     """
   expect send(edit state, "TABLES users") == "OK users id! name! email"
 }
@@ -43,6 +44,7 @@ test "a drop skips the stages that it has no work for" {
       [ ] stop_writes (one-way): Deploy until nothing writes email.
       [ ] remove (one-way): Remove email.
       Next: APPROVE users move_reads
+      Rollback: nothing to undo
     """
 }
 

@@ -54,10 +54,12 @@ pub const syntaxes: List<Syntax> = [
     "say what a change would break, and expand it into stages",
   ),
   Syntax("WITHDRAW", "table", "give up a change that has no stage begun"),
-  Syntax("CHECKLIST", "table", "show how far a change has got"),
+  Syntax("CHECKLIST", "table", "show how far a change has got, and how far it can roll back"),
   Syntax("APPROVE", "table stage", "get the go-ahead for the next stage"),
   Syntax("CONFIRM", "table stage", "accept that a stage can't be rolled back, after APPROVE warns"),
   Syntax("DONE", "table stage", "record that an approved stage is complete"),
+  Syntax("UNDO", "table stage", "get the go-ahead to reverse the latest stage"),
+  Syntax("UNDONE", "table stage", "record that it has been reversed"),
   Syntax("HELP", "", "show this list"),
   Syntax("QUIT", "", "close the connection"),
 ]

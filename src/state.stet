@@ -66,6 +66,10 @@ pub fn State.can_run(self, version: Version) -> Bool {
   version.usages.all((name, usage) => @table_or_empty(name).fits(usage))
 }
 
+pub fn State.fits_other_tables(self, version: Version, except_name: Name) -> Bool {
+  version.usages.all((name, usage) => name == except_name or @table_or_empty(name).fits(usage))
+}
+
 // Says what would go wrong for the running versions if the named table were like `table`.
 pub fn State.breakage(self, name: Name, table: Table) -> List<Text> {
   @users_of(name).flat_map(user => wording.problems(user.version, name, table.problems(user.usage)))
