@@ -10,6 +10,8 @@ import ./state { State }
 import ./tables { Table }
 import ./wording
 
+const history_page_size = 100
+
 pub fn answer(state: State, query: Query) -> Text {
   match query {
     :help => reply.ok("commands", protocol.syntaxes.flat_map(syntax => help_for(syntax)))
@@ -26,17 +28,28 @@ pub fn answer(state: State, query: Query) -> Text {
       reply.ok("{name} {version.status.name}", wording.usages(version))
     }
     :show_checklist(name) => show_checklist(state, name, state.table(name), [])
+    :show_history(name, last) => show_history(state, name, last)
     :check_version(name) => reply.ok("{name} {readiness(state, name)}", state.obstacles(name))
   }
 }
 
 fn help_for(syntax: protocol.Syntax) -> List<Text> { [syntax.usage(), "    {syntax.purpose}"] }
 
+// A table's history outlives its description.
+fn show_history(state: State, name: Name, last: Int?) -> Text {
+  size = state.history_size(name)
+  if size == 0 { _ = state.table(name) }
+
+  entries = state.history_through(name, last else size, history_page_size)
+  lines = entries.map(((number, entry)) => "{number} {entry.at} {entry.event}")
+  reply.ok(size.with_noun("entry", "entries"), lines)
+}
+
 fn readiness(state: State, name: VersionName) -> Str {
   if state.can_run(state.version(name)) { "can run now" } else { "can't run now" }
 }
 
-pub fn run(edit state: State, command: Command) -> Text {
+pub fn run(edit state: State, command: Command, now: Moment) -> Text {
   match command {
     :describe_table(name, columns) => {
       state.describe_table(name, columns)
@@ -64,11 +77,13 @@ pub fn run(edit state: State, command: Command) -> Text {
     }
     :propose(name, proposal) => {
       table = state.edit_table(name, draft => draft.propose(proposal))
+      state.record(name, now, "PROPOSE {plans.title(name, table.open_change())}")
       show_checklist(state, name, table, plans.rehearsal(state, name, table))
     }
-    :make(name, move, stage) => make(edit state, name, move, stage)
+    :make(name, move, stage) => make(edit state, name, move, stage, now)
     :withdraw(name) => {
       _ = state.edit_table(name, draft => draft.withdraw())
+      state.record(name, now, "WITHDRAW")
       reply.ok("{name} has no change now")
     }
   }
@@ -83,7 +98,7 @@ fn show_checklist(state: State, name: Name, table: Table, take preface: List<Tex
   reply.ok(plans.title(name, change), details)
 }
 
-fn make(edit state: State, name: Name, move: Move, stage: Stage) -> Text {
+fn make(edit state: State, name: Name, move: Move, stage: Stage, now: Moment) -> Text {
   table = state.edit_table(name, draft => {
     checklist = draft.open_change().checklist
     if not draft.make(move, stage) {
@@ -92,10 +107,16 @@ fn make(edit state: State, name: Name, move: Move, stage: Stage) -> Text {
     }
   })
 
+  // An APPROVE that only warns hasn't approved anything.
+  is_warning = table.change?.checklist.phase == :warned
+  if not is_warning {
+    state.record(name, now, "{move.name.upper_ascii()} {stage.name}")
+  }
+
   change = table.change
     else return reply.ok("the change is finished: {name} {wording.columns(table.columns)}")
   choices = plans.choices(name, change.checklist)
-  if change.checklist.phase is :warned {
+  if is_warning {
     return reply.wait("{stage.name} is one-way. {plans.warning(name, change, stage)}", choices)
   }
 

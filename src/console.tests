@@ -1,4 +1,4 @@
-import ./sessions { send, send_all, shop, state_after }
+import ./sessions { send, send_all, renamed_through, shop, state_after }
 
 // ## Tables
 
@@ -136,4 +136,36 @@ test "a problem names 20 columns, and counts the rest" {
   var state = State()
   expect send(edit state, "VERSION v1 READS t.{List.filled_by(23, i => "c{i}").join(",")}")
     .ends_with(",c18,c19 and 3 more, which wouldn't exist")
+}
+
+// ## History
+
+test "history keeps each move after the change is finished, but no warning or refusal" {
+  var state = renamed_through("DONE users remove")
+  _ = send(edit state, "UNDO users remove")
+  history = send(edit state, "HISTORY users").replace(" {Moment.epoch()}", "")
+  expect history.starts_with(
+    "OK 15 entries\n  1 PROPOSE rename users.name to full_name\n  2 APPROVE add\n  3 DONE add\n"
+  )
+  expect history.ends_with("""
+      11 DONE constraints
+      12 CONFIRM stop_writes
+      13 DONE stop_writes
+      14 CONFIRM remove
+      15 DONE remove
+    """)
+}
+
+test "history comes in pages, and outlives its table" {
+  var state = state_after(["TABLE t a b", "TABLE t2 a b", "PROPOSE t2 DROP a"])
+  expect send(edit state, "HISTORY t") == "OK 0 entries"
+  for _ in 0..51 { send_all(edit state, ["PROPOSE t DROP a", "WITHDRAW t"]) }
+  send_all(edit state, ["FORGET TABLE t"])
+
+  latest = send(edit state, "HISTORY t").lines().map(line => line.words().first() else "")
+  expect latest.size == 101 and latest[1] == "3" and latest[100] == "102"
+  expect send(edit state, "HISTORY t 2").replace(" {Moment.epoch()}", "")
+    == "OK 102 entries\n  1 PROPOSE drop t.a\n  2 WITHDRAW"
+  expect send(edit state, "HISTORY t x") == "ERR syntax: write HISTORY table [number]"
+  expect send(edit state, "HISTORY u") == "ERR missing: there's no table u"
 }

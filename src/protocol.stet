@@ -15,6 +15,7 @@ pub type Query =
   | show_version(VersionName)
   | check_version(VersionName)
   | show_checklist(Name)
+  | show_history(name: Name, last: Int?)
 
 pub type Command =
   | describe_table(Name, Columns)
@@ -60,6 +61,7 @@ pub const syntaxes: List<Syntax> = [
   Syntax("DONE", "table stage", "record that an approved stage is complete"),
   Syntax("UNDO", "table stage", "get the go-ahead to reverse the latest stage"),
   Syntax("UNDONE", "table stage", "record that it has been reversed"),
+  Syntax("HISTORY", "table [number]", "show the last 100 things recorded, up to that number"),
   Syntax("HELP", "", "show this list"),
   Syntax("QUIT", "", "close the connection"),
 ]
@@ -86,6 +88,9 @@ pub fn parse(line: [u8]) -> Request {
       :command(:propose(parse_name(name), parse_proposal(kind, words[3..])))
     ("WITHDRAW", [name]) => :command(:withdraw(parse_name(name)))
     ("CHECKLIST", [name]) => :query(:show_checklist(parse_name(name)))
+    ("HISTORY", [name]) => :query(:show_history(parse_name(name), none))
+    ("HISTORY", [name, last]) if last.parse_digits(10) is some(number) =>
+      :query(:show_history(parse_name(name), number))
     (_, [name, stage]) if Move.from_name(keyword.lower_ascii()) is some(move) =>
       :command(:make(parse_name(name), move, parse_stage(stage)))
     ("HELP", []) => :query(:help)

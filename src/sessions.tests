@@ -21,7 +21,7 @@ pub fn send(edit state: State, line: Str) -> Text {
 fn respond(edit state: State, line: Str) -> Text {
   match protocol.parse(line) {
     :query(query) => console.answer(state, query)
-    :command(command) => console.run(edit state, command)
+    :command(command) => console.run(edit state, command, Moment.epoch())
     :quit => "OK bye"
   }
 }

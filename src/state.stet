@@ -11,9 +11,13 @@ const max_tables = 1_000
 const max_versions = 200
 const max_mentions = 10_000
 
+// One line of a table's history.
+pub data Entry { at: Moment, event: Text }
+
 pub type State {
   pub readonly tables: store.Table<Name, Table> = store.Table(),
   pub readonly versions: store.Table<VersionName, Version> = store.Table(),
+  history: store.Table<(Name, Int), Entry> = store.Table(),  // Each table's entries count from 1.
 }
 
 pub State is store.Tables
@@ -34,6 +38,9 @@ pub State is saved_state.Stored {
     })
 
     tx.guard_rule("a version starts only if it fits every table", versions_fit)
+
+    history_is_fixed = after.history.all_old_rows(before.history, _ => false)
+    tx.guard_rule("history is never changed or removed", history_is_fixed)
   }
 }
 
@@ -190,4 +197,18 @@ pub fn State.stop(edit self, name: VersionName) {
 
 fn State.check_not_running(self, name: VersionName) {
   if @versions.get(name)?.status == :running { fail Refusal(:state, "{name} is running") }
+}
+
+// ## History
+
+pub fn State.record(edit self, name: Name, at: Moment, take event: Text) {
+  @history.insert((name, @history_size(name) + 1), Entry { at, event })
+}
+
+pub fn State.history_size(self, name: Name) -> Int { @history.count_under(name) }
+
+// The last `count` entries up to and including number `last`, oldest first.
+pub fn State.history_through(self, name: Name, last: Int, count: Size) -> List<(Int, Entry)> {
+  newest_first = @history.all().under(name).through((name, last)).reversed().limit(count)
+  newest_first.map(row => (row.key().1, row.value())).reversed()
 }

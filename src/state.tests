@@ -2,7 +2,13 @@
 import ./sessions { state_after }
 
 fn is_allowed(make_edit: fn(edit State)) -> Bool {
-  before = state_after(["TABLE t a b", "VERSION v1 READS t.a", "START v1", "VERSION v2 READS t.c"])
+  before = state_after([
+    "TABLE t a b",
+    "VERSION v1 READS t.a",
+    "START v1",
+    "VERSION v2 READS t.c",
+    "PROPOSE t DROP b",
+  ])
   var after = copy before, tx = saved_state.fake_tx("", Moment.epoch())
   make_edit(edit after)
   saved_state.run_rules(before, after, edit tx)
@@ -19,4 +25,9 @@ test "a version that doesn't fit can't be saved as running" {
   expect not is_allowed(state => {
     _ = state.versions.update("v2", version => { version.status = :running })
   })
+}
+
+test "history can only grow" {
+  expect is_allowed(state => state.record("t", Moment.epoch(), "WITHDRAW"))
+  expect not is_allowed(state => state.history.remove(("t", 1)))
 }

@@ -55,8 +55,9 @@ fn respond(line: [u8]) -> Response {
 fn carry_out(request: protocol.Request) -> Response {
   match request {
     :query(query) => :more(console.answer(database.state(), query))
-    :command(command) =>
-      :more(database.change(rules.no_caller(), (state, _) => console.run(edit state, command)))
+    :command(command) => :more(
+      database.change(rules.no_caller(), (state, tx) => console.run(edit state, command, tx.now))
+    )
     :quit => :last(reply.ok("bye"))
   }
 }
