@@ -1,5 +1,7 @@
 // These tests run the real main on a simulated network, disk and clock.
+import tasks
 import server/scenarios { power_loss, set_disk_fault, start, write_bytes }
+import ./sessions
 
 with scenarios
 
@@ -43,5 +45,60 @@ test "what was confirmed survives a power failure, and what couldn't be saved is
     expect send("writer", "TABLE users id")
       == "ERR down: that wasn't recorded; see the server's log"
     expect send("reader", "TABLES users") == "OK users id! name"
+  })
+}
+
+test "a line that's too long is refused" {
+  with_server(() => {
+    expect send("a", "TABLE t {"x".repeat(128 << 10)}") == "ERR limit: a line can have 131072 bytes"
+  })
+}
+
+fn rename_through(last: Str) {
+  count = 1 + (sessions.rename.find(last) else panic("{last} isn't in the rename"))
+  lines = [sessions.shop.join("\n"), sessions.rename[..count].join("\n")]
+  expect not send("setup", lines.join("\n")).contains("ERR")
+}
+
+test "a warning and a confirmation both survive a power failure" {
+  with_server(() => {
+    rename_through("APPROVE users stop_writes")
+    power_loss()
+    start([])
+    expect send("second", "CONFIRM users stop_writes").starts_with("OK ")
+
+    power_loss()
+    start([])
+    expect send("third", "UNDO users stop_writes").contains("Rollback: ended")
+    expect send("third", "VERSIONS")
+      == "OK 4 versions\n  v1 stopped\n  v2 stopped\n  v3 running\n  v4 described"
+  })
+}
+
+test "when two clients race to make moves that rule each other out, just one succeeds" {
+  (last, lines) = each(
+    ("STOP v1", ["START v1", "DONE users write_both"]),
+    ("APPROVE users stop_writes", ["UNDO users constraints", "CONFIRM users stop_writes"]),
+    ("APPROVE users fill", ["DONE users fill", "DONE users fill"]),
+  )
+  with_server(() => {
+    rename_through(last)
+    replies = simulate(only: [], () => tasks.map_index(2, i => send("client-{i}", lines[i])))
+    expect replies.count(reply => reply.starts_with("OK ")) == 1
+    expect replies.count(reply => reply.starts_with("ERR ")) == 1
+  })
+}
+
+// This runs many times, with a crash, a power loss, a full disk or a failed sync at each step.
+test "whatever fails, the checklist and the history agree, and a stage that got OK is kept" {
+  with_server(() => {
+    rename_through("APPROVE users add")
+    reply = simulate(() => send("writer", "DONE users add"))
+
+    is_done = send("reader", "CHECKLIST users").contains("[x] add")
+    expect send("reader", "HISTORY users")
+      .ends_with(if is_done { "DONE add" } else { "APPROVE add" })
+    if reply.starts_with("OK") { expect is_done }
+    if reply.contains("wasn't recorded") { expect not is_done }
   })
 }
