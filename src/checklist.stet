@@ -25,10 +25,17 @@ pub type Checklist {
   pub readonly current: Stage,
   pub readonly phase: Phase = :waiting,
 }
+  claim if @current is :add | :write_both | :fill { @adds_columns }
+  claim if @current is :constraints { @moves_constraints }
+  claim if @phase is :warned { @current is :stop_writes | :remove }
+  claim if @phase is :undoing { @current is not :stop_writes | :remove }
+  claim if @phase is :finished { @current is :remove }
 
 pub Checklist is store.Row
 
 pub fn Checklist.new(adds_columns: Bool, moves_constraints: Bool) -> Checklist {
+  claim result.is_untouched() and result.can_roll_back()
+
   Checklist {
     adds_columns,
     moves_constraints,
@@ -56,6 +63,9 @@ pub fn Checklist.has_begun(self, stage: Stage) -> Bool {
 }
 
 pub fn Checklist.is_untouched(self) -> Bool {
+  claim result
+    == (@phase is :waiting and @current == if @adds_columns { Stage.add } else { :move_reads })
+
   not Stage.all.any(stage => @has(stage) and @has_begun(stage))
 }
 
@@ -97,6 +107,8 @@ pub fn Checklist.forward_move(self) -> Move {
 
 // The move that takes the change back, unless it's at the start or rollback has ended.
 pub fn Checklist.backward_move(self) -> (Move, Stage)? {
+  claim (result is not none) == (@can_roll_back() and not @is_untouched())
+
   if not @can_roll_back() { return none }
 
   match @phase {
@@ -109,6 +121,41 @@ pub fn Checklist.backward_move(self) -> (Move, Stage)? {
 
 // Returns false, and changes nothing, if the move is out of turn.
 pub fn Checklist.make(edit self, move: Move, stage: Stage) -> Bool {
+  // **Confirmation.** Rollback ends only when stop_writes is confirmed.
+  claim if old @can_roll_back() and not @can_roll_back() {
+    move is :confirm and stage is :stop_writes
+  }
+
+  // Each one-way stage begins only by a confirmation that names it, straight after its own warning.
+  claim every risky: Stage {
+    if risky is :stop_writes | :remove and @has_begun(risky) != (old self).has_begun(risky) {
+      @has_begun(risky)
+        and move is :confirm
+        and stage == risky
+        and old @current == risky
+        and old @phase is :warned
+    }
+  }
+
+  claim if result and @phase is :warned { move is :approve and stage == @current }
+
+  // **Order.** A stage counts as done only when the user says so, after it was approved.
+  claim every each_stage: Stage {
+    if @has(each_stage) and @is_done(each_stage) and not (old self).is_done(each_stage) {
+      move is :done and stage == each_stage and old @current == stage and old @phase is :approved
+    }
+  }
+
+  claim @adds_columns == old @adds_columns and @moves_constraints == old @moves_constraints
+
+  // The moves that the console suggests are in turn.
+  claim if old @phase is not :finished and move == old @forward_move() and stage == old @current {
+    result
+  }
+
+  claim if old @backward_move() == (move, stage) { result }
+  claim if not result { self == old self }
+
   if @backward_move() == (move, stage) {
     @current = stage
     @phase = if move is :undo { :undoing } else { :waiting }

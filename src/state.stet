@@ -41,6 +41,10 @@ pub State is saved_state.Stored {
 
     history_is_fixed = after.history.all_old_rows(before.history, _ => false)
     tx.guard_rule("history is never changed or removed", history_is_fixed)
+
+    if not tx.skips_proof {
+      proved require if before.is_safe() { after.is_safe() }
+    }
   }
 }
 
@@ -64,9 +68,37 @@ pub fn State.users_of(self, name: Name) -> List<User> {
   users
 }
 
+// Every running version fits every table that it uses. guarantees.stet says what follows from that.
+spec fn State.is_safe(self) -> Bool {
+  every name: Name { @is_table_safe(name) }
+}
+
+spec fn State.is_table_safe(self, name: Name) -> Bool {
+  every version_name: VersionName {
+    if @versions.row(version_name) is some(version)
+        and version.status is :running
+        and version.usages.get(name) is some(usage) {
+      @table_or_empty(name).fits(usage)
+    }
+  }
+}
+
+pub proof fn new_state_is_safe() { claim State {}.is_safe() }
+
 fn State.suits_running(self, name: Name) -> Bool {
+  claim if result { @is_table_safe(name) }
+
   table = @table_or_empty(name)
-  @users_of(name).all(user => table.fits(user.usage))
+  for row in @versions.all() {
+    version = row.value()
+    if version.status is :running
+        and version.usages.get(name) is some(usage)
+        and not table.fits(usage) {
+      return false
+    }
+  }
+
+  true
 }
 
 pub fn State.can_run(self, version: Version) -> Bool {

@@ -1,4 +1,6 @@
 // One table of the user's database, and what it asks of the versions that use it.
+part guarantees
+
 import server/store
 import ./checklist { Checklist, Move, Stage }
 import ./names { Name }
@@ -22,6 +24,8 @@ pub data Change { source: Name, targets: Columns, checklist: Checklist }
 
 // `columns` stays as it was before the change, until that's finished.
 pub type Table { pub readonly columns: Columns, pub readonly change: Change? = none }
+  claim if @change is some(change) { change.checklist.has(:fill) == not change.targets.is_empty() }
+
 pub Table is store.Row
 
 pub fn Table.new(take columns: Columns) -> Table { Table { columns } }
@@ -34,6 +38,9 @@ pub fn Table.open_change(self) -> Change {
 
 // This replaces any earlier proposal that has no stage begun.
 pub fn Table.propose(edit self, proposal: Proposal) {
+  claim if succeeds and old @change is some(earlier) { earlier.checklist.is_untouched() }
+  claim if succeeds { @change is some(change) and change.checklist.is_untouched() }
+
   @check_untouched()
   (source, targets) = match proposal {
     :rename(from, to) => (from, Map.of_pairs([(to, @presence(from))]))
@@ -67,6 +74,8 @@ fn Table.presence(self, name: Name) -> Presence {
 }
 
 pub fn Table.withdraw(edit self) {
+  claim succeeds == (old @change is some(earlier) and earlier.checklist.is_untouched())
+
   _ = @open_change()
   @check_untouched()
   @change = none
@@ -80,6 +89,15 @@ fn Table.check_untouched(self) {
 
 // Returns false, and changes nothing, if the move is out of turn. The last move ends the change.
 pub fn Table.make(edit self, move: Move, stage: Stage) -> Bool {
+  // A move takes away no column but the old one, and only once its removal was confirmed.
+  claim every name: Name {
+    if (old @columns).has(name) and not @columns.has(name) {
+      old @change is some(was) and name == was.source and was.checklist.has_begun(:remove)
+    }
+  }
+
+  claim if old @change is some(was) and was.checklist.backward_move() == (move, stage) { result }
+
   edit change = @change else return false
   if not change.checklist.make(move, stage) { return false }
   if change.checklist.phase is :finished { self = @after_change() }
