@@ -32,14 +32,13 @@ fn indented(lines: [Text]) -> List<Text> { lines.map(line => "    {line}") }
 
 // Lists each stage, and under it the running versions that it has to replace.
 pub fn stages(state: State, name: Name, table: Table, change: Change) -> List<Text> {
-  (users, ahead) = (state.users_of(name), ready_for_removal(table))
+  ahead = ready_for_removal(table)
   var lines = List<Text>()
   for stage in change.checklist.stages() {
     label = if stage.is_one_way() { "{stage.name} (one-way)" } else { "{stage.name}" }
     lines.push("[{mark(change.checklist, stage)}] {label}: {instruction(table, change, stage)}")
-    for user in users {
-      to_mend = ahead.problems(user.usage).filter(problem => mended_in(problem.fault) == stage)
-      lines += indented(wording.problems(user.version, name, to_mend))
+    if fault_mended_in(stage) is some(fault) {
+      lines += indented(state.breakage(name, ahead, [fault]))
     }
   }
 
@@ -57,14 +56,12 @@ fn ready_for_removal(take table: Table) -> Table {
   ahead
 }
 
-fn mended_in(fault: Fault) -> Stage? {
-  match fault {
-    :skips_new => :write_both
-    :reads_old => :move_reads
-    :writes_old => :stop_writes
-    // A version that's running never has these.
-    :reads_missing | :writes_missing | :omits_required => none
-    :writes_early | :reads_early | :skips_old => none
+fn fault_mended_in(stage: Stage) -> Fault? {
+  match stage {
+    :write_both => :skips_new
+    :move_reads => :reads_old
+    :stop_writes => :writes_old
+    :add | :fill | :constraints | :remove => none
   }
 }
 

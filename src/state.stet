@@ -2,9 +2,10 @@
 import server/saved_state
 import server/store
 import ./names { Name, VersionName }
+import ./problems { Fault }
 import ./refusal { Refusal }
 import ./tables { Columns, Table }
-import ./versions { Mention, Usage, Version }
+import ./versions { Mention, Version }
 import ./wording
 
 const max_tables = 1_000
@@ -53,21 +54,6 @@ pub State is saved_state.Stored {
 // A table that hasn't been described has no columns that a version could use.
 fn State.table_or_empty(self, name: Name) -> Table { @tables.get(name) else Table(Map()) }
 
-pub data User { version: VersionName, usage: Usage }
-
-// The running versions that use a table.
-pub fn State.users_of(self, name: Name) -> List<User> {
-  var users = List<User>()
-  for row in @versions.all() {
-    version = row.value()
-    if version.status is :running and version.usages.get(name) is some(usage) {
-      users.push(User { version: row.key(), usage })
-    }
-  }
-
-  users
-}
-
 // Every running version fits every table that it uses. guarantees.stet says what follows from that.
 spec fn State.is_safe(self) -> Bool {
   every name: Name { @is_table_safe(name) }
@@ -110,8 +96,16 @@ pub fn State.fits_other_tables(self, version: Version, except_name: Name) -> Boo
 }
 
 // Says what would go wrong for the running versions if the named table were like `table`.
-pub fn State.breakage(self, name: Name, table: Table) -> List<Text> {
-  @users_of(name).flat_map(user => wording.problems(user.version, name, table.problems(user.usage)))
+pub fn State.breakage(self, name: Name, table: Table, faults: [Fault] = Fault.all) -> List<Text> {
+  var lines = List<Text>()
+  for row in @versions.all() {
+    version = row.value()
+    if version.status is :running and version.usages.get(name) is some(usage) {
+      lines += wording.problems(row.key(), name, table.problems(usage, faults))
+    }
+  }
+
+  lines
 }
 
 // Says what would go wrong if a version started now.

@@ -120,8 +120,8 @@ pub fn Table.fits(self, usage: Usage) -> Bool {
 }
 
 // Why it can't.
-pub fn Table.problems(self, usage: Usage) -> List<Problem> {
-  Fault.all
+pub fn Table.problems(self, usage: Usage, faults: [Fault] = Fault.all) -> List<Problem> {
+  faults
     .map(fault => Problem { fault, columns: @columns_at_fault(fault, usage) })
     .filter(problem => not problem.columns.is_empty())
 }
