@@ -135,7 +135,7 @@ fn Table.columns_at_fault(self, fault: Fault, usage: Usage) -> List<Name> {
     :omits_required => []
     :writes_early | :reads_early | :skips_old | :skips_new | :reads_old | :writes_old => {
       change = @change else return []
-      change.columns().filter(name => change.is_at_fault(fault, usage, name))
+      change.columns_at_fault(fault, usage)
     }
   }
 }
@@ -153,28 +153,25 @@ fn Table.must_be_inserted(self, name: Name) -> Bool {
   @columns.get(name) == :required and not is_released
 }
 
-fn Change.columns(self) -> List<Name> {
-  var names = @targets.keys()
-  names.push(@source)
-  names
-}
-
 // Approving a stage lets its new kind of version start, and finishing it shuts the old kind out. In
 // between, they run side by side.
-fn Change.is_at_fault(self, fault: Fault, usage: Usage, name: Name) -> Bool {
-  (is_old, is_new) = (name == @source, @targets.has(name))
-  (is_read, is_written) = (usage.reads.has(name), usage.writes.has(name))
+fn Change.columns_at_fault(self, fault: Fault, usage: Usage) -> List<Name> {
   match fault {
-    :writes_early => is_new and is_written and not @checklist.has_begun(:write_both)
-    :reads_early => is_new and is_read and not @checklist.has_begun(:move_reads)
-    :skips_old =>
-      is_old and not is_written and @writes_new(usage) and not @checklist.has_begun(:stop_writes)
-    :skips_new =>
-      is_new and not is_written and @is_writer(usage) and @checklist.is_done(:write_both)
-    :reads_old => is_old and is_read and @checklist.is_done(:move_reads)
-    :writes_old => is_old and is_written and @checklist.is_done(:stop_writes)
-    :reads_missing | :writes_missing | :omits_required => false
+    :writes_early if not @checklist.has_begun(:write_both) =>
+      @targets.keys().filter(name => usage.writes.has(name))
+    :reads_early if not @checklist.has_begun(:move_reads) =>
+      @targets.keys().filter(name => usage.reads.has(name))
+    :skips_new if @checklist.is_done(:write_both) and @is_writer(usage) =>
+      @targets.keys().filter(name => not usage.writes.has(name))
+    :skips_old if not @checklist.has_begun(:stop_writes) and @writes_only_new(usage) => [@source]
+    :reads_old if @checklist.is_done(:move_reads) and usage.reads.has(@source) => [@source]
+    :writes_old if @checklist.is_done(:stop_writes) and usage.writes.has(@source) => [@source]
+    else => []
   }
+}
+
+fn Change.writes_only_new(self, usage: Usage) -> Bool {
+  @writes_new(usage) and not usage.writes.has(@source)
 }
 
 fn Change.writes_new(self, usage: Usage) -> Bool {
