@@ -20,7 +20,8 @@ pub fn answer(state: State, query: Query) -> Text {
     }
     :show_table(name) => reply.ok("{name} {wording.columns(state.table(name).columns)}")
     :list_versions => {
-      lines = state.versions.all().map(row => "{row.key()} {row.value().status.name}")
+      lines =
+        state.versions.all().map(row => "{row.key()} {row.read(version => version.status).name}")
       reply.ok(lines.size.with_noun("version", "versions"), lines)
     }
     :show_version(name) => {

@@ -169,3 +169,23 @@ test "history comes in pages, and outlives its table" {
   expect send(edit state, "HISTORY t x") == "ERR syntax: write HISTORY table [number]"
   expect send(edit state, "HISTORY u") == "ERR missing: there's no table u"
 }
+
+// ## Any line
+
+const vocabulary =
+  "users users.id,name -users.name v1 name a! 1 FROM READS WRITES RENAME SPLIT DROP add"
+
+test "any command with any arguments gets one well-formed reply" (
+  command: u8,
+  picks: List<u8>,
+  noise: Text?,
+) {
+  words = vocabulary.words().list()
+  keyword = protocol.syntaxes[Int(command) % protocol.syntaxes.size].keyword
+  arguments = picks.map(pick => words[Int(pick) % words.size]).join(" ")
+
+  var state = state_after(shop)
+  lines = send(edit state, "{keyword} {arguments} {noise else ""}").lines()
+  expect lines[0].words().first() is some("OK" | "WAIT" | "ERR")
+  expect lines[1..].all(line => line.starts_with("  ") and not line.is_blank())
+}

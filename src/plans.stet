@@ -93,8 +93,8 @@ fn reach_of_rollback(name: Name, checklist: Checklist) -> Text {
 pub fn ways_back(state: State, name: Name, table: Table) -> List<Text> {
   var lines = List<Text>()
   for row in state.versions.all() {
+    if row.read(version => version.status) is not :stopped { continue }
     version = row.value()
-    if version.status is not :stopped { continue }
     usage = version.usages.get(name) else continue
     way = if state.fits_other_tables(version, name) {
       way_back(name, table, usage)

@@ -76,10 +76,7 @@ fn State.suits_running(self, name: Name) -> Bool {
 
   table = @table_or_empty(name)
   for row in @versions.all() {
-    version = row.value()
-    if version.status is :running
-        and version.usages.get(name) is some(usage)
-        and not table.fits(usage) {
+    if row.read(version => version.running_usage(name)) is some(usage) and not table.fits(usage) {
       return false
     }
   }
@@ -99,8 +96,7 @@ pub fn State.fits_other_tables(self, version: Version, except_name: Name) -> Boo
 pub fn State.breakage(self, name: Name, table: Table, faults: [Fault] = Fault.all) -> List<Text> {
   var lines = List<Text>()
   for row in @versions.all() {
-    version = row.value()
-    if version.status is :running and version.usages.get(name) is some(usage) {
+    if row.read(version => version.running_usage(name)) is some(usage) {
       lines += wording.problems(row.key(), name, table.problems(usage, faults))
     }
   }

@@ -33,3 +33,8 @@ pub fn Version.has(self, mention: Mention) -> Bool {
 pub fn Version.mention_count(self) -> Int {
   @usages.map((_, usage) => usage.reads.size + usage.writes.size).sum()
 }
+
+// What the version is doing with a table now, if anything.
+pub fn Version.running_usage(self, table_name: Name) -> Usage? {
+  if @status is :running { @usages.get(table_name) } else { none }
+}
