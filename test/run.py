@@ -1,0 +1,112 @@
+#!/usr/bin/env python3
+"""Runs the built server on real sockets: a kill, a web page's request, and the largest sizes.
+
+The test runner sets PROGRAM and PORT, and starts this in an empty folder.
+"""
+import os
+import socket
+import subprocess
+import time
+
+PORT = int(os.environ["PORT"])
+server = None
+
+
+def start():
+    global server
+    server = subprocess.Popen([os.environ["PROGRAM"], "--port", str(PORT)], stdout=subprocess.PIPE)
+    assert server.stdout.readline().startswith(b"listening"), "the server didn't start"
+    return connect()
+
+
+def connect():
+    return socket.create_connection(("127.0.0.1", PORT), timeout=60).makefile("rw")
+
+
+def send(console, line, expected="OK"):
+    began = time.monotonic()
+    console.write(line + "\n")
+    console.flush()
+    reply = "".join(iter(lambda: console.readline() or "\n", "\n"))
+    assert reply.startswith(expected), f"{line[:80]} got {reply[:200]!r}"
+    if (took := time.monotonic() - began) > 1:
+        print(f"{line[:20]} took {took:.1f} s, for {len(reply)} bytes")
+    return reply
+
+
+def check_kill(console):
+    for line in ["TABLE users id! name", "PROPOSE users DROP name", "APPROVE users move_reads"]:
+        send(console, line)
+    server.kill()
+    server.wait()
+    console = start()
+    assert "[>] move_reads" in send(console, "CHECKLIST users")
+    return console
+
+
+def check_web_page(console):
+    page = connect()
+    try:
+        page.write("POST / HTTP/1.1\r\nHost: a\r\n\r\nDONE users move_reads\n")
+        page.flush()
+        page.read()
+    except ConnectionError:
+        pass  # The server may reset the connection.
+    assert "[>] move_reads" in send(console, "CHECKLIST users")
+
+
+def longest(prefix, count):
+    return [f"{prefix}{i}".ljust(64, "_") for i in range(count)]
+
+
+def check_largest(console):
+    """200 running versions with 10,000 reads and writes each, and a split into 800 columns."""
+    wide, columns, parts = longest("t", 3), longest("c", 1600), longest("p", 800)
+    table = "split".ljust(64, "_")
+    used = {wide[0]: columns, wide[1]: columns, wide[2]: columns[:1000], table: columns[:800]}
+    for name, names in used.items():
+        send(console, f"TABLE {name} {'! '.join(names)}")
+    for i in range(1000 - 5):
+        send(console, f"TABLE small{i} id")
+
+    versions = longest("v", 200)
+    send(console, f"VERSION {versions[0]} READS {table}.{columns[0]}")
+    for name, names in used.items():
+        for access in ["READS", "WRITES"]:
+            mentions = f"{access} {name}.{','.join(names)}"
+            send(console, f"VERSION {versions[0]} FROM {versions[0]} {mentions}")
+    send(console, f"VERSION {versions[0]} FROM {versions[0]} READS small0.id", "ERR limit")
+    for version in versions[1:]:
+        send(console, f"VERSION {version} FROM {versions[0]}")
+    for version in versions:
+        send(console, f"START {version}")
+
+    send(console, f"TABLE {wide[0]} {'! '.join(longest('x', 1600))}", "ERR breaks")
+    plan = send(console, f"PROPOSE {table} SPLIT {columns[0]} {'! '.join(parts)}")
+    assert plan.count("without maintaining") == 200
+    for move in ["APPROVE {} add", "DONE {} add", "APPROVE {} write_both"]:
+        send(console, move.format(table))
+    send(console, f"DONE {table} write_both", "ERR breaks")
+
+    for version in versions:
+        send(console, f"STOP {version}")
+    for stage in ["write_both", "fill", "move_reads"]:
+        if stage != "write_both":
+            send(console, f"APPROVE {table} {stage}")
+        send(console, f"DONE {table} {stage}")
+    assert send(console, f"CHECKLIST {table}").count("can start again after") == 200
+
+    for _ in range(100):
+        send(console, f"PROPOSE small0 SPLIT id {' '.join(longest('p', 1599))}")
+    for line in ["HISTORY small0", "TABLES", "VERSIONS", f"VERSIONS {versions[0]}"]:
+        send(console, line)
+
+
+try:
+    console = check_kill(start())
+    check_web_page(console)
+    check_largest(console)
+    server.terminate()
+    assert server.wait(20) == 0, "the server didn't stop cleanly"
+finally:
+    server.kill()
