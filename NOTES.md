@@ -19,3 +19,27 @@ SPEC.md is a short brief, so these are decisions that the owner may want to chan
 4. While the checklist says that I can roll back, I can: the old column is there and up to date.
 5. I'm never told that a version may start if it would break, or would undo a stage's work.
 6. A stage that the console said it recorded is still recorded after a crash.
+
+## Other rules
+- Names are compared exactly, so `Name` isn't `name`. Keywords and stages may be in either case.
+- A table's or column's name is 1 to 64 ASCII letters, digits or `_`. A version's may have `.-+` too.
+- A column is known only by its name. If a removed column's name is used again, an old version that
+  names it is taken to mean the new one.
+- A renamed column stays required if it was. A split's parts are required only where marked `!`.
+- A new column can't have the name of an existing one, so a split can't keep its source.
+- A table's only column can't be dropped.
+- Adding an unrelated column has no stages. Describe the table again, which is refused if that would
+  break a running version, or while the table has a change.
+- A version may name tables and columns that don't exist yet, but can't start until they do.
+- A running version can't be described again or forgotten. Describing a stopped one again takes it
+  off the list of versions to go back to, until it has run again.
+- A version made `FROM` one that inserts rows inserts too, until it writes nothing in that table.
+- Inserts have to write a required old column until `stop_writes` is confirmed, though the
+  `constraints` stage has let it be NULL.
+- A warning waits for its `CONFIRM` across connections and restarts. An `UNDO` cancels it.
+- `APPROVE` on a stage that's being undone turns it forward again.
+- History is kept for good, even for a forgotten table. It doesn't record warnings, starts or stops.
+- A problem names up to 20 columns, and counts the rest.
+- The limits are 1,000 tables, 1,600 columns in a table (old and new together), 200 versions, 10,000
+  reads and writes in a version, and 128 KiB in a line. A longer line closes the connection, as does
+  an hour of silence.

@@ -1,3 +1,154 @@
 # Safe Table Change Rehearsal
 
-A TCP console that rehearses a change to a table against the application versions that are running.
+A TCP console for renaming, splitting or dropping a column while old and new versions of an
+application run side by side. You describe your tables and versions, and propose a change. It says
+what would break, expands the change into safe stages, and keeps their checklist, with how far you
+can still roll back.
+
+It never connects to your database or your deploys, so it knows only what you tell it.
+
+    stet build
+    tmp/main --port 7070 --data data
+    nc 127.0.0.1 7070
+
+## A session
+Your lines are marked `>`.
+
+```
+> TABLE users id! name email
+OK users has 3 columns
+
+> VERSION v1 READS users.id,name WRITES users.id,name
+OK v1 is described, and can run now
+
+> START v1
+OK v1 is running
+
+> PROPOSE users SPLIT name first last
+OK split users.name into first, last
+  Done in one step, it would break running versions:
+      v1 reads users.name, which wouldn't exist
+      v1 writes users.name, which wouldn't exist
+  [ ] add: Add first, last, allowing NULL.
+  [ ] write_both: Deploy until every writer writes first, last as well as name.
+      v1 writes rows without maintaining users.first,last
+  [ ] fill: Fill first, last from name in every row, even one that has a value.
+  [ ] move_reads: Deploy until every reader reads first, last in place of name.
+      v1 still reads users.name
+  [ ] stop_writes (one-way): Deploy until nothing writes name.
+      v1 still writes users.name
+  [ ] remove (one-way): Remove name.
+  Next: APPROVE users add
+  Rollback: nothing to undo
+
+> APPROVE users add
+OK add is approved. Add first, last, allowing NULL.
+  Next: DONE users add
+  Rollback: all the way, starting with UNDO users add
+
+> DONE users add
+OK add is done
+  Next: APPROVE users write_both
+  Rollback: all the way, starting with UNDO users add
+
+> APPROVE users write_both
+OK write_both is approved. Deploy until every writer writes first, last as well as name.
+  Next: DONE users write_both
+  Rollback: all the way, starting with UNDO users write_both
+
+> VERSION v2 FROM v1 WRITES users.first,last
+OK v2 is described, and can run now
+
+> START v2
+OK v2 is running
+
+> DONE users write_both
+ERR breaks: the running versions aren't ready for that
+  v1 writes rows without maintaining users.first,last
+
+> STOP v1
+OK v1 is stopped
+
+> DONE users write_both
+OK write_both is done
+  Next: APPROVE users fill
+  Rollback: all the way, starting with UNDO users write_both
+
+> CHECKLIST users
+OK split users.name into first, last
+  [x] add: Add first, last, allowing NULL.
+  [x] write_both: Deploy until every writer writes first, last as well as name.
+  [ ] fill: Fill first, last from name in every row, even one that has a value.
+  [ ] move_reads: Deploy until every reader reads first, last in place of name.
+      v2 still reads users.name
+  [ ] stop_writes (one-way): Deploy until nothing writes name.
+      v2 still writes users.name
+  [ ] remove (one-way): Remove name.
+  Next: APPROVE users fill
+  Rollback: all the way, starting with UNDO users write_both
+      v1 can start again after UNDO users write_both
+```
+
+## Commands
+| Command | What it does |
+|-|-|
+| `TABLE users id! name` | Describes a table, or corrects its description. `!` marks a required column: NOT NULL, with no default. |
+| `VERSION v1 READS users.id,name WRITES users.id UPDATES orders.total` | Describes a version. `WRITES` means that it may insert rows in that table, and `UPDATES` that it only changes them. |
+| `VERSION v2 FROM v1 READS -users.name users.first` | Describes one by how it differs. `-` takes a column away. |
+| `CHECK v2` | Says whether a version could run now, and if not, why. |
+| `START v2`, `STOP v1` | Send `START` before you deploy a version, and `STOP` once its last instance has gone. |
+| `PROPOSE users RENAME name full_name`, `… SPLIT name first! last`, `… DROP name` | Rehearses a change, and opens its checklist. Each table can have one. |
+| `CHECKLIST users` | Shows the stages, who is in their way, and how far you can roll back. `[x]` is done, `[>]` is under way and `[<]` is being undone. |
+| `APPROVE users add`, `DONE users add` | Approve a stage, do its work, and then record it as done. |
+| `CONFIRM users stop_writes` | For a one-way stage, `APPROVE` only warns. This gives the go-ahead. |
+| `UNDO users fill`, `UNDONE users fill` | The same two steps backward, for the latest stage. |
+| `WITHDRAW users` | Gives up a change that has no stage begun, or has been rolled all the way back. |
+| `HISTORY users`, `HISTORY users 20` | Shows the last 100 proposals and moves with their times, or those up to a number. |
+| `TABLES [name]`, `VERSIONS [name]`, `FORGET TABLE\|VERSION name` | List, show or remove descriptions. |
+| `HELP`, `QUIT` | |
+
+A reply is a line that begins with `OK`, `WAIT` or `ERR code:`, any number of indented lines, and an
+empty line. `WAIT` asks for a confirmation. `ERR` changes nothing, except that `ERR down` says when
+it can't be sure. The server closes the connection after that, and after a line that doesn't begin
+with a command, so that the rest of a pasted script doesn't run. Nothing is lost by reconnecting.
+
+## The stages
+A change skips those that it has no work for.
+
+| Stage | Once it's approved, a version may | It can't be done while a running version |
+|-|-|-|
+| `add` the new columns | | |
+| `write_both` | write the new columns, along with the old one | is a writer that leaves out a new column |
+| `fill` the old rows | | |
+| `move_reads` | read the new columns | reads the old column |
+| `constraints`: move NOT NULL | | |
+| `stop_writes` (one-way, and ends rollback) | leave the old column unwritten | writes the old column |
+| `remove` the old column (one-way) | | |
+
+After a stage is done, a version that would have held it up can't start, unless you undo the stage.
+
+## What's proved
+These are about the versions and stages as you describe them, and take the store's word for its rows.
+- No command saves a state in which a running version doesn't fit a table that it uses. That's also
+  checked at each save.
+- A version that fits doesn't use the old column once its removal is confirmed, or a new column
+  before it's added or while a rollback removes it.
+- A version that fits doesn't read a new column until the fill is done. From when the fill begins
+  until the change ends, one that inserts rows, or writes any of the change's columns, writes every
+  new column.
+- While rollback is open, a version that fits and writes a new column writes the old one too, and
+  the checklist always has a move back toward the start.
+- A move on a checklist ends rollback only if it confirms `stop_writes`. Each one-way stage begins
+  only by its own confirmation, after its own warning, and a stage is done only after it's approved.
+  A change that has begun can't be withdrawn or replaced by another proposal.
+
+The rest is only tested. That includes parsing, the wording of replies, the lists of what would
+break and of the versions to go back to, that safe versions are accepted, that a table with a change
+can't be described again, and that what's recorded survives crashes and races. One test types random
+commands against a pretend database, and checks that no version ever reads a stale value. That
+history is never rewritten is checked at each save.
+
+## The code
+`checklist` has the order of the stages, `tables` has what each asks of a version, and `guarantees`
+has what follows from that. `state` is what's saved. `talk` handles a connection, `protocol` parses
+its lines, `console` carries them out, and `plans` and `wording` put the results into words.
