@@ -9,6 +9,10 @@ SPEC.md is a short brief, so these are decisions that the owner may want to chan
 - **Which step "ends the chance of rollback"?** Two are treated so. When writes to the old column
   stop, it goes stale, and when it's removed, its values are lost. Rollback ends at the first
   confirmation, and not when that stage is done, because the work may begin at any time after it.
+- **Can writes to a dropped column stop early?** A drop has no new column to compare with. If every
+  running version's inserts wrote the old one when the drop was proposed, inserts have to write it
+  until `stop_writes` is confirmed. But a version that just stops updating it looks like one that
+  never did, so it may start. That's the one gap in rules 3 and 4.
 - **Who may connect?** The brief has one engineer and no accounts, so there's no sign-in, and the
   server listens only on the loopback address.
 

@@ -229,3 +229,30 @@ test "a required column is still inserted until its drop is confirmed" {
   expect send(edit state, "START v2").ends_with("v2 inserts rows without the required t.code")
   send_all(edit state, ["CONFIRM t stop_writes", "START v2"])
 }
+
+test "inserts that all wrote an optional column keep doing so until its drop is confirmed" {
+  var state = state_after([
+    "TABLE t id! note",
+    "VERSION v1 WRITES t.id,note",
+    "VERSION v2 FROM v1 WRITES -t.note",
+    "START v1",
+    "PROPOSE t DROP note",
+    "APPROVE t move_reads",
+    "DONE t move_reads",
+    "APPROVE t stop_writes",
+  ])
+  expect send(edit state, "START v2")
+    .ends_with("v2 would let t.note go stale, which needs stop_writes to be confirmed")
+  send_all(edit state, ["CONFIRM t stop_writes", "START v2"])
+}
+
+test "a drop doesn't ask inserts to write a column that some already left out" {
+  _ = state_after([
+    "TABLE t id! note",
+    "VERSION v1 WRITES t.id",
+    "VERSION v2 FROM v1",
+    "START v1",
+    "PROPOSE t DROP note",
+    "START v2",
+  ])
+}

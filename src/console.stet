@@ -77,7 +77,8 @@ pub fn run(edit state: State, command: Command, now: Moment) -> Text {
       reply.ok("{name} is forgotten")
     }
     :propose(name, proposal) => {
-      table = state.edit_table(name, draft => draft.propose(proposal))
+      omitted = state.omitted_by_inserts(name)
+      table = state.edit_table(name, draft => draft.propose(proposal, omitted))
       state.record(name, now, "PROPOSE {plans.title(name, table.open_change())}")
       show_checklist(state, name, table, plans.rehearsal(state, name, table))
     }

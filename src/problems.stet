@@ -7,7 +7,7 @@ pub type Fault =
   | omits_required  // It inserts rows without a required column.
   | writes_early    // It writes a new column before write_both has begun.
   | reads_early     // It reads a new column before move_reads has begun.
-  | skips_old       // It writes a new column but not the old one, before stop_writes has begun.
+  | skips_old       // It lets the old column go stale before stop_writes has begun.
   | skips_new       // It's a writer that leaves out a new column, once write_both is done.
   | reads_old       // It reads the old column, once move_reads is done.
   | writes_old      // It writes the old column, once stop_writes is done.

@@ -77,7 +77,9 @@ fn Database.serve_traffic(edit self) {
       @current.retain(column => app.writes.has(column))
     } else if app.inserts {
       // The old column gets its default, if it has one, and the new ones get nothing.
-      @current.retain(column => column is :name and not @was_required.has(column))
+      // In a drop, leaving it out is the very thing that makes it stale.
+      has_default = not @was_required.has(:name) and not @new_columns.is_empty()
+      @current.retain(column => column is :name and has_default)
     }
   }
 

@@ -150,6 +150,19 @@ fn State.check_no_change(self, name: Name) {
   }
 }
 
+// The table's columns that some running version leaves out when it inserts a row.
+pub fn State.omitted_by_inserts(self, name: Name) -> Set<Name> {
+  columns = @table(name).columns.keys()
+  var omitted = Set<Name>()
+  for row in @versions.all() {
+    if row.read(version => version.running_usage(name)) is some(usage) and usage.inserts {
+      omitted.extend(columns.filter(column => not usage.writes.has(column)))
+    }
+  }
+
+  omitted
+}
+
 // Keeps an edit only if it suits the running versions, and returns the edited table.
 pub fn State.edit_table(edit self, name: Name, make_edit: fn(edit Table) fails Refusal) -> Table {
   var table = @table(name)

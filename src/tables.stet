@@ -20,7 +20,14 @@ pub type Proposal =
   | drop(source: Name)
 
 // Every change replaces one old column, its source, with any number of new ones.
-pub data Change { source: Name, targets: Columns, checklist: Checklist }
+pub data Change {
+  source: Name,
+  targets: Columns,
+  checklist: Checklist,
+  // A drop has no new column by which to tell that a version should be writing the old one. So this
+  // is set for the drop of an optional column that all inserts wrote when it was proposed.
+  inserts_must_write_source: Bool,
+}
 
 // `columns` stays as it was before the change, until that's finished.
 pub type Table { pub readonly columns: Columns, pub readonly change: Change? = none }
@@ -36,8 +43,9 @@ pub fn Table.open_change(self) -> Change {
   @change else fail Refusal(:missing, "no change is proposed for that table")
 }
 
-// This replaces any earlier proposal that has no stage begun.
-pub fn Table.propose(edit self, proposal: Proposal) {
+// This replaces any earlier proposal that has no stage begun. `omitted` is the columns that some
+// running version leaves out when it inserts.
+pub fn Table.propose(edit self, proposal: Proposal, omitted: Set<Name>) {
   claim if succeeds and old @change is some(earlier) { earlier.checklist.is_untouched() }
   claim if succeeds { @change is some(change) and change.checklist.is_untouched() }
 
@@ -60,6 +68,9 @@ pub fn Table.propose(edit self, proposal: Proposal) {
     source,
     targets,
     checklist: Checklist(not targets.is_empty(), moves_constraints),
+    inserts_must_write_source: targets.is_empty()
+      and @presence(source) is :optional
+      and not omitted.has(source),
   }
 }
 
@@ -163,15 +174,16 @@ fn Change.columns_at_fault(self, fault: Fault, usage: Usage) -> List<Name> {
       @targets.keys().filter(name => usage.reads.has(name))
     :skips_new if @checklist.is_done(:write_both) and @is_writer(usage) =>
       @targets.keys().filter(name => not usage.writes.has(name))
-    :skips_old if not @checklist.has_begun(:stop_writes) and @writes_only_new(usage) => [@source]
+    :skips_old if not @checklist.has_begun(:stop_writes) and @leaves_old_behind(usage) => [@source]
     :reads_old if @checklist.is_done(:move_reads) and usage.reads.has(@source) => [@source]
     :writes_old if @checklist.is_done(:stop_writes) and usage.writes.has(@source) => [@source]
     else => []
   }
 }
 
-fn Change.writes_only_new(self, usage: Usage) -> Bool {
-  @writes_new(usage) and not usage.writes.has(@source)
+fn Change.leaves_old_behind(self, usage: Usage) -> Bool {
+  should_write_it = @writes_new(usage) or (usage.inserts and @inserts_must_write_source)
+  should_write_it and not usage.writes.has(@source)
 }
 
 fn Change.writes_new(self, usage: Usage) -> Bool {
