@@ -247,12 +247,12 @@ test "inserts that all wrote an optional column keep doing so until its drop is 
 }
 
 test "a drop doesn't ask inserts to write a column that some already left out" {
-  _ = state_after([
+  var state = state_after([
     "TABLE t id! note",
     "VERSION v1 WRITES t.id",
     "VERSION v2 FROM v1",
     "START v1",
     "PROPOSE t DROP note",
-    "START v2",
   ])
+  expect send(edit state, "START v2") == "OK v2 is running"
 }
