@@ -1,5 +1,6 @@
 // The stages of a change, and how far it has got. Only `make` can move a checklist.
 import server/store
+import ./transitions
 
 // In order. A change skips those that it has no work for.
 pub type Stage = add | write_both | fill | move_reads | constraints | stop_writes | remove
@@ -147,6 +148,9 @@ pub fn Checklist.make(edit self, move: Move, stage: Stage) -> Bool {
   }
 
   claim @adds_columns == old @adds_columns and @moves_constraints == old @moves_constraints
+
+  claim result == transitions.is_in_turn(old self, move, stage)
+  claim if result { transitions.is_just_after(self, move, stage) }
 
   // The moves that the console suggests are in turn.
   claim if old @phase is not :finished and move == old @forward_move() and stage == old @current {

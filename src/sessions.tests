@@ -1,4 +1,5 @@
 // Helpers that drive the console as talk.stet does, but without a network or a disk.
+import server/saved_state
 import ./console
 import ./protocol
 import ./reply
@@ -14,8 +15,16 @@ pub const shop = [
 pub fn send(edit state: State, line: Str) -> Text {
   var draft = copy state
   text = respond(edit draft, line) catch refusal { return reply.refused(refusal).trim_end() }
+  if broken_rule(state, draft) is some(rule) { panic("{line} broke the rule that {rule}") }
   state = draft
   text.trim_end()
+}
+
+// The rule for which the store would refuse to save a draft, if any.
+pub fn broken_rule(before: State, after: State) -> Text? {
+  var tx = saved_state.fake_tx("", Moment.epoch())
+  saved_state.run_rules(before, after, edit tx)
+  tx.broken_rule.map(failure => "{failure.text()}")
 }
 
 fn respond(edit state: State, line: Str) -> Text {

@@ -5,6 +5,7 @@ import ./names { Name, VersionName }
 import ./problems { Fault }
 import ./refusal { Refusal }
 import ./tables { Columns, Table }
+import ./transitions
 import ./versions { Mention, Version }
 import ./wording
 
@@ -33,6 +34,11 @@ pub State is saved_state.Stored {
   fn rules(before: State, after: State, edit tx: saved_state.Tx) {
     tables_fit = after.tables.all_changes(before.tables, (name, _, _) => after.suits_running(name))
     tx.guard_rule("a table changes only in ways that suit the running versions", tables_fit)
+
+    moves_in_turn =
+      after.tables.all_changes(before.tables, (_, was, now) => transitions.is_allowed(was, now))
+    kept_moves_in_turn = tx.keeps_rule("a checklist changes only by a move in turn", moves_in_turn)
+    proved require kept_moves_in_turn
 
     versions_fit = after.versions.all_changes(before.versions, (_, _, version) => {
       if version is some(now) and now.status is :running { after.can_run(now) } else { true }

@@ -1,5 +1,5 @@
 // These tests break each of the store's rules on purpose, which the commands never do.
-import ./sessions { state_after }
+import ./sessions { broken_rule, renamed_through, send_all, state_after }
 
 fn is_allowed(make_edit: fn(edit State)) -> Bool {
   before = state_after([
@@ -8,11 +8,15 @@ fn is_allowed(make_edit: fn(edit State)) -> Bool {
     "START v1",
     "VERSION v2 READS t.c",
     "PROPOSE t DROP b",
+    "WITHDRAW t",
   ])
-  var after = copy before, tx = saved_state.fake_tx("", Moment.epoch())
+  rule_broken_by(before, make_edit) is none
+}
+
+fn rule_broken_by(before: State, make_edit: fn(edit State)) -> Text? {
+  var after = copy before
   make_edit(edit after)
-  saved_state.run_rules(before, after, edit tx)
-  tx.broken_rule is none
+  broken_rule(before, after)
 }
 
 test "a table can't be saved without a column that a running version uses" {
@@ -30,4 +34,78 @@ test "a version that doesn't fit can't be saved as running" {
 test "history can only grow" {
   expect is_allowed(state => state.record("t", Moment.epoch(), "WITHDRAW"))
   expect not is_allowed(state => state.history.remove(("t", 1)))
+}
+
+// ## Checklists
+
+const in_turn = "a checklist changes only by a move in turn"
+
+// A table with no versions, so that only the rule on checklists can object to an edit.
+fn table_after(lines: [Str]) -> Table {
+  var state = state_after(["TABLE t a! b"])
+  send_all(edit state, lines)
+  state.tables.get("t") else panic("t is described")
+}
+
+fn rule_broken_by_swap(was: Table, now: Table?) -> Text? {
+  var before = State()
+  before.tables.put("t", was)
+  rule_broken_by(before, state => {
+    if now is some(table) { state.tables.put("t", table) } else { state.tables.remove("t") }
+  })
+}
+
+const drop = [
+  "PROPOSE t DROP b",
+  "APPROVE t move_reads",
+  "DONE t move_reads",
+  "APPROVE t stop_writes",
+  "CONFIRM t stop_writes",
+  "DONE t stop_writes",
+  "APPROVE t remove",
+  "CONFIRM t remove",
+  "DONE t remove",
+]
+
+test "a change under way can't be wiped, replaced or finished early" {
+  was = table_after(drop[..each(2..drop.size - 1)])
+  for now in [none, some(table_after([])), table_after(["PROPOSE t DROP a"]), was.after_change()] {
+    expect rule_broken_by_swap(was, now) == in_turn
+  }
+}
+
+test "a checklist can't skip a move, or jump back" {
+  for from in 1..drop.size {
+    for to in 1..=drop.size {
+      rule = rule_broken_by_swap(table_after(drop[..from]), table_after(drop[..to]))
+      expect rule == if to == from or to == from + 1 { none } else { some(in_turn) }
+    }
+  }
+}
+
+test "a move can't alter the plan or the columns" {
+  was = table_after(["PROPOSE t SPLIT a c! d"])
+  now = table_after(
+    each(
+      ["TABLE t a! b", "PROPOSE t SPLIT b c! d", "APPROVE t add"],
+      ["TABLE t a! b", "PROPOSE t SPLIT a c d!", "APPROVE t add"],
+      ["TABLE t a! b!", "PROPOSE t SPLIT a c! d", "APPROVE t add"],
+    )
+  )
+  expect rule_broken_by_swap(was, now) == in_turn
+}
+
+test "the last move leaves just the columns that were planned" {
+  was = renamed_through("CONFIRM users remove").table("users")
+  expect rule_broken_by_swap(was, table_after(["TABLE t id! email full_name!"])) is none
+
+  columns = each(
+    "id! email full_name",
+    "id email full_name!",
+    "id! full_name!",
+    "id! email",
+    "id! name! email full_name!",
+    "id! email full_name! more",
+  )
+  expect rule_broken_by_swap(was, table_after(["TABLE t {columns}"])) == in_turn
 }

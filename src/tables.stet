@@ -6,6 +6,7 @@ import ./checklist { Checklist, Move, Stage }
 import ./names { Name }
 import ./problems { Fault, Problem }
 import ./refusal { Refusal }
+import ./transitions
 import ./versions { Usage }
 
 pub const max_columns = 1_600
@@ -107,6 +108,8 @@ pub fn Table.make(edit self, move: Move, stage: Stage) -> Bool {
     }
   }
 
+  claim result == (old @change is some(was) and transitions.is_in_turn(was.checklist, move, stage))
+  claim if result { transitions.is_move(old self, self, move, stage) }
   claim if old @change is some(was) and was.checklist.backward_move() == (move, stage) { result }
 
   edit change = @change else return false
@@ -117,6 +120,13 @@ pub fn Table.make(edit self, move: Move, stage: Stage) -> Bool {
 
 // The table as its change will leave it.
 pub fn Table.after_change(self) -> Table {
+  claim result.change is none
+  claim if @change is some(change) {
+    every name: Name {
+      result.columns.get(name) == transitions.outcome(@columns, change, name)
+    }
+  }
+
   change = @change else return self
   var columns = @columns.filter((name, _) => name != change.source)
   for name, presence in change.targets { columns[name] = presence }
