@@ -46,6 +46,13 @@ pub State is saved_state.Stored {
 
     tx.guard_rule("a version starts only if it fits every table", versions_fit)
 
+    only_stops = after.versions.all_changes(before.versions, (_, was, now) => {
+      transitions.keeps_running_version(was, now)
+    })
+
+    kept_only_stops = tx.keeps_rule("a running version isn't altered or forgotten", only_stops)
+    proved require kept_only_stops
+
     history_is_fixed = after.history.all_old_rows(before.history, _ => false)
     tx.guard_rule("history is never changed or removed", history_is_fixed)
 

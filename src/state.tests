@@ -31,6 +31,17 @@ test "a version that doesn't fit can't be saved as running" {
   })
 }
 
+test "a running version can stop, but can't be altered or forgotten" {
+  expect is_allowed(state => state.stop("v1"))
+  expect not is_allowed(state => state.versions.remove("v1"))
+  expect not is_allowed(state => {
+    _ = state.versions.update("v1", version => { version.status = :described })
+  })
+
+  status = each(versions.Status.running, :stopped)
+  expect not is_allowed(state => state.versions.put("v1", Version { status }))
+}
+
 test "history can only grow" {
   expect is_allowed(state => state.record("t", Moment.epoch(), "WITHDRAW"))
   expect not is_allowed(state => state.history.remove(("t", 1)))

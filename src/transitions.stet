@@ -1,9 +1,10 @@
-// The ways in which a saved table may change. The store refuses any other (see State.rules), and
-// the commands are proved to keep to them. This is written apart from the code that makes the
-// moves, so that one slip can't change both.
+// The ways in which a saved table or version may change. The store refuses any other (see
+// State.rules), and the commands are proved to keep to them. This is written apart from the code
+// that makes the moves, so that one slip can't change both.
 import ./checklist { Checklist, Move, Phase, Stage }
 import ./names { Name }
 import ./tables { Change, Columns, Presence, Table }
+import ./versions { Version }
 
 // ## A checklist
 
@@ -99,4 +100,13 @@ fn is_outcome(before: Columns, change: Change, after: Columns) -> Bool {
 pub fn outcome(before: Columns, change: Change, name: Name) -> Presence? {
   if change.targets.has(name) { return change.targets.get(name) }
   if name == change.source { none } else { before.get(name) }
+}
+
+// ## A version
+
+// A running version protects the columns in its description, so all that it can do is stop.
+pub fn keeps_running_version(before: Version?, after: Version?) -> Bool {
+  was = before else return true
+  if was.status is not :running { return true }
+  after is some(now) and now.status is :running | :stopped and now.usages == was.usages
 }
