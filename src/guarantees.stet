@@ -26,6 +26,22 @@ pub proof fn only_known_columns_are_used(table: Table, usage: Usage, column: Nam
   claim table.columns.has(column) or (table.change is some(change) and change.targets.has(column))
 }
 
+// **Inserts.** An insert writes every column that may be NOT NULL. The old one may be until its
+// constraints stage is done, and a new one from when that stage begins.
+pub proof fn inserts_write_required_columns(table: Table, usage: Usage, column: Name) {
+  require table.fits(usage), usage.inserts
+  claim if table.columns.get(column) == :required and not usage.writes.has(column) {
+    table.change is some(change)
+      and column == change.source
+      and change.checklist.is_done(:constraints)
+      and not change.checklist.can_roll_back()
+  }
+
+  claim if table.change is some(change) and change.checklist.has_begun(:constraints) {
+    if change.targets.has(column) { usage.writes.has(column) }
+  }
+}
+
 // **Reads.** Nothing reads a new column until the old rows are filled.
 pub proof fn reads_wait_for_the_fill(table: Table, change: Change, usage: Usage, column: Name) {
   require table.change is some(open) and identical(open, change), table.fits(usage)

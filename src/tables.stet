@@ -49,6 +49,11 @@ pub fn Table.open_change(self) -> Change {
 pub fn Table.propose(edit self, proposal: Proposal, omitted: Set<Name>) {
   claim if succeeds and old @change is some(earlier) { earlier.checklist.is_untouched() }
   claim if succeeds { @change is some(change) and change.checklist.is_untouched() }
+  claim if succeeds {
+    @change is some(change) and is_plan_for(proposal, @columns, change)
+  }
+
+  claim identical(@columns, old @columns)
 
   @check_untouched()
   (source, targets) = match proposal {
@@ -73,6 +78,24 @@ pub fn Table.propose(edit self, proposal: Proposal, omitted: Set<Name>) {
       and @presence(source) is :optional
       and not omitted.has(source),
   }
+}
+
+// The change is the one that was proposed, and has a stage for each NOT NULL that has to move.
+pub spec fn is_plan_for(proposal: Proposal, columns: Columns, change: Change) -> Bool {
+  is_as_proposed = match proposal {
+    :rename(from, to) => change.source == from and every name: Name {
+      change.targets.get(name) == if name == to { columns.get(from) } else { none }
+    }
+    :split(from, parts) => change.source == from and change.targets == parts
+    :drop(from) => change.source == from and change.targets.is_empty()
+  }
+
+  moves_not_null = columns.get(change.source) == :required
+    or any _, presence in change.targets { presence is :required }
+  is_as_proposed
+    and columns.has(change.source)
+    and every name, _ in change.targets { not columns.has(name) }
+    and change.checklist.has(:constraints) == moves_not_null
 }
 
 pub fn check_width(column_count: Int) {
