@@ -246,6 +246,20 @@ test "inserts that all wrote an optional column keep doing so until its drop is 
   send_all(edit state, ["CONFIRM t stop_writes", "START v2"])
 }
 
+test "only the running versions' inserts decide what a drop asks of later ones" {
+  var state = state_after([
+    "TABLE t id! note",
+    "TABLE u id",
+    "VERSION stopped WRITES t.id",
+    "VERSION updater UPDATES t.id WRITES u.id",
+    "START stopped",
+    "STOP stopped",
+    "START updater",
+    "PROPOSE t DROP note",
+  ])
+  expect status(edit state, "START stopped") == "ERR breaks: stopped can't start now"
+}
+
 test "a drop doesn't ask inserts to write a column that some already left out" {
   var state = state_after([
     "TABLE t id! note",

@@ -77,8 +77,7 @@ pub fn run(edit state: State, command: Command, now: Moment) -> Text {
       reply.ok("{name} is forgotten")
     }
     :propose(name, proposal) => {
-      omitted = state.omitted_by_inserts(name)
-      table = state.edit_table(name, draft => draft.propose(proposal, omitted))
+      table = state.propose(name, proposal)
       state.record(name, now, "PROPOSE {plans.title(name, table.open_change())}")
       show_checklist(state, name, table, plans.rehearsal(state, name, table))
     }

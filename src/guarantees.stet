@@ -68,7 +68,8 @@ pub proof fn writers_keep_the_fill_true(
 }
 
 // **Rollback.** While it's on offer, whatever writes a new column writes the old one too, and so
-// does every insert if the old one was required.
+// does every insert if the old one was required. So does every insert in the drop of a column that
+// all running inserts wrote when it was proposed (see State.propose).
 pub proof fn the_old_column_is_kept_up(table: Table, change: Change, usage: Usage, column: Name) {
   require table.change is some(open) and identical(open, change), table.fits(usage)
   require change.checklist.can_roll_back()
@@ -80,4 +81,6 @@ pub proof fn the_old_column_is_kept_up(table: Table, change: Change, usage: Usag
   claim if usage.inserts and table.columns.get(change.source) == :required {
     usage.writes.has(change.source)
   }
+
+  claim if usage.inserts and change.inserts_must_write_source { usage.writes.has(change.source) }
 }

@@ -4,7 +4,7 @@ import server/store
 import ./names { Name, VersionName }
 import ./problems { Fault }
 import ./refusal { Refusal }
-import ./tables { Columns, Table }
+import ./tables { Columns, Proposal, Table }
 import ./transitions
 import ./versions { Mention, Version }
 import ./wording
@@ -163,17 +163,46 @@ fn State.check_no_change(self, name: Name) {
   }
 }
 
-// The table's columns that some running version leaves out when it inserts a row.
-pub fn State.omitted_by_inserts(self, name: Name) -> Set<Name> {
-  columns = @table(name).columns.keys()
-  var omitted = Set<Name>()
+// Returns the table with its new change.
+pub fn State.propose(edit self, name: Name, proposal: Proposal) -> Table {
+  // In the drop of an optional column, inserts are held to writing it just if they all did so far.
+  claim if succeeds {
+    @tables.row(name) is some(table)
+      and table.change is some(change)
+      and change.inserts_must_write_source
+        == (change.targets.is_empty()
+          and table.columns.get(change.source) == :optional
+          and (old self).do_all_inserts_write(name, change.source))
+  }
+
+  is_omitted = @is_omitted_by_inserts(name, proposal.source())
+  @edit_table(name, draft => draft.propose(proposal, is_omitted))
+}
+
+pub spec fn State.do_all_inserts_write(self, name: Name, column: Name) -> Bool {
+  every version_name: VersionName {
+    if @versions.row(version_name) is some(version)
+        and version.status is :running
+        and version.usages.get(name) is some(usage)
+        and usage.inserts {
+      usage.writes.has(column)
+    }
+  }
+}
+
+// Whether some running version leaves the column out when it inserts a row.
+fn State.is_omitted_by_inserts(self, name: Name, column: Name) -> Bool {
+  claim result == not @do_all_inserts_write(name, column)
+
   for row in @versions.all() {
-    if row.read(version => version.running_usage(name)) is some(usage) and usage.inserts {
-      omitted.extend(columns.filter(column => not usage.writes.has(column)))
+    if row.read(version => version.running_usage(name)) is some(usage)
+        and usage.inserts
+        and not usage.writes.has(column) {
+      return true
     }
   }
 
-  omitted
+  false
 }
 
 // Keeps an edit only if it suits the running versions, and returns the edited table.

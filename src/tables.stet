@@ -20,6 +20,12 @@ pub type Proposal =
   | split(source: Name, targets: Columns)
   | drop(source: Name)
 
+pub fn Proposal.source(self) -> Name {
+  match self {
+    :rename(source, _) | :split(source, _) | :drop(source) => source
+  }
+}
+
 // Every change replaces one old column, its source, with any number of new ones.
 pub data Change {
   source: Name,
@@ -44,9 +50,9 @@ pub fn Table.open_change(self) -> Change {
   @change else fail Refusal(:missing, "no change is proposed for that table")
 }
 
-// This replaces any earlier proposal that has no stage begun. `omitted` is the columns that some
-// running version leaves out when it inserts.
-pub fn Table.propose(edit self, proposal: Proposal, omitted: Set<Name>) {
+// This replaces any earlier proposal that has no stage begun. `is_omitted` says that some running
+// version leaves the old column out when it inserts.
+pub fn Table.propose(edit self, proposal: Proposal, is_omitted: Bool) {
   claim if succeeds and old @change is some(earlier) { earlier.checklist.is_untouched() }
   claim if succeeds { @change is some(change) and change.checklist.is_untouched() }
   claim if succeeds {
@@ -76,7 +82,7 @@ pub fn Table.propose(edit self, proposal: Proposal, omitted: Set<Name>) {
     checklist: Checklist(not targets.is_empty(), moves_constraints),
     inserts_must_write_source: targets.is_empty()
       and @presence(source) is :optional
-      and not omitted.has(source),
+      and not is_omitted,
   }
 }
 
