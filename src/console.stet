@@ -1,5 +1,7 @@
 // Carries out each request, and returns its reply. Nothing here waits. A command edits a draft of
 // the State, which is discarded if the command is refused.
+part commands
+
 import ./checklist { Move, Stage }
 import ./names { Name, VersionName }
 import ./plans
@@ -8,6 +10,8 @@ import ./refusal { Refusal }
 import ./reply
 import ./state { State }
 import ./tables { Table }
+import ./transitions
+import ./versions { Version }
 import ./wording
 
 const history_page_size = 100
@@ -51,6 +55,18 @@ fn readiness(state: State, name: VersionName) -> Str {
 }
 
 pub fn run(edit state: State, command: Command, now: Moment) -> Text {
+  claim if succeeds {
+    every name: Name {
+      is_table_after(command, name, (old state).tables.row(name), state.tables.row(name))
+    }
+  }
+
+  claim if succeeds {
+    every name: VersionName {
+      is_version_after(command, name, (old state).versions.row(name), state.versions.row(name))
+    }
+  }
+
   match command {
     :describe_table(name, columns) => {
       state.describe_table(name, columns)

@@ -1,0 +1,44 @@
+// What each command does to the saved tables and versions, for the claims on `run`.
+part of console
+
+// A command changes only the table that it names, and only in the way that it says.
+spec fn is_table_after(command: Command, name: Name, before: Table?, after: Table?) -> Bool {
+  match command {
+    :describe_table(named, columns) if named == name => before?.change is none
+      and after is some(now)
+      and now.change is none
+      and now.columns == columns
+    :forget_table(named) if named == name => before?.change is none and after is none
+    :propose(named, proposal) if named == name => before is some(was)
+      and after is some(now)
+      and transitions.is_replanned(was, now)
+      and now.change is some(change)
+      and tables.is_plan_for(proposal, was.columns, change)
+    :withdraw(named) if named == name => before is some(was)
+      and after is some(now)
+      and transitions.is_replanned(was, now)
+      and now.change is none
+    :make(named, move, stage) if named == name =>
+      before is some(was) and after is some(now) and transitions.is_move(was, now, move, stage)
+    else => identical(before, after)
+  }
+}
+
+// Only START sets a version running, and only STOP ends that.
+spec fn is_version_after(
+  command: Command,
+  name: VersionName,
+  before: Version?,
+  after: Version?,
+) -> Bool {
+  match command {
+    :describe_version(named, _, _) if named == name =>
+      before?.status != :running and after?.status == :described
+    :forget_version(named) if named == name => before?.status != :running and after is none
+    :start(named) if named == name =>
+      before is some(was) and identical(after, some(Version { ..was, status: :running }))
+    :stop(named) if named == name =>
+      before is some(was) and identical(after, some(Version { ..was, status: :stopped }))
+    else => identical(before, after)
+  }
+}
