@@ -11,6 +11,9 @@ import server/saved_state
 import ./state { database }
 import ./talk
 
+// Nothing changes what's saved but a line that a client sends.
+claim never uses saved_state.Database.change except [talk.respond]
+
 data Options is cli.Cli {
   port: net.Port,   // where to listen, on this machine only
   data: cli.File?,  // the folder for what the console records (data by default)

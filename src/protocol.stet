@@ -67,6 +67,15 @@ pub const syntaxes: List<Syntax> = [
 ]
 
 pub fn parse(line: [u8]) -> Request {
+  // No line is taken for a move, such as a confirmation, unless it spells out just that move.
+  claim if succeeds and result is :command(:make(name, move, stage)) {
+    line.utf8() is some(text)
+      and text.words().list() is [first, second, third]
+      and first.lower_ascii() == move.name
+      and second == name
+      and third.lower_ascii() == stage.name
+  }
+
   words = (line.utf8() else fail unknown_command()).words().list()
   keyword = (words.first() else fail unknown_command()).upper_ascii()
   match (keyword[..], words[1..]) {

@@ -4,11 +4,12 @@ import net
 import tasks
 import server/listener
 import server/rules
+import server/saved_state
 import ./console
 import ./protocol
 import ./refusal { Refusal }
 import ./reply
-import ./state { database }
+import ./state { State, database }
 
 // This holds the widest table, with the longest names.
 const max_line_size = 128 << 10
@@ -38,6 +39,13 @@ pub fn handle_connection(edit connection: listener.Connection) {
 type Response = more(Text) | last(Text)
 
 fn respond(line: [u8]) -> Response {
+  // The command that's carried out is the one that was typed.
+  claim before console.run(_, command, _) {
+    any protocol.parse(parsed) returned request {
+      parsed == line and request is :command(typed) and identical(typed, command)
+    }
+  }
+
   carry_out(protocol.parse(line)) catch e {
     match e {
       // The client may be speaking another protocol, so its later lines mustn't run as commands.
@@ -53,6 +61,13 @@ fn respond(line: [u8]) -> Response {
 }
 
 fn carry_out(request: protocol.Request) -> Response {
+  // A command's reply is the one from a change that the store has saved.
+  claim if succeeds and request is :command(_) {
+    any saved_state.Database<State>.change<Text>(_, _) returned saved {
+      result is :more(text) and text == saved
+    }
+  }
+
   match request {
     :query(query) => :more(console.answer(database.state(), query))
     :command(command) => :more(
