@@ -84,3 +84,64 @@ pub proof fn the_old_column_is_kept_up(table: Table, change: Change, usage: Usag
 
   claim if usage.inserts and change.inserts_must_write_source { usage.writes.has(change.source) }
 }
+
+// ## What's let through
+// A console that refused everything would keep all of the above.
+
+// A version fits exactly when it keeps to README.md's table of stages in each column.
+pub proof fn sound_versions_fit(table: Table, usage: Usage) {
+  claim if table.fits(usage) {
+    every column: Name { is_sound(table, usage, column) }
+  }
+
+  claim if every column: Name { is_sound(table, usage, column) } { table.fits(usage) }
+}
+
+spec fn is_sound(table: Table, usage: Usage, column: Name) -> Bool {
+  reads = usage.reads.has(column)
+  writes = usage.writes.has(column)
+  exists = table.columns.has(column) or (table.change is some(open) and open.targets.has(column))
+  is_required = usage.inserts and table.columns.get(column) == :required
+  if (reads or writes) and not exists { return false }
+
+  change = table.change else return writes or not is_required
+  checklist = change.checklist
+  writes_new = any name, _ in change.targets { usage.writes.has(name) }
+  is_writer = usage.inserts or writes_new or usage.writes.has(change.source)
+  is_old_needed = is_required or writes_new or (usage.inserts and change.inserts_must_write_source)
+
+  suits_new = (not reads or checklist.has_begun(:move_reads))
+    and if writes {
+      checklist.has_begun(:write_both)
+    } else {
+      not (is_writer and checklist.is_done(:write_both))
+    }
+
+  suits_old = not (reads and checklist.is_done(:move_reads))
+    and if writes {
+      not checklist.is_done(:stop_writes)
+    } else {
+      not is_old_needed or checklist.has_begun(:stop_writes)
+    }
+
+  (suits_new or not change.targets.has(column))
+    and if column == change.source { suits_old } else { writes or not is_required }
+}
+
+// No running version holds up a move, except by what the move says has ended. So an UNDO is never
+// refused on a version's account, and nor is the last move, which leaves the new columns.
+pub proof fn only_deploys_wait_for_versions(
+  before: Table,
+  after: Table,
+  move: Move,
+  stage: Stage,
+  usage: Usage,
+) {
+  require transitions.is_move(before, after, move, stage), before.fits(usage)
+  claim if not after.fits(usage) {
+    move is :done | :undone and stage is :write_both | :move_reads | :stop_writes
+  }
+
+  sound_versions_fit(before, usage)
+  sound_versions_fit(after, usage)
+}

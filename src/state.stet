@@ -85,7 +85,7 @@ spec fn State.is_table_safe(self, name: Name) -> Bool {
 pub proof fn new_state_is_safe() { claim State {}.is_safe() }
 
 fn State.suits_running(self, name: Name) -> Bool {
-  claim if result { @is_table_safe(name) }
+  claim result == @is_table_safe(name)
 
   table = @table_or_empty(name)
   for row in @versions.all() {
@@ -257,6 +257,13 @@ pub fn State.forget_version(edit self, name: VersionName) {
 }
 
 pub fn State.start(edit self, name: VersionName) {
+  claim succeeds
+    == ((old self).versions.row(name) is some(version)
+      and version.status is not :running
+      and every table_name, usage in version.usages {
+        (old self).table_or_empty(table_name).fits(usage)
+      })
+
   @check_not_running(name)
   version = @version(name)
   if not @can_run(version) {
