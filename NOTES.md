@@ -42,6 +42,9 @@ SPEC.md is a short brief, so these are decisions that the owner may want to chan
   `constraints` stage has let it be NULL.
 - A warning waits for its `CONFIRM` across connections and restarts. An `UNDO` cancels it.
 - `APPROVE` on a stage that's being undone turns it forward again.
+- A stopped version's line in a checklist names the first move that lets it start: going back, then
+  `WITHDRAW`, and only then going forward. Running versions may have to stop on the way. "Can't start
+  again" means at no point of this change, though describing the table again may let it.
 - History is kept for good, even for a forgotten table. It doesn't record warnings, starts or stops.
 - A problem names up to 20 columns, and counts the rest.
 - The limits are 1,000 tables, 1,600 columns in a table (old and new together), 200 versions, 10,000

@@ -89,7 +89,7 @@ fn reach_of_rollback(name: Name, checklist: Checklist) -> Text {
   "all the way, starting with {command(move, name, stage)}"
 }
 
-// Says how far to roll back before each stopped version of the table can start again.
+// Says which move has to be made before each stopped version of the table can start again.
 pub fn ways_back(state: State, name: Name, table: Table) -> List<Text> {
   var lines = List<Text>()
   for row in state.versions.all() {
@@ -108,7 +108,8 @@ pub fn ways_back(state: State, name: Name, table: Table) -> List<Text> {
   lines
 }
 
-// Plays the change backward on a copy, until the version fits.
+// Plays the change on a copy until the version fits: backward if that will do, and else forward, as
+// a version that a rollback has shut out needs.
 fn way_back(name: Name, table: Table, usage: Usage) -> Text {
   if table.fits(usage) { return "can start again now" }
 
@@ -116,6 +117,20 @@ fn way_back(name: Name, table: Table, usage: Usage) -> Text {
   while earlier.change?.checklist.backward_move() is some((move, stage)) {
     if not earlier.make(move, stage) { panic("the backward move is always in turn") }
     if earlier.fits(usage) { return "can start again after {command(move, name, stage)}" }
+  }
+
+  // Merely proposing a drop shuts out the versions that insert rows without the column.
+  if earlier.change is some(change)
+      and change.checklist.is_untouched()
+      and Table(earlier.columns).fits(usage) {
+    return "can start again after WITHDRAW {name}"
+  }
+
+  var later = copy table
+  while later.change is some(change) {
+    (move, stage) = (change.checklist.forward_move(), change.checklist.current)
+    if not later.make(move, stage) { panic("the forward move is always in turn") }
+    if later.fits(usage) { return "can start again after {command(move, name, stage)}" }
   }
 
   "can't start again"

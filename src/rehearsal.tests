@@ -2,7 +2,7 @@
 // approves. That database knows nothing of the console's rules, only what reads and writes do to
 // it.
 import random
-import ./sessions { send, send_all, state_after }
+import ./sessions { back_label, hint, next_label, send, send_all, state_after }
 import ./state { State }
 
 type Column = name | first | last
@@ -105,15 +105,6 @@ fn App.description(self) -> Text {
   "READS t.id{reads} {if @inserts { "WRITES" } else { "UPDATES" }} t.id{writes}"
 }
 
-// Returns what follows `label` in the checklist, up to the end of its line.
-fn hint(edit state: State, label: Str) -> Text? {
-  checklist = send(edit state, "CHECKLIST t")
-  (try checklist.cut_text(label).1).cut('\n').0
-}
-
-const next = "Next: "
-const back = "Rollback: all the way, starting with "
-
 fn type_move(edit state: State, edit database: Database, line: Str) -> Text {
   reply = send(edit state, line)
   if reply.starts_with("OK") and line.words().list() is [move, _, stage] {
@@ -126,10 +117,12 @@ fn type_move(edit state: State, edit database: Database, line: Str) -> Text {
 fn take_step(edit state: State, edit database: Database, edit rng: random.Rng) {
   name = "v{rng.below(3)}"
   match rng.below(12) {
-    0..=2 => if hint(edit state, next) is some(line) {
+    0..=2 => if hint(edit state, "t", next_label) is some(line) {
       _ = type_move(edit state, edit database, line)
     }
-    3 => if hint(edit state, back) is some(line) { _ = type_move(edit state, edit database, line) }
+    3 => if hint(edit state, "t", back_label) is some(line) {
+      _ = type_move(edit state, edit database, line)
+    }
     4 => {
       move = ["APPROVE", "CONFIRM", "DONE", "UNDO", "UNDONE"][rng.below(5)]
       stages = ["add", "write_both", "fill", "move_reads", "constraints", "stop_writes", "remove"]
@@ -174,7 +167,7 @@ test "whatever she types, no version breaks or reads a stale value, and a promis
 
   // Following the console's own hints leads back to the start, or else on to the end.
   can_go_back = not database.confirmed.has("stop_writes")
-  while hint(edit state, if can_go_back { back } else { next }) is some(line) {
+  while hint(edit state, "t", if can_go_back { back_label } else { next_label }) is some(line) {
     expect not type_move(edit state, edit database, line).starts_with("ERR")
   }
 
