@@ -1,11 +1,9 @@
-// An erratic engineer types commands at random, and does to a pretend database whatever the console
-// approves. That database knows nothing of the console's rules, only what reads and writes do to
-// it.
+// An erratic engineer types commands at random in the course of one change, and does to a pretend
+// database whatever the console approves.
 import random
+import ./pretend { App, Column, Database }
 import ./sessions { back_label, hint, next_label, send, send_all, state_after }
 import ./state { State }
-
-type Column = name | first | last
 
 table Kind | proposal: Str            | new_columns: Size {
   rename   | "RENAME name first"      | 1
@@ -13,80 +11,17 @@ table Kind | proposal: Str            | new_columns: Size {
   drop     | "DROP name"              | 0
 }
 
-data App { reads: List<Column>, writes: List<Column>, inserts: Bool }
+fn Kind.columns(self) -> List<Column> { copy Column.all[..=@new_columns] }
 
-type Database {
-  new_columns: List<Column>,
-  was_required: Set<Column>,
-  will_be_required: Set<Column>,
-  existing: Set<Column> = Set.of([Column.name]),
-  not_null: Set<Column>,
-  current: Set<Column> = Set.of([Column.name]),  // No write has left these behind.
-  filled: Set<Column> = Set.of([Column.name]),
-  running: Map<Text, App> = Map(),
-  confirmed: Set<Text> = Set(),
-  is_finished: Bool = false,
-}
+fn proposed(kind: Kind, is_required: Bool) -> Database {
+  var database = Database {
+    existing: Set.of([Column.name]),
+    not_null: Set.of([Column.name].filter(_ => is_required)),
+  }
 
-fn Database.new(kind: Kind, is_required: Bool) -> Database {
-  was_required = Set.of([Column.name].filter(_ => is_required))
   gets_required = kind is :split or (kind is :rename and is_required)
-  Database {
-    new_columns: copy Column.all[1..=kind.new_columns],
-    was_required,
-    will_be_required: Set.of([Column.first].filter(_ => gets_required)),
-    not_null: was_required,
-  }
-}
-
-// Whatever can do harm happens as soon as it's approved, and whatever helps only when it's done.
-fn Database.follow(edit self, move: Str, stage: Str) {
-  if move == "CONFIRM" { @confirmed.add(stage) }
-
-  match (move, stage) {
-    ("DONE", "add") => @existing.extend(@new_columns)
-    ("UNDO", "add") => {
-      @existing.retain(column => column is :name)
-      @current.retain(column => column is :name)
-    }
-    ("APPROVE", "fill") if @current.has(:name) => @current.extend(@new_columns)
-    ("DONE", "fill") => @filled.extend(@new_columns)
-    ("UNDO", "fill") => @filled.retain(column => column is :name)
-    ("APPROVE" | "UNDO", "constraints") => @not_null = @was_required.union(@will_be_required)
-    ("DONE", "constraints") => @not_null = @will_be_required
-    ("UNDONE", "constraints") => @not_null = @was_required
-    ("APPROVE" | "CONFIRM", "remove") => {
-      expect @confirmed.has("remove")
-      @existing.swap_remove(:name)
-    }
-    ("DONE", "remove") => @is_finished = true
-    else => {}
-  }
-}
-
-// Every running version writes, and then reads.
-fn Database.serve_traffic(edit self) {
-  for app in @running.values() {
-    expect @existing.has_all(Set.of(app.writes))
-    if app.inserts { expect Set.of(app.writes).has_all(@not_null) }
-
-    // After the change, each new column stands alone, and a write may leave the others as they are.
-    if @is_finished { continue }
-
-    if not app.writes.is_empty() {
-      @current.retain(column => app.writes.has(column))
-    } else if app.inserts {
-      // The old column gets its default, if it has one, and the new ones get nothing.
-      // In a drop, leaving it out is the very thing that makes it stale.
-      has_default = not @was_required.has(:name) and not @new_columns.is_empty()
-      @current.retain(column => column is :name and has_default)
-    }
-  }
-
-  for app in @running.values() {
-    reads = Set.of(app.reads)
-    expect @existing.has_all(reads) and @current.has_all(reads) and @filled.has_all(reads)
-  }
+  database.propose(:name, kind.columns()[1..], [Column.first].filter(_ => gets_required), [])
+  database
 }
 
 fn random_app(edit rng: random.Rng, columns: [Column]) -> App {
@@ -99,12 +34,6 @@ fn random_app(edit rng: random.Rng, columns: [Column]) -> App {
   app
 }
 
-fn App.description(self) -> Text {
-  reads = @reads.map(column => ",{column.name}").join("")
-  writes = @writes.map(column => ",{column.name}").join("")
-  "READS t.id{reads} {if @inserts { "WRITES" } else { "UPDATES" }} t.id{writes}"
-}
-
 fn type_move(edit state: State, edit database: Database, line: Str) -> Text {
   reply = send(edit state, line)
   if reply.starts_with("OK") and line.words().list() is [move, _, stage] {
@@ -114,7 +43,13 @@ fn type_move(edit state: State, edit database: Database, line: Str) -> Text {
   reply
 }
 
-fn take_step(edit state: State, edit database: Database, edit rng: random.Rng) {
+fn take_step(
+  edit state: State,
+  edit database: Database,
+  edit running: Map<Text, App>,
+  kind: Kind,
+  edit rng: random.Rng,
+) {
   name = "v{rng.below(3)}"
   match rng.below(12) {
     0..=2 => if hint(edit state, "t", next_label) is some(line) {
@@ -128,15 +63,13 @@ fn take_step(edit state: State, edit database: Database, edit rng: random.Rng) {
       stages = ["add", "write_both", "fill", "move_reads", "constraints", "stop_writes", "remove"]
       _ = type_move(edit state, edit database, "{move} t {stages[rng.below(7)]}")
     }
-    5..=7 => if send(edit state, "STOP {name}").starts_with("OK") {
-      database.running.swap_remove(name)
-    }
+    5..=7 => if send(edit state, "STOP {name}").starts_with("OK") { running.swap_remove(name) }
     else => {
-      app = random_app(edit rng, Column.all[..=database.new_columns.size])
-      described = send(edit state, "VERSION {name} {app.description()}")
+      app = random_app(edit rng, kind.columns())
+      described = send(edit state, "VERSION {name} {app.description("t")}")
       has_started = send(edit state, "START {name}").starts_with("OK")
       expect has_started == described.contains("can run now")
-      if has_started { database.running[name] = app }
+      if has_started { running[name] = app }
     }
   }
 }
@@ -146,7 +79,7 @@ test "whatever she types, no version breaks or reads a stale value, and a promis
   is_required: Bool,
   seed: u64,
 ) {
-  var rng = random.new(seed), database = Database(kind, is_required)
+  var rng = random.new(seed), database = proposed(kind, is_required), running = Map<Text, App>()
   var state = state_after([
     "TABLE t id! name{if is_required { "!" } else { "" }}",
     "VERSION original READS t.id,name WRITES t.id,name",
@@ -154,24 +87,19 @@ test "whatever she types, no version breaks or reads a stale value, and a promis
   ])
 
   for _ in 0..rng.below(200) {
-    take_step(edit state, edit database, edit rng)
-    database.serve_traffic()
-
-    if not database.confirmed.has("stop_writes") {
-      expect database.existing.has(:name) and database.current.has(:name)
-    }
+    take_step(edit state, edit database, edit running, kind, edit rng)
+    database.serve_traffic(running.values())
   }
 
-  for name in database.running.keys() { send_all(edit state, ["STOP {name}"]) }
-  database.running.clear()
+  for name in running.keys() { send_all(edit state, ["STOP {name}"]) }
 
   // Following the console's own hints leads back to the start, or else on to the end.
-  can_go_back = not database.confirmed.has("stop_writes")
+  can_go_back = database.can_go_back()
   while hint(edit state, "t", if can_go_back { back_label } else { next_label }) is some(line) {
     expect not type_move(edit state, edit database, line).starts_with("ERR")
   }
 
   expect send(edit state, "START original").starts_with("OK") == can_go_back
   expect database.existing
-    == if can_go_back { Set.of([Column.name]) } else { Set.of(database.new_columns) }
+    == if can_go_back { Set.of([Column.name]) } else { Set.of(kind.columns()[1..]) }
 }
