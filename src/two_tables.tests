@@ -1,0 +1,260 @@
+// An erratic engineer types every kind of command at random, on two tables and through one change
+// after another. A pretend database for each table says what the console has to accept and show.
+import random
+import ./outages { check_ways_back }
+import ./pretend { App, Column, Database }
+import ./sessions { back_label, hint, next_label, send }
+import ./state { State }
+
+const table_names: List<Text> = ["t", "u"]
+const version_names: List<Text> = ["v0", "v1", "v2", "v3"]
+
+type Status = described | running | stopped
+data Version { status: Status = :described, apps: Map<Text, App> = Map() }
+
+type World {
+  rng: random.Rng,
+  state: State = State(),
+  databases: Map<Text, Database> = Map(),
+  versions: Map<Text, Version> = Map(),
+}
+
+fn World.send(edit self, line: Str) -> Text { send(edit @state, line) }
+
+// Sends a line that has to be accepted just if it's fair.
+fn World.attempt(edit self, line: Str, is_fair: Bool) -> Bool {
+  expect (line, @send(line).starts_with("OK")) == (line, is_fair)
+  is_fair
+}
+
+fn World.one_in(edit self, count: Int) -> Bool { @rng.below(count) == 0 }
+
+fn World.any_column(edit self) -> Column { Column.all[@rng.below(Column.all.size)] }
+
+fn World.some_columns(edit self) -> List<Column> { Column.all.filter(_ => @one_in(2)) }
+
+fn World.running_apps(self, table: Str) -> List<App> {
+  @versions.values()
+    .filter(each => each.status is :running)
+    .filter_map(each => each.apps.get(table))
+}
+
+fn World.has_plan(self, table: Str) -> Bool { @databases.get(table)?.plan is not none }
+
+fn listed(columns: [Column], required: Set<Column>) -> List<Text> {
+  columns.map(column => "{column.name}{if required.has(column) { "!" } else { "" }}")
+}
+
+// ## Tables
+
+fn World.describe_table(edit self, table: Str) {
+  columns = @some_columns()
+  not_null = Set.of(columns.filter(_ => @one_in(3)))
+  database = Database { existing: Set.of(columns), not_null }
+  is_fair = not @has_plan(table) and @running_apps(table).all(app => database.accepts(app))
+  if @attempt("TABLE {table} id! {listed(columns, not_null).join(" ")}", is_fair) {
+    @databases[table] = database
+  }
+}
+
+fn World.forget_table(edit self, table: Str) {
+  is_fair = @databases.has(table) and not @has_plan(table) and @running_apps(table).is_empty()
+  if @attempt("FORGET TABLE {table}", is_fair) { @databases.swap_remove(table) }
+}
+
+fn World.propose(edit self, table: Str) {
+  var database = @databases.get(table) else {
+    _ = @attempt("PROPOSE {table} DROP name", false)
+    return
+  }
+
+  old_column = @any_column()
+  is_careless = @one_in(8)
+  parts = Column.all.filter(
+    column => (is_careless or not database.existing.has(column)) and not @one_in(3)
+  )
+  required =
+    parts.filter(_ => if parts.size == 1 { database.not_null.has(old_column) } else { @one_in(2) })
+  proposal = match parts {
+    [] => "DROP {old_column.name}"
+    [part] => "RENAME {old_column.name} {part.name}"
+    else => "SPLIT {old_column.name} {listed(parts, Set.of(required)).join(" ")}"
+  }
+
+  is_fair = not database.is_under_way()
+    and database.existing.has(old_column)
+    and not database.existing.has_any(Set.of(parts))
+  if @attempt("PROPOSE {table} {proposal}", is_fair) {
+    database.propose(old_column, parts, required, @running_apps(table))
+    @databases[table] = database
+  }
+}
+
+fn World.withdraw(edit self, table: Str) {
+  is_fair = @has_plan(table) and not @databases[table].is_under_way()
+  if @attempt("WITHDRAW {table}", is_fair) { @databases[table].plan = none }
+}
+
+// The console's own hint may be refused only because a version is running.
+fn World.follow_hint(edit self, table: Str, label: Str) -> Bool {
+  line = hint(edit @state, table, label) else return false
+  reply = @make_move(line)
+  if reply.starts_with("ERR") {
+    expect reply.starts_with("ERR breaks") and not @running_apps(table).is_empty()
+  }
+
+  true
+}
+
+fn World.make_any_move(edit self, table: Str) {
+  move = ["APPROVE", "CONFIRM", "DONE", "UNDO", "UNDONE"][@rng.below(5)]
+  stages = ["add", "write_both", "fill", "move_reads", "constraints", "stop_writes", "remove"]
+  _ = @make_move("{move} {table} {stages[@rng.below(7)]}")
+}
+
+fn World.make_move(edit self, line: Str) -> Text {
+  reply = @send(line)
+  if reply.starts_with("OK") and line.words().list() is [move, table, stage] {
+    @databases[table].follow(move, stage)
+  }
+
+  reply
+}
+
+// ## Versions
+
+// Few versions that are drawn blindly could start, so most keep to the columns that exist.
+fn World.draw_app(edit self, table: Str) -> App {
+  inserts = @one_in(2)
+  if not @one_in(5) and @databases.has(table) {
+    existing = @databases[table].existing.keys()
+    reads = existing.filter(_ => @one_in(3))
+    return App { reads, writes: existing.filter(_ => not @one_in(4)), inserts }
+  }
+
+  App { reads: @some_columns(), writes: @some_columns(), inserts }
+}
+
+fn World.describe_version(edit self, name: Str, table: Str) {
+  var version = Version {}
+  for used in table_names {
+    if used == table or @one_in(2) { version.apps[used] = @draw_app(used) }
+  }
+
+  description = version.apps.map((used, app) => app.description(used)).join(" ")
+  if @attempt("VERSION {name} {description}", not @is_running(name)) { @versions[name] = version }
+}
+
+// Describes a version as another one with a read or a write added or taken away.
+fn World.derive_version(edit self, name: Str, table: Str) {
+  base = version_names[@rng.below(version_names.size)]
+  access = ["READS", "WRITES", "UPDATES"][@rng.below(3)]
+  column = @any_column()
+  var apps = @versions.get(base)?.apps else Map()
+  edit app = apps.get(table) else return
+  edit columns = if access == "READS" { app.reads } else { app.writes }
+
+  is_removed = columns.has(column)
+  if is_removed { columns.retain(each => each != column) } else { columns.push(column) }
+  if access == "WRITES" and not is_removed { app.inserts = true }
+
+  mention = "{access} {if is_removed { "-" } else { "" }}{table}.{column.name}"
+  if @attempt("VERSION {name} FROM {base} {mention}", not @is_running(name)) {
+    @versions[name] = Version { apps }
+  }
+}
+
+fn World.is_running(self, name: Str) -> Bool { @versions.get(name)?.status == :running }
+
+fn World.start(edit self, name: Str) {
+  can_run = @send("CHECK {name}").starts_with("OK {name} can run now")
+  if @versions.get(name) is some(version) and not version.apps.any((table, _) => @has_plan(table)) {
+    expect can_run == version.apps.all(
+      (table, app) => @databases.get(table) is some(found) and found.accepts(app)
+    )
+  }
+
+  if @attempt("START {name}", can_run and not @is_running(name)) {
+    @versions[name].status = :running
+  }
+}
+
+fn World.stop(edit self, name: Str) {
+  if @attempt("STOP {name}", @is_running(name)) { @versions[name].status = :stopped }
+}
+
+fn World.forget_version(edit self, name: Str) {
+  is_fair = @versions.has(name) and not @is_running(name)
+  if @attempt("FORGET VERSION {name}", is_fair) { @versions.swap_remove(name) }
+}
+
+// ## The run
+
+fn World.take_step(edit self) {
+  table = table_names[@rng.below(table_names.size)]
+  name = version_names[@rng.below(version_names.size)]
+  match @rng.below(32) {
+    0..=9 => if not @follow_hint(table, next_label) { @propose(table) }
+    10..=11 => _ = @follow_hint(table, back_label)
+    12 => @make_any_move(table)
+    13 => @propose(table)
+    14 => @withdraw(table)
+    15..=16 => @describe_table(table)
+    17 => @forget_table(table)
+    18..=20 => {
+      @describe_version(name, table)
+      @start(name)
+    }
+    21..=23 => {
+      @derive_version(name, table)
+      @start(name)
+    }
+    24 => @start(name)
+    25 => @forget_version(name)
+    26 => if @has_plan(table) { check_ways_back(@state, table, @stopped_users(table)) }
+    else => @stop(name)
+  }
+}
+
+fn World.stopped_users(self, table: Str) -> List<Text> {
+  @versions.filter((_, each) => each.status is :stopped and each.apps.has(table)).keys().sorted()
+}
+
+fn World.check_table(edit self, table: Str) {
+  running = @running_apps(table)
+  shown = @send("TABLES {table}")
+  edit database = @databases.get(table) else {
+    expect running.is_empty() and shown.starts_with("ERR missing")
+    return
+  }
+
+  database.serve_traffic(running)
+  expect (hint(edit @state, table, next_label) is none) == (database.plan is none)
+  if not database.is_under_way() {
+    expected = listed(database.existing.keys(), database.not_null) + ["id!"]
+    expect shown.words().map(word => "{word}")[2..].sorted() == expected.sorted()
+  }
+}
+
+test "whatever she types on two tables, the console and the database agree" (seed: u64) {
+  set_time_limit(120s)
+  var world = World { rng: random.new(seed) }
+  for table in table_names { world.describe_table(table) }
+
+  for _ in 0..world.rng.below(600) {
+    world.take_step()
+    for table in table_names { world.check_table(table) }
+    expect world.send("VERSIONS").lines()[1..].map(line => "{line}")
+      == world.versions.map((name, version) => "  {name} {version.status.name}").sorted()
+  }
+
+  // Each rollback that's still on offer leads to the table as it was, and any other change can end.
+  for name in version_names { world.stop(name) }
+  for table in table_names {
+    can_go_back = world.databases.get(table)?.can_go_back() == true
+    while world.follow_hint(table, if can_go_back { back_label } else { next_label }) {}
+    if can_go_back { world.withdraw(table) }
+    expect not world.has_plan(table)
+    world.check_table(table)
+  }
+}
