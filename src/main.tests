@@ -102,3 +102,30 @@ test "whatever fails, the checklist and the history agree, and a stage that got 
     if reply.contains("wasn't recorded") { expect not is_done }
   })
 }
+
+const views = ["TABLES users", "CHECKLIST users", "VERSIONS"]
+
+// What the views show after one of the rename's lines, if nothing has failed.
+fn views_after(line: Str) -> List<Text> {
+  var state = sessions.renamed_through(line)
+  views.map(view => sessions.send(edit state, view))
+}
+
+test "whatever fails, a start, a confirmation or a last stage is kept whole or not at all" {
+  set_time_limit(120s)
+  (last, line) = each(
+    ("APPROVE users write_both", "START v2"),
+    ("APPROVE users stop_writes", "CONFIRM users stop_writes"),
+    ("CONFIRM users remove", "DONE users remove"),
+  )
+  with_server(() => {
+    rename_through(last)
+    reply = simulate(() => send("writer", line))
+
+    shown = views.map(view => send("reader", view))
+    is_kept = shown == views_after(line)
+    if not is_kept { expect shown == views_after(last) }
+    if reply.starts_with("OK") { expect is_kept }
+    if reply.contains("wasn't recorded") { expect not is_kept }
+  })
+}
