@@ -15,6 +15,23 @@ pub type Access = reads | writes | updates
 pub data Mention { access: Access, table_name: Name, column: Name, is_removed: Bool }
 
 pub fn Version.apply(edit self, mention: Mention) {
+  // A mention adds or takes away its own read or write, and no other is lost or gained.
+  claim every other: Mention {
+    is_same = other.table_name == mention.table_name
+      and other.column == mention.column
+      and (other.access is :reads) == (mention.access is :reads)
+    @has(other) == if is_same { not mention.is_removed } else { (old self).has(other) }
+  }
+
+  claim if mention.access is :writes and not mention.is_removed {
+    @usages.get(mention.table_name)?.inserts == true
+  }
+
+  // It goes on inserting in a table for as long as it writes there.
+  claim every name, was in old @usages {
+    if was.inserts and @usages.get(name) is some(now) and not now.writes.is_empty() { now.inserts }
+  }
+
   edit usage = @usages.get_or_insert(mention.table_name, Usage {})
   edit columns = if mention.access is :reads { usage.reads } else { usage.writes }
   if mention.is_removed { columns.swap_remove(mention.column) } else { columns.add(mention.column) }
