@@ -152,6 +152,13 @@ pub fn Checklist.make(edit self, move: Move, stage: Stage) -> Bool {
   claim result == transitions.is_in_turn(old self, move, stage)
   claim if result { transitions.is_just_after(self, move, stage) }
 
+  // The guarantees are worded in `has_begun` and `is_done`, so these tie them to the user's moves.
+  claim if result {
+    @has_begun(stage) == (move is not :undone and @phase is not :warned)
+  }
+
+  claim if result { @is_done(stage) == (move is :done) }
+
   // The moves that the console suggests are in turn.
   claim if old @phase is not :finished and move == old @forward_move() and stage == old @current {
     result
