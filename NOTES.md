@@ -12,7 +12,8 @@ SPEC.md is a short brief, so these are decisions that the owner may want to chan
 - **Can writes to a dropped column stop early?** A drop has no new column to compare with. If every
   running version's inserts wrote the old one when the drop was proposed, inserts have to write it
   until `stop_writes` is confirmed. But a version that just stops updating it looks like one that
-  never did, so it may start. That's the one gap in rules 3 and 4.
+  never did, so it may start. And if some running version's inserts already left the column out,
+  any later one's may too. Those are the two gaps in rules 3 and 4.
 - **Who may connect?** The brief has one engineer and no accounts, so there's no sign-in, and the
   server listens only on the loopback address.
 
@@ -23,6 +24,8 @@ SPEC.md is a short brief, so these are decisions that the owner may want to chan
 4. While the checklist says that I can roll back, I can: the old column is there and up to date.
 5. I'm never told that a version may start if it would break, or would undo a stage's work.
 6. A stage that the console said it recorded is still recorded after a crash.
+7. A change under way moves only as I tell it to, and ends with the columns that I proposed.
+8. A version counts as running, just as I described it, until I stop it.
 
 ## Other rules
 - Names are compared exactly, so `Name` isn't `name`. Keywords and stages may be in either case.

@@ -126,29 +126,61 @@ A change skips those that it has no work for.
 | `remove` the old column (one-way) | | |
 
 After a stage is done, a version that would have held it up can't start, unless you undo the stage.
+A checklist ends with a line for each stopped version, which names the move that would let it start
+again. That may be an `UNDO`, a `WITHDRAW`, or a move forward if no rollback would do.
 
 ## What's proved
 These are about the versions and stages as you describe them, and take the store's word for its rows.
-- No command saves a state in which a running version doesn't fit a table that it uses. That's also
-  checked at each save.
-- A version that fits doesn't use the old column once its removal is confirmed, or a new column
-  before it's added or while a rollback removes it.
-- A version that fits doesn't read a new column until the fill is done. From when the fill begins
-  until the change ends, one that inserts rows, or writes any of the change's columns, writes every
-  new column.
-- While rollback is open, a version that fits and writes a new column writes the old one too, and
-  the checklist always has a move back toward the start.
-- A move on a checklist ends rollback only if it confirms `stop_writes`. Each one-way stage begins
-  only by its own confirmation, after its own warning, and a stage is done only after it's approved.
-  A change that has begun can't be withdrawn or replaced by another proposal.
 
-The rest is only tested. That includes parsing, the wording of replies, the lists of what would
-break and of the versions to go back to, that safe versions are accepted, that a table with a change
-can't be described again, and that what's recorded survives crashes and races. One test types random
-commands against a pretend database, and checks that no version ever reads a stale value. That
-history is never rewritten is checked at each save.
+**What's saved.** The store also checks these at each save.
+- No command saves a state in which a running version doesn't fit a table that it uses.
+- A running version is never altered or forgotten. It can only stop.
+- Once a change has begun, its table changes only by one move that's in turn. No command wipes,
+  replaces or alters it, or skips a stage. Its last move leaves the new columns with the `!` that was
+  planned, takes away the old one, and leaves the rest as they were.
+
+**Commands.**
+- A line is taken for a move only if it spells out that move, table and stage, and the command that
+  runs is the one that was parsed. It's reported as carried out only after the store has taken it.
+- A command changes no table or version but the one that it names. A move is the one that was
+  typed, a plan is for the change that was proposed, and only `START` and `STOP` alter what's running.
+- A move ends rollback only if it confirms `stop_writes`. Each one-way stage begins only by its own
+  confirmation, after its own warning, and a stage is done only after it's approved.
+- Each column in a version's description adds or takes away just its own read or write.
+
+**A version that fits**
+- doesn't use the old column once its removal is confirmed, or a new column before it's added or
+  while a rollback removes it.
+- doesn't read a new column until the fill is done. From when the fill begins until the change ends,
+  if it inserts rows, or writes any of the change's columns, it writes every new column.
+- writes every required column when it inserts. It may leave out a required old one only after
+  rollback has ended.
+- keeps the old column up while rollback is open: it writes that if it writes a new one. In the drop
+  of an optional column, its inserts write that column if every running version's did when the drop
+  was proposed. **Updates in a drop aren't covered** (see NOTES.md).
+
+**What's let through.**
+- A version fits just when it uses only columns that exist, inserts the required ones and keeps to
+  the stages above. `START` is accepted just when it isn't running and fits every table.
+- While rollback is open, a change that has begun always has a move back toward the start. A running
+  version can hold up only the `DONE` or `UNDONE` of a deploy, and never an `UNDO`.
+
+## What's only tested
+- Parsing all but a move, so also which columns a `TABLE`, `VERSION` or `PROPOSE` line names, and
+  what `FROM` copies.
+- Every reply's words. That includes each stage's instruction, the lists of what would break, and
+  what `CHECK` says.
+- The lines that say when a stopped version can start again. A test makes each move and tries
+  `START`, for every version of a small table at each point of a drop, a rename and a split.
+- That a fair command other than `START` is accepted.
+- That no version ever reads a stale value. Two tests type random commands against a pretend
+  database. One goes deep into a single change, and the other uses every command that changes
+  anything, on two tables.
+- That what's recorded survives crashes and races, and what the history holds. That history is never
+  rewritten is checked at each save.
 
 ## The code
 `checklist` has the order of the stages, `tables` has what each asks of a version, and `guarantees`
-has what follows from that. `state` is what's saved. `talk` handles a connection, `protocol` parses
-its lines, `console` carries them out, and `plans` and `wording` put the results into words.
+has what follows from that. `state` is what's saved, and `transitions` is how that may change. `talk`
+handles a connection, `protocol` parses its lines, `console` carries them out as `commands` specifies,
+and `plans` and `wording` put the results into words.
