@@ -146,7 +146,7 @@ These are about the versions and stages as you describe them, and take the store
   typed, a plan is for the change that was proposed, and only `START` and `STOP` alter what's running.
 - A move ends rollback only if it confirms `stop_writes`. Each one-way stage begins only by its own
   confirmation, after its own warning, and a stage is done only after it's approved.
-- Each column in a version's description adds or takes away just its own read or write.
+- Adding one read or write to a version's description, or taking one away, alters no other.
 
 **A version that fits**
 - doesn't use the old column once its removal is confirmed, or a new column before it's added or
@@ -166,8 +166,8 @@ These are about the versions and stages as you describe them, and take the store
   version can hold up only the `DONE` or `UNDONE` of a deploy, and never an `UNDO`.
 
 ## What's only tested
-- Parsing all but a move, so also which columns a `TABLE`, `VERSION` or `PROPOSE` line names, and
-  what `FROM` copies.
+- Parsing all but a move, so also which columns a `TABLE`, `VERSION` or `PROPOSE` line names.
+- That a version's description is put together from all of its line, and from what `FROM` copies.
 - Every reply's words. That includes each stage's instruction, the lists of what would break, and
   what `CHECK` says.
 - The lines that say when a stopped version can start again. A test makes each move and tries

@@ -67,6 +67,15 @@ pub fn run(edit state: State, command: Command, now: Moment) -> Text {
     }
   }
 
+  // The drop of an optional column holds inserts to writing it, if they all did so far.
+  claim if succeeds and command is :propose(name, :drop(column)) {
+    if state.tables.row(name) is some(table)
+        and table.columns.get(column) == :optional
+        and (old state).do_all_inserts_write(name, column) {
+      table.change is some(change) and change.inserts_must_write_source
+    }
+  }
+
   match command {
     :describe_table(name, columns) => {
       state.describe_table(name, columns)
