@@ -78,6 +78,14 @@ test "a malformed version is refused" {
     == "ERR missing: t.a isn't there to take away"
 }
 
+test "a keyword with no columns of its own is refused" {
+  var state = State()
+  expect send(
+    edit state,
+    "VERSION v1 {each("READS WRITES t.a", "READS t.a WRITES", "READS WRITES")}",
+  ).starts_with("ERR syntax: write VERSION ")
+}
+
 test "versions have limits" {
   var state = state_after(["VERSION big READS t.{List.filled_by(10_000, i => "c{i}").join(",")}"])
   expect send(edit state, "VERSION big FROM big WRITES t.c0")
