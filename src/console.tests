@@ -86,6 +86,39 @@ test "a keyword with no columns of its own is refused" {
   ).starts_with("ERR syntax: write VERSION ")
 }
 
+// Every line of up to `size` words, each a keyword or a column that no other word names.
+fn descriptions(size: Int) -> List<List<Text>> {
+  var lines: List<List<Text>> = [[]], longest = copy lines
+  for at in 0..size {
+    words: List<Text> = ["READS", "WRITES", "UPDATES", "t{at}.a"]
+    longest = longest.flat_map(line => words.map(word => line + [word]))
+    lines += longest
+  }
+
+  lines
+}
+
+test "a description is refused, or else each of its words is in what's recorded" {
+  for words in descriptions(5) {
+    var state = State()
+    if send(edit state, "VERSION v {words.join(" ")}").starts_with("ERR syntax") {
+      is_column = words.map(word => word.contains("."))
+      expect is_column.first() != false
+        or is_column.last() == false
+        or any at in 1..words.size { not is_column[at - 1] and not is_column[at] }
+      continue
+    }
+
+    shown = send(edit state, "VERSIONS v")
+    var keyword = ""
+    for at, word in words {
+      if not word.contains(".") { keyword = word }
+      column = if word.contains(".") { word } else { words.get(at + 1) else "nothing" }
+      expect (words, shown.contains("{keyword} {column}")) == (words, true)
+    }
+  }
+}
+
 test "versions have limits" {
   var state = state_after(["VERSION big READS t.{List.filled_by(10_000, i => "c{i}").join(",")}"])
   expect send(edit state, "VERSION big FROM big WRITES t.c0")
