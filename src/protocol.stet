@@ -152,8 +152,10 @@ fn parse_version(name: Str, words: [Str]) -> Command {
 // Reads words such as `READS users.id,name orders.total WRITES -users.name`.
 fn parse_mentions(words: [Str]) -> List<Mention> {
   var mentions = List<Mention>(), current: Access? = none
-  for word in words {
-    if Access.from_name(word.lower_ascii()) is some(access) {
+  for at, word in words {
+    if parse_access(word) is some(access) {
+      has_columns = words.get(at + 1) is some(next) and parse_access(next) is none
+      if not has_columns { fail wrong_arguments("VERSION") }
       current = access
       continue
     }
@@ -172,6 +174,8 @@ fn parse_mentions(words: [Str]) -> List<Mention> {
 
   mentions
 }
+
+fn parse_access(word: Str) -> Access? { Access.from_name(word.lower_ascii()) }
 
 fn parse_proposal(kind: Str, words: [Str]) -> Proposal {
   keyword = kind.upper_ascii()
