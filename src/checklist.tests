@@ -118,6 +118,17 @@ test "in a split, every inserter and every updater of the column has to write al
     """
 }
 
+test "a version doesn't maintain a new column by updating it, if its inserts leave it out" {
+  var state = renamed_through("APPROVE users write_both")
+  send_all(edit state, [
+    "VERSION half FROM v1 UPDATES users.name,full_name",
+    "START half",
+    "STOP v1",
+  ])
+  expect send(edit state, "DONE users write_both")
+    .ends_with("half writes rows without maintaining users.full_name")
+}
+
 test "each table has a checklist of its own" {
   var state = renamed_through("DONE users add")
   send_all(edit state, ["TABLE t a b", "PROPOSE t DROP a", "APPROVE t move_reads"])

@@ -150,6 +150,22 @@ test "a version starts only if it fits every table" {
   expect send(edit state, "VERSIONS") == "OK 2 versions\n  v1 stopped\n  v2 running"
 }
 
+test "a required column that's only updated is missing from inserts" {
+  var state = state_after(shop)
+  expect send(edit state, "VERSION v2 WRITES users.id UPDATES users.name")
+    .ends_with("v2 inserts rows without the required users.name")
+}
+
+test "a column that's taken out of one kind of write is still used by the other" {
+  var state = state_after([
+    "TABLE t id note",
+    "VERSION v1 WRITES t.id,note UPDATES t.note",
+    "VERSION v2 FROM v1 {each("WRITES", "UPDATES")} -t.note",
+    "START v2",
+  ])
+  expect send(edit state, "TABLE t id").ends_with("v2 writes t.note, which wouldn't exist")
+}
+
 test "a running version can't be started, described again or forgotten" {
   var state = state_after(shop)
   expect send(edit state, each("START v1", "VERSION v1 READS users.id", "FORGET VERSION v1"))
