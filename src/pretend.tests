@@ -4,13 +4,16 @@
 // Every table also has a required id, which no change touches.
 pub type Column = name | first | last | note
 
-// What one version does with the table.
-pub data App { reads: List<Column>, writes: List<Column>, inserts: Bool }
+// What one version does with the table: a SELECT, an UPDATE and perhaps an INSERT.
+pub data App { reads: List<Column>, updates: List<Column>, inserts: List<Column>? }
 
 pub fn App.description(self, table: Str) -> Text {
-  reads = @reads.map(column => ",{column.name}").join("")
-  writes = @writes.map(column => ",{column.name}").join("")
-  "READS {table}.id{reads} {if @inserts { "WRITES" } else { "UPDATES" }} {table}.id{writes}"
+  text = "READS {listed(table, @reads)} UPDATES {listed(table, @updates)}"
+  if @inserts is some(columns) { "{text} WRITES {listed(table, columns)}" } else { text }
+}
+
+fn listed(table: Str, columns: [Column]) -> Text {
+  "{table}.id{columns.map(column => ",{column.name}").join("")}"
 }
 
 pub data Database { existing: Set<Column>, not_null: Set<Column>, plan: Plan? = none }
@@ -36,7 +39,7 @@ pub fn Database.propose(
   running: [App],
 ) {
   // In a drop, leaving the column out is the very thing that makes it stale, unless that's not new.
-  is_left_out = running.any(app => app.inserts and not app.writes.has(old_column))
+  is_left_out = running.any(app => app.inserts is some(columns) and not columns.has(old_column))
   @plan = Plan {
     old_column,
     new_columns,
@@ -91,8 +94,9 @@ pub fn Database.follow(edit self, move: Str, stage: Str) {
 
 // Whether the database would take the version's statements.
 pub fn Database.accepts(self, app: App) -> Bool {
-  @existing.has_all(Set.of(app.reads + app.writes))
-    and (not app.inserts or Set.of(app.writes).has_all(@not_null))
+  if not @existing.has_all(Set.of(app.reads + app.updates)) { return false }
+  inserted = Set.of(app.inserts else return true)
+  @existing.has_all(inserted) and inserted.has_all(@not_null)
 }
 
 // Every running version writes, and then reads.
@@ -103,9 +107,14 @@ pub fn Database.serve_traffic(edit self, running: [App]) {
   old_column = plan.old_column
   copies = Set.of(plan.new_columns + [old_column])
   for app in running {
-    if copies.has_any(Set.of(app.writes)) {
-      plan.current.retain(column => app.writes.has(column))
-    } else if app.inserts {
+    if copies.has_any(Set.of(app.updates)) {
+      plan.current.retain(column => app.updates.has(column))
+    }
+
+    inserted = app.inserts else continue
+    if copies.has_any(Set.of(inserted)) {
+      plan.current.retain(column => inserted.has(column))
+    } else {
       // The old column gets its default, if it has one, and the new ones get nothing.
       has_default = plan.has_default
       plan.current.retain(column => column == old_column and has_default)

@@ -25,13 +25,13 @@ fn proposed(kind: Kind, is_required: Bool) -> Database {
 }
 
 fn random_app(edit rng: random.Rng, columns: [Column]) -> App {
-  var app = App { reads: [], writes: [], inserts: rng.below(2) == 0 }
-  for column in columns {
-    if rng.below(3) == 0 { app.reads.push(column) }
-    if rng.below(2) == 0 { app.writes.push(column) }
+  reads = columns.filter(_ => rng.below(3) == 0)
+  writes = columns.filter(_ => rng.below(2) == 0)
+  match rng.below(3) {
+    0 => App { reads, updates: writes, inserts: none }
+    1 => App { reads, updates: [], inserts: writes }
+    else => App { reads, updates: columns.filter(_ => rng.below(2) == 0), inserts: writes }
   }
-
-  app
 }
 
 fn type_move(edit state: State, edit database: Database, line: Str) -> Text {

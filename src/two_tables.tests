@@ -125,14 +125,19 @@ fn World.make_move(edit self, line: Str) -> Text {
 
 // Few versions that are drawn blindly could start, so most keep to the columns that exist.
 fn World.draw_app(edit self, table: Str) -> App {
-  inserts = @one_in(2)
+  var reads = @some_columns(), updates = @some_columns(), inserts = @some_columns()
   if not @one_in(5) and @databases.has(table) {
     existing = @databases[table].existing.keys()
     reads = existing.filter(_ => @one_in(3))
-    return App { reads, writes: existing.filter(_ => not @one_in(4)), inserts }
+    updates = existing.filter(_ => not @one_in(4))
+    inserts = existing.filter(_ => not @one_in(4))
   }
 
-  App { reads: @some_columns(), writes: @some_columns(), inserts }
+  match @rng.below(3) {
+    0 => App { reads, updates, inserts: none }
+    1 => App { reads, updates: [], inserts }
+    else => App { reads, updates, inserts }
+  }
 }
 
 fn World.describe_version(edit self, name: Str, table: Str) {
@@ -152,16 +157,28 @@ fn World.derive_version(edit self, name: Str, table: Str) {
   column = @any_column()
   var apps = @versions.get(base)?.apps else Map()
   edit app = apps.get(table) else return
-  edit columns = if access == "READS" { app.reads } else { app.writes }
+  is_removed = match access {
+    "READS" => toggle(edit app.reads, column)
+    "UPDATES" => toggle(edit app.updates, column)
+    else => {
+      var inserted: List<Column> = app.inserts else []
+      was_inserted = toggle(edit inserted, column)
+      app.inserts = inserted
+      was_inserted
+    }
+  }
 
-  is_removed = columns.has(column)
-  if is_removed { columns.retain(each => each != column) } else { columns.push(column) }
-  if access == "WRITES" and not is_removed { app.inserts = true }
-
-  mention = "{access} {if is_removed { "-" } else { "" }}{table}.{column.name}"
+  mention = "{access} {table}.id {if is_removed { "-" } else { "" }}{table}.{column.name}"
   if @attempt("VERSION {name} FROM {base} {mention}", not @is_running(name)) {
     @versions[name] = Version { apps }
   }
+}
+
+// Takes the column away and returns true, or else adds it.
+fn toggle(edit columns: List<Column>, column: Column) -> Bool {
+  is_removed = columns.has(column)
+  if is_removed { columns.retain(each => each != column) } else { columns.push(column) }
+  is_removed
 }
 
 fn World.is_running(self, name: Str) -> Bool { @versions.get(name)?.status == :running }
