@@ -40,7 +40,8 @@ SPEC.md is a short brief, so these are decisions that the owner may want to chan
 - A version may name tables and columns that don't exist yet, but can't start until they do.
 - A running version can't be described again or forgotten. Describing a stopped one again takes it
   off the list of versions to go back to, until it has run again.
-- A version made `FROM` one that inserts rows inserts too, until it writes nothing in that table.
+- A version inserts rows in a table for as long as it has a column in `WRITES` there. If `UPDATES`
+  names none of a change's columns, any updates of those are taken to write what `WRITES` lists.
 - Inserts have to write a required old column until `stop_writes` is confirmed, though the
   `constraints` stage has let it be NULL.
 - A warning waits for its `CONFIRM` across connections and restarts. An `UNDO` cancels it.

@@ -93,8 +93,8 @@ OK split users.name into first, last
 | Command | What it does |
 |-|-|
 | `TABLE users id! name` | Describes a table, or corrects its description. `!` marks a required column: NOT NULL, with no default. |
-| `VERSION v1 READS users.id,name WRITES users.id UPDATES orders.total` | Describes a version. `WRITES` means that it may insert rows in that table, and `UPDATES` that it only changes them. |
-| `VERSION v2 FROM v1 READS -users.name users.first` | Describes one by how it differs. `-` takes a column away. |
+| `VERSION v1 READS users.id,name WRITES users.id UPDATES orders.total` | Describes a version. `WRITES` lists the columns of the rows that it inserts, and `UPDATES` those that it changes in existing rows. If it has both in a table, each has to keep a change's columns in step by itself. |
+| `VERSION v2 FROM v1 READS -users.name users.first` | Describes one by how it differs. `-` takes a column out of that one list. |
 | `CHECK v2` | Says whether a version could run now, and if not, why. |
 | `START v2`, `STOP v1` | Send `START` before you deploy a version, and `STOP` once its last instance has gone. |
 | `PROPOSE users RENAME name full_name`, `… SPLIT name first! last`, `… DROP name` | Rehearses a change, and opens its checklist. Each table can have one. |
@@ -152,12 +152,12 @@ These are about the versions and stages as you describe them, and take the store
 - doesn't use the old column once its removal is confirmed, or a new column before it's added or
   while a rollback removes it.
 - doesn't read a new column until the fill is done. From when the fill begins until the change ends,
-  if it inserts rows, or writes any of the change's columns, it writes every new column.
+  its inserts write every new column, and so do its updates if they write any of the change's.
 - writes every required column when it inserts. It may leave out a required old one only after
   rollback has ended.
-- keeps the old column up while rollback is open: it writes that if it writes a new one. In the drop
-  of an optional column, its inserts write that column if every running version's did when the drop
-  was proposed. **Updates in a drop aren't covered** (see NOTES.md).
+- keeps the old column up while rollback is open: its inserts write that if they write a new one, and
+  so do its updates. In the drop of an optional column, its inserts write that column if every running
+  version's did when the drop was proposed. **Updates in a drop aren't covered** (see NOTES.md).
 
 **What's let through.**
 - A version fits just when it uses only columns that exist, inserts the required ones and keeps to

@@ -64,7 +64,7 @@ test "a version inserts rows until it has no WRITES left" {
     "VERSION v2 FROM v1 UPDATES t.b",
     "VERSION v3 FROM v1 WRITES -t.a UPDATES t.b",
   ])
-  expect send(edit state, "VERSIONS v2") == "OK v2 described\n  WRITES t.a,b"
+  expect send(edit state, "VERSIONS v2") == "OK v2 described\n  WRITES t.a\n  UPDATES t.b"
   expect send(edit state, "VERSIONS v3") == "OK v3 described\n  UPDATES t.b"
 }
 
@@ -74,7 +74,7 @@ test "a malformed version is refused" {
     .starts_with("ERR syntax: ")
   expect send(edit state, "VERSION v/2 READS t.a").starts_with("ERR syntax: a version's name")
   expect send(edit state, "VERSION v2 FROM v0") == "ERR missing: there's no version v0"
-  expect send(edit state, "VERSION v2 FROM v1 WRITES -t.a")
+  expect send(edit state, "VERSION v2 FROM v1 {each("WRITES", "UPDATES")} -t.a")
     == "ERR missing: t.a isn't there to take away"
 }
 

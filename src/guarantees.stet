@@ -3,7 +3,7 @@
 part of tables
 
 spec fn uses(usage: Usage, column: Name) -> Bool {
-  usage.reads.has(column) or usage.writes.has(column)
+  usage.reads.has(column) or usage.inserted.has(column) or usage.updated.has(column)
 }
 
 // **Removal.** Nothing uses the old column once its removal is approved.
@@ -29,8 +29,8 @@ pub proof fn only_known_columns_are_used(table: Table, usage: Usage, column: Nam
 // **Inserts.** An insert writes every column that may be NOT NULL. The old one may be until its
 // constraints stage is done, and a new one from when that stage begins.
 pub proof fn inserts_write_required_columns(table: Table, usage: Usage, column: Name) {
-  require table.fits(usage), usage.inserts
-  claim if table.columns.get(column) == :required and not usage.writes.has(column) {
+  require table.fits(usage), not usage.inserted.is_empty()
+  claim if table.columns.get(column) == :required and not usage.inserted.has(column) {
     table.change is some(change)
       and column == change.source
       and change.checklist.is_done(:constraints)
@@ -38,7 +38,7 @@ pub proof fn inserts_write_required_columns(table: Table, usage: Usage, column: 
   }
 
   claim if table.change is some(change) and change.checklist.has_begun(:constraints) {
-    if change.targets.has(column) { usage.writes.has(column) }
+    if change.targets.has(column) { usage.inserted.has(column) }
   }
 }
 
@@ -50,8 +50,8 @@ pub proof fn reads_wait_for_the_fill(table: Table, change: Change, usage: Usage,
   }
 }
 
-// From the moment that the fill begins, whatever inserts a row, or writes the old column or one of
-// the new ones, writes every new column.
+// From the moment that the fill begins, every insert writes every new column, and so does an update
+// of the old column or of a new one.
 pub proof fn writers_keep_the_fill_true(
   table: Table,
   change: Change,
@@ -60,29 +60,32 @@ pub proof fn writers_keep_the_fill_true(
   column: Name,
 ) {
   require table.change is some(open) and identical(open, change), table.fits(usage)
-  require usage.inserts
-    or (usage.writes.has(written) and (written == change.source or change.targets.has(written)))
-  claim if change.checklist.has_begun(:fill) and change.targets.has(column) {
-    usage.writes.has(column)
+  require change.checklist.has_begun(:fill), change.targets.has(column)
+  claim if usage.inserted.has(written) { usage.inserted.has(column) }
+  claim if usage.updated.has(written)
+      and (written == change.source or change.targets.has(written)) {
+    usage.updated.has(column)
   }
 }
 
-// **Rollback.** While it's on offer, whatever writes a new column writes the old one too, and so
-// does every insert if the old one was required. So does every insert in the drop of a column that
-// all running inserts wrote when it was proposed (see State.propose).
+// **Rollback.** While it's on offer, an insert or an update that writes a new column writes the old
+// one too, and so does every insert if the old one was required. So does every insert in the drop
+// of a column that all running inserts wrote when it was proposed (see State.propose).
 pub proof fn the_old_column_is_kept_up(table: Table, change: Change, usage: Usage, column: Name) {
   require table.change is some(open) and identical(open, change), table.fits(usage)
   require change.checklist.can_roll_back()
   claim not change.checklist.has_begun(:remove)
-  claim if change.targets.has(column) and usage.writes.has(column) {
-    usage.writes.has(change.source)
+  claim if change.targets.has(column) and usage.inserted.has(column) {
+    usage.inserted.has(change.source)
   }
 
-  claim if usage.inserts and table.columns.get(change.source) == :required {
-    usage.writes.has(change.source)
+  claim if change.targets.has(column) and usage.updated.has(column) {
+    usage.updated.has(change.source)
   }
 
-  claim if usage.inserts and change.inserts_must_write_source { usage.writes.has(change.source) }
+  claim if table.columns.get(change.source) == :required or change.inserts_must_write_source {
+    usage.inserted.is_empty() or usage.inserted.has(change.source)
+  }
 }
 
 // ## What's let through
@@ -98,31 +101,40 @@ pub proof fn sound_versions_fit(table: Table, usage: Usage) {
 }
 
 spec fn is_sound(table: Table, usage: Usage, column: Name) -> Bool {
-  reads = usage.reads.has(column)
-  writes = usage.writes.has(column)
   exists = table.columns.has(column) or (table.change is some(open) and open.targets.has(column))
-  is_required = usage.inserts and table.columns.get(column) == :required
-  if (reads or writes) and not exists { return false }
+  (exists or not uses(usage, column))
+    and is_sound_read(table, usage.reads, column)
+    and is_sound_write(table, usage.inserted, not usage.inserted.is_empty(), column)
+    and is_sound_write(table, usage.updated, false, column)
+}
 
+spec fn is_sound_read(table: Table, reads: Set<Name>, column: Name) -> Bool {
+  change = table.change else return true
+  if not reads.has(column) { return true }
+  (not change.targets.has(column) or change.checklist.has_begun(:move_reads))
+    and not (column == change.source and change.checklist.is_done(:move_reads))
+}
+
+spec fn is_sound_write(table: Table, written: Set<Name>, is_insert: Bool, column: Name) -> Bool {
+  writes = written.has(column)
+  is_required = is_insert and table.columns.get(column) == :required
   change = table.change else return writes or not is_required
   checklist = change.checklist
-  writes_new = any name, _ in change.targets { usage.writes.has(name) }
-  is_writer = usage.inserts or writes_new or usage.writes.has(change.source)
-  is_old_needed = is_required or writes_new or (usage.inserts and change.inserts_must_write_source)
+  writes_new = any name, _ in change.targets { written.has(name) }
+  is_writer = is_insert or writes_new or written.has(change.source)
+  is_old_needed = is_required or writes_new or (is_insert and change.inserts_must_write_source)
 
-  suits_new = (not reads or checklist.has_begun(:move_reads))
-    and if writes {
-      checklist.has_begun(:write_both)
-    } else {
-      not (is_writer and checklist.is_done(:write_both))
-    }
+  suits_new = if writes {
+    checklist.has_begun(:write_both)
+  } else {
+    not (is_writer and checklist.is_done(:write_both))
+  }
 
-  suits_old = not (reads and checklist.is_done(:move_reads))
-    and if writes {
-      not checklist.is_done(:stop_writes)
-    } else {
-      not is_old_needed or checklist.has_begun(:stop_writes)
-    }
+  suits_old = if writes {
+    not checklist.is_done(:stop_writes)
+  } else {
+    not is_old_needed or checklist.has_begun(:stop_writes)
+  }
 
   (suits_new or not change.targets.has(column))
     and if column == change.source { suits_old } else { writes or not is_required }

@@ -42,7 +42,7 @@ pub const syntaxes: List<Syntax> = [
   Syntax(
     "VERSION",
     "version [FROM version] READS|WRITES|UPDATES [-]table.column[,column] ...",
-    "describe a version; WRITES may insert rows, UPDATES doesn't, and - takes a column away",
+    "describe a version; WRITES lists what its inserts write, UPDATES what its updates do, and - takes a column away",
   ),
   Syntax("VERSIONS", "[version]", "list the versions, or show one"),
   Syntax("CHECK", "version", "say whether a version could start now"),

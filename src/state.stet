@@ -184,8 +184,8 @@ pub spec fn State.do_all_inserts_write(self, name: Name, column: Name) -> Bool {
     if @versions.row(version_name) is some(version)
         and version.status is :running
         and version.usages.get(name) is some(usage)
-        and usage.inserts {
-      usage.writes.has(column)
+        and usage.inserts() {
+      usage.inserted.has(column)
     }
   }
 }
@@ -196,8 +196,8 @@ fn State.is_omitted_by_inserts(self, name: Name, column: Name) -> Bool {
 
   for row in @versions.all() {
     if row.read(version => version.running_usage(name)) is some(usage)
-        and usage.inserts
-        and not usage.writes.has(column) {
+        and usage.inserts()
+        and not usage.inserted.has(column) {
       return true
     }
   }

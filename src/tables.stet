@@ -179,9 +179,9 @@ pub fn Table.problems(self, usage: Usage, faults: [Fault] = Fault.all) -> List<P
 fn Table.columns_at_fault(self, fault: Fault, usage: Usage) -> List<Name> {
   match fault {
     :reads_missing => usage.reads.keys().filter(name => not @knows(name))
-    :writes_missing => usage.writes.keys().filter(name => not @knows(name))
-    :omits_required if usage.inserts =>
-      @columns.keys().filter(name => @must_be_inserted(name) and not usage.writes.has(name))
+    :writes_missing => usage.inserted.union(usage.updated).keys().filter(name => not @knows(name))
+    :omits_required if usage.inserts() =>
+      @columns.keys().filter(name => @must_be_inserted(name) and not usage.inserted.has(name))
     :omits_required => []
     :writes_early | :reads_early | :skips_old | :skips_new | :reads_old | :writes_old => {
       change = @change else return []
@@ -208,28 +208,31 @@ fn Table.must_be_inserted(self, name: Name) -> Bool {
 fn Change.columns_at_fault(self, fault: Fault, usage: Usage) -> List<Name> {
   match fault {
     :writes_early if not @checklist.has_begun(:write_both) =>
-      @targets.keys().filter(name => usage.writes.has(name))
+      @targets.keys().filter(name => usage.writes(name))
     :reads_early if not @checklist.has_begun(:move_reads) =>
       @targets.keys().filter(name => usage.reads.has(name))
-    :skips_new if @checklist.is_done(:write_both) and @is_writer(usage) =>
-      @targets.keys().filter(name => not usage.writes.has(name))
+    :skips_new if @checklist.is_done(:write_both) => @new_left_behind(usage)
     :skips_old if not @checklist.has_begun(:stop_writes) and @leaves_old_behind(usage) => [@source]
     :reads_old if @checklist.is_done(:move_reads) and usage.reads.has(@source) => [@source]
-    :writes_old if @checklist.is_done(:stop_writes) and usage.writes.has(@source) => [@source]
+    :writes_old if @checklist.is_done(:stop_writes) and usage.writes(@source) => [@source]
     else => []
   }
 }
 
+// A version's inserts and its updates each have to keep the copies in step.
 fn Change.leaves_old_behind(self, usage: Usage) -> Bool {
-  should_write_it = @writes_new(usage) or (usage.inserts and @inserts_must_write_source)
-  should_write_it and not usage.writes.has(@source)
+  inserts_should = @has_new(usage.inserted) or (usage.inserts() and @inserts_must_write_source)
+  (inserts_should and not usage.inserted.has(@source))
+    or (@has_new(usage.updated) and not usage.updated.has(@source))
 }
 
-fn Change.writes_new(self, usage: Usage) -> Bool {
-  @targets.any((name, _) => usage.writes.has(name))
+// An insert counts even if it leaves the old column out, since a default may fill that in.
+fn Change.new_left_behind(self, usage: Usage) -> List<Name> {
+  updates_should = usage.updated.has(@source) or @has_new(usage.updated)
+  @targets.keys().filter(name => {
+    (usage.inserts() and not usage.inserted.has(name))
+      or (updates_should and not usage.updated.has(name))
+  })
 }
 
-// An inserter counts even if it leaves the old column out, since a default may fill that in.
-fn Change.is_writer(self, usage: Usage) -> Bool {
-  usage.inserts or usage.writes.has(@source) or @writes_new(usage)
-}
+fn Change.has_new(self, columns: Set<Name>) -> Bool { @targets.any((name, _) => columns.has(name)) }

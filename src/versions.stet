@@ -1,8 +1,43 @@
 // A version of the application, and what it reads and writes.
+import server/store
 import ./names { Name }
 
-// What one version does with one table. If it inserts no rows, its writes only update them.
-pub data Usage { reads: Set<Name> = Set(), writes: Set<Name> = Set(), inserts: Bool = false }
+// What one version does with one table. A column in one kind of write says nothing of the other.
+pub data Usage {
+  reads: Set<Name> = Set(),
+  inserted: Set<Name> = Set(),  // WRITES: the columns of the rows that it inserts.
+  updated: Set<Name> = Set(),   // UPDATES: those that it changes in rows that are already there.
+}
+
+pub Usage is store.Row {
+  version = 2
+
+  fn upgrade(take old: UsageV1) -> Usage {
+    if old.inserts {
+      Usage { reads: old.reads, inserted: old.writes }
+    } else {
+      Usage { reads: old.reads, updated: old.writes }
+    }
+  }
+}
+
+// Usage as it was first saved, with one list for both kinds of write.
+data UsageV1 { reads: Set<Name> = Set(), writes: Set<Name> = Set(), inserts: Bool = false }
+pub UsageV1 is store.Row
+
+pub fn Usage.inserts(self) -> Bool { not @inserted.is_empty() }
+
+pub fn Usage.writes(self, column: Name) -> Bool { @inserted.has(column) or @updated.has(column) }
+
+pub fn Usage.columns(self, access: Access) -> edit Set<Name> {
+  match access {
+    :reads => @reads
+    :writes => @inserted
+    :updates => @updated
+  }
+}
+
+fn Usage.mention_count(self) -> Int { @reads.size + @inserted.size + @updated.size }
 
 // Only a version that has stopped is one to roll back to. One that's just described has never run.
 pub type Status = described | running | stopped
@@ -19,37 +54,24 @@ pub fn Version.apply(edit self, mention: Mention) {
   claim every other: Mention {
     is_same = other.table_name == mention.table_name
       and other.column == mention.column
-      and (other.access is :reads) == (mention.access is :reads)
+      and other.access == mention.access
     @has(other) == if is_same { not mention.is_removed } else { (old self).has(other) }
   }
 
-  claim if mention.access is :writes and not mention.is_removed {
-    @usages.get(mention.table_name)?.inserts == true
-  }
-
-  // It goes on inserting in a table for as long as it writes there.
-  claim every name, was in old @usages {
-    if was.inserts and @usages.get(name) is some(now) and not now.writes.is_empty() { now.inserts }
-  }
-
   edit usage = @usages.get_or_insert(mention.table_name, Usage {})
-  edit columns = if mention.access is :reads { usage.reads } else { usage.writes }
+  edit columns = usage.columns(mention.access)
   if mention.is_removed { columns.swap_remove(mention.column) } else { columns.add(mention.column) }
 
-  if mention.access is :writes and not mention.is_removed { usage.inserts = true }
-  if usage.writes.is_empty() { usage.inserts = false }
-  if usage.reads.is_empty() and usage.writes.is_empty() { @usages.swap_remove(mention.table_name) }
+  if usage.mention_count() == 0 { @usages.swap_remove(mention.table_name) }
 }
 
 // Whether the version already reads or writes the column, as the mention says.
 pub fn Version.has(self, mention: Mention) -> Bool {
   usage = @usages.get(mention.table_name) else return false
-  (if mention.access is :reads { usage.reads } else { usage.writes }).has(mention.column)
+  usage.columns(mention.access).has(mention.column)
 }
 
-pub fn Version.mention_count(self) -> Int {
-  @usages.map((_, usage) => usage.reads.size + usage.writes.size).sum()
-}
+pub fn Version.mention_count(self) -> Int { @usages.map((_, usage) => usage.mention_count()).sum() }
 
 // What the version is doing with a table now, if anything.
 pub fn Version.running_usage(self, table_name: Name) -> Usage? {

@@ -2,7 +2,7 @@
 import ./names { Name, VersionName }
 import ./problems { Fault, Problem }
 import ./tables { Columns }
-import ./versions { Version }
+import ./versions { Access, Version }
 
 const max_columns_shown = 20
 
@@ -15,11 +15,11 @@ pub fn columns(listed: Columns) -> Text {
 pub fn usages(version: Version) -> List<Text> {
   var lines = List<Text>()
   for table_name in version.usages.keys().sorted() {
-    usage = version.usages[table_name]
-    if not usage.reads.is_empty() { lines.push("READS {qualified(table_name, usage.reads)}") }
-    if not usage.writes.is_empty() {
-      keyword = if usage.inserts { "WRITES" } else { "UPDATES" }
-      lines.push("{keyword} {qualified(table_name, usage.writes)}")
+    for access in Access.all {
+      names = version.usages[table_name].columns(access)
+      if not names.is_empty() {
+        lines.push("{access.name.upper_ascii()} {qualified(table_name, names)}")
+      }
     }
   }
 
