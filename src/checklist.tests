@@ -181,6 +181,16 @@ test "a rename rolls all the way back from its last warning" {
   expect send(edit state, "TABLES users") == "OK users id! name! email"
 }
 
+test "a stage that's being undone shows that work, and who is in its way" {
+  var state = renamed_through("DONE users move_reads")
+  send_all(edit state, ["UNDO users move_reads", "START v2"])
+  expect send(edit state, "CHECKLIST users").contains("""
+      [<] move_reads: Deploy until every reader reads name in place of full_name.
+          v3 reads users.full_name, which needs move_reads to be approved
+      [ ] constraints:
+    """)
+}
+
 test "after an old writer comes back, the rows have to be filled again" {
   var state = renamed_through("DONE users fill")
   send_all(edit state, [
