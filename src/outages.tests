@@ -1,6 +1,8 @@
-// In an outage, the user acts on the lines that say when each stopped version can start again.
-// These tests find out what those lines should be, by making each move and trying START.
-import ./sessions { back_label, hint, next_label, renamed_through, send, send_all, state_after }
+// In an outage, the user acts on the checklist: what to do now, who is in the way, and when each
+// stopped version can start again. These tests find out what it should say, by making each move.
+import ./sessions {
+  back_label, hint, next_label, renamed_through, send, send_all, state_after, status,
+}
 import ./state { State }
 
 // Compares the checklist's lines with what happens. `stopped` is the stopped versions that use the
@@ -63,15 +65,14 @@ fn subsets(columns: [Str]) -> List<Text> {
   lists
 }
 
-test "at each point of each change, each stopped version starts just when the checklist says" {
-  set_time_limit(120s)
-  (proposal, columns) = each(
-    ("DROP name", "name"),
-    ("RENAME name first", "name first"),
-    ("SPLIT name first! last", "name first last"),
-  )
+const changes = [
+  ("DROP name", "name"),
+  ("RENAME name first", "name first"),
+  ("SPLIT name first! last", "name first last"),
+]
 
-  // Every version that these columns allow has run once.
+// A state in which every version that the columns allow has run once, and those versions' names.
+fn with_every_version(columns: Str) -> (State, List<Text>) {
   var state = state_after(["TABLE t id {columns}"]), stopped = List<Text>()
   lists = subsets(columns.words().list())
   for reads in lists {
@@ -88,6 +89,14 @@ test "at each point of each change, each stopped version starts just when the ch
     }
   }
 
+  (state, stopped)
+}
+
+test "at each point of each change, each stopped version starts just when the checklist says" {
+  set_time_limit(120s)
+  (proposal, columns) = each(changes)
+  (initial, stopped) = with_every_version(columns)
+  var state = initial
   send_all(edit state, ["TABLE t id! name{each("", "!")}", "PROPOSE t {proposal}"])
   while hint(edit state, "t", next_label) is some(line) {
     check_ways_back(state, "t", stopped)
@@ -97,6 +106,41 @@ test "at each point of each change, each stopped version starts just when the ch
       check_ways_back(undoing, "t", stopped)
     }
 
+    send_all(edit state, [line])
+  }
+}
+
+// If the move begins some work, the checklist has to repeat that work's instruction, and list just
+// the versions that would keep it from being recorded as over.
+fn check_work_under_way(state: State, move: Str, names: [Text]) {
+  var draft = copy state
+  go_ahead = status(edit draft, move)
+  instruction = go_ahead.cut_text(". ").1 else return
+  if not go_ahead.starts_with("OK ") { return }
+
+  for name in names { _ = send(edit draft, "START {name}") }
+  checklist = send(edit draft, "CHECKLIST t").lines().map(line => "{line.trim()}")
+  at = checklist.find_where(line => line.starts_with("[>]") or line.starts_with("[<]"))
+    else panic("no stage is under way")
+  expect checklist[at].ends_with(": {instruction}")
+
+  below = checklist[at + 1..]
+  in_the_way = below[..below.find_where(line => not line.starts_with("v")) else below.size]
+  ending = if move.starts_with("UNDO ") { "UNDONE" } else { "DONE" }
+  reply = send(edit draft, "{ending} {move.cut(' ').1 else panic("a move names its stage")}")
+  expect in_the_way
+    == if reply.starts_with("OK") { [] } else { reply.lines()[1..].map(line => "{line.trim()}") }
+}
+
+test "forward or back, the checklist shows the work under way and just who holds it up" {
+  set_time_limit(120s)
+  (proposal, columns) = each(changes)
+  (initial, names) = with_every_version(columns)
+  var state = initial
+  send_all(edit state, ["TABLE t id! name!", "PROPOSE t {proposal}"])
+  while hint(edit state, "t", next_label) is some(line) {
+    check_work_under_way(state, line, names)
+    if hint(edit state, "t", back_label) is some(undo) { check_work_under_way(state, undo, names) }
     send_all(edit state, [line])
   }
 }
