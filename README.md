@@ -98,7 +98,7 @@ OK split users.name into first, last
 | `CHECK v2` | Says whether a version could run now, and if not, why. |
 | `START v2`, `STOP v1` | Send `START` before you deploy a version, and `STOP` once its last instance has gone. |
 | `PROPOSE users RENAME name full_name`, `… SPLIT name first! last`, `… DROP name` | Rehearses a change, and opens its checklist. Each table can have one. |
-| `CHECKLIST users` | Shows the stages, who is in their way, and how far you can roll back. `[x]` is done, `[>]` is under way and `[<]` is being undone. |
+| `CHECKLIST users` | Shows the stages, who is in their way, and how far you can roll back. `[x]` is done, `[>]` is under way and `[<]` is being undone, with the work and the versions that hold up its `UNDONE`. |
 | `APPROVE users add`, `DONE users add` | Approve a stage, do its work, and then record it as done. |
 | `CONFIRM users stop_writes` | For a one-way stage, `APPROVE` only warns. This gives the go-ahead. |
 | `UNDO users fill`, `UNDONE users fill` | The same two steps backward, for the latest stage. |

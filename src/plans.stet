@@ -36,6 +36,12 @@ pub fn stages(state: State, name: Name, table: Table, change: Change) -> List<Te
   var lines = List<Text>()
   for stage in change.checklist.stages() {
     label = if stage.is_one_way() { "{stage.name} (one-way)" } else { "{stage.name}" }
+    if stage == change.checklist.current and change.checklist.phase is :undoing {
+      lines.push("[<] {label}: {undo_instruction(table, change, stage)}")
+      lines += indented(state.breakage(name, once_undone(table, stage)))
+      continue
+    }
+
     lines.push("[{mark(change.checklist, stage)}] {label}: {instruction(table, change, stage)}")
     if fault_mended_in(stage) is some(fault) {
       lines += indented(state.breakage(name, ahead, [fault]))
@@ -56,6 +62,12 @@ fn ready_for_removal(take table: Table) -> Table {
   ahead
 }
 
+fn once_undone(table: Table, stage: Stage) -> Table {
+  var undone = copy table
+  if not undone.make(:undone, stage) { panic("the stage is being undone") }
+  undone
+}
+
 fn fault_mended_in(stage: Stage) -> Fault? {
   match stage {
     :write_both => :skips_new
@@ -67,8 +79,7 @@ fn fault_mended_in(stage: Stage) -> Fault? {
 
 fn mark(checklist: Checklist, stage: Stage) -> Str {
   if checklist.is_done(stage) { return "x" }
-  if not checklist.has_begun(stage) { return " " }
-  if checklist.phase is :undoing { "<" } else { ">" }
+  if checklist.has_begun(stage) { ">" } else { " " }
 }
 
 pub fn command(move: Move, name: Name, stage: Stage) -> Text {
