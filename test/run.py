@@ -12,11 +12,17 @@ PORT = int(os.environ["PORT"])
 server = None
 
 
-def start():
+def start(folder="data"):
     global server
-    server = subprocess.Popen([os.environ["PROGRAM"], "--port", str(PORT)], stdout=subprocess.PIPE)
+    command = [os.environ["PROGRAM"], "--port", str(PORT), "--data", folder]
+    server = subprocess.Popen(command, stdout=subprocess.PIPE)
     assert server.stdout.readline().startswith(b"listening"), "the server didn't start"
     return connect()
+
+
+def stop():
+    server.terminate()
+    assert server.wait(20) == 0, "the server didn't stop cleanly"
 
 
 def connect():
@@ -102,11 +108,26 @@ def check_largest(console):
         send(console, line)
 
 
+def check_many_wide_tables(console):
+    """200 stopped versions, each of which inserts into all of 1,000 of the widest tables."""
+    tables, columns = [f"t{i}" for i in range(1000)], longest("c", 1599)
+    for table in tables:
+        send(console, f"TABLE {table} {columns[0]}! {' '.join(columns[1:])}")
+    send(console, f"PROPOSE t0 RENAME {columns[0]} renamed")
+
+    writes = " ".join(f"{table}.{columns[0]}" for table in tables)
+    for i in range(200):
+        for line in [f"VERSION v{i} WRITES {writes}", f"START v{i}", f"STOP v{i}"]:
+            send(console, line)
+    assert send(console, "CHECKLIST t0").count("can start again now") == 200
+
+
 try:
     console = check_kill(start())
     check_web_page(console)
     check_largest(console)
-    server.terminate()
-    assert server.wait(20) == 0, "the server didn't stop cleanly"
+    stop()
+    check_many_wide_tables(start("wide"))
+    stop()
 finally:
     server.kill()
