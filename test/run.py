@@ -9,6 +9,7 @@ import subprocess
 import time
 
 PORT = int(os.environ["PORT"])
+MAX_SECONDS = 10  # The server cuts off a query that computes for longer than this.
 server = None
 
 
@@ -35,8 +36,8 @@ def send(console, line, expected="OK"):
     console.flush()
     reply = "".join(iter(lambda: console.readline() or "\n", "\n"))
     assert reply.startswith(expected), f"{line[:80]} got {reply[:200]!r}"
-    if (took := time.monotonic() - began) > 1:
-        print(f"{line[:20]} took {took:.1f} s, for {len(reply)} bytes")
+    took = time.monotonic() - began
+    assert took < MAX_SECONDS, f"{line[:20]} took {took:.1f} s, for {len(reply)} bytes"
     return reply
 
 
@@ -113,13 +114,26 @@ def check_many_wide_tables(console):
     tables, columns = [f"t{i}" for i in range(1000)], longest("c", 1599)
     for table in tables:
         send(console, f"TABLE {table} {columns[0]}! {' '.join(columns[1:])}")
-    send(console, f"PROPOSE t0 RENAME {columns[0]} renamed")
 
     writes = " ".join(f"{table}.{columns[0]}" for table in tables)
     for i in range(200):
         for line in [f"VERSION v{i} WRITES {writes}", f"START v{i}", f"STOP v{i}"]:
             send(console, line)
-    assert send(console, "CHECKLIST t0").count("can start again now") == 200
+    for line in [f"PROPOSE t0 RENAME {columns[0]} renamed", "CHECKLIST t0"]:
+        assert send(console, line).count("can start again now") == 200
+
+    # Every other command, with the versions stopped and then running.
+    for verb in ["START", "STOP"]:
+        for line in [
+            *(f"{move} t0 add" for move in ["APPROVE", "DONE", "UNDO", "UNDONE"]),
+            *["CHECKLIST t0", "WITHDRAW t0", f"PROPOSE t0 RENAME {columns[0]} renamed"],
+            *[f"TABLE t1 {' '.join(columns)}", "TABLES", "TABLES t1", "HISTORY t0"],
+            *["CHECK v0", "VERSIONS", "VERSIONS v0"],
+            *(f"{verb} v{i}" for i in range(200)),
+        ]:
+            send(console, line)
+    for line in ["FORGET VERSION v0", "VERSION v0 FROM v1", "FORGET TABLE t999", "CHECKLIST t0"]:
+        send(console, line)
 
 
 try:
