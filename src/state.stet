@@ -6,7 +6,7 @@ import ./problems { Fault }
 import ./refusal { Refusal }
 import ./tables { Columns, Proposal, Table }
 import ./transitions
-import ./versions { Mention, Version }
+import ./versions { Mention, Usage, Version }
 import ./wording
 
 const max_tables = 1_000
@@ -97,12 +97,17 @@ fn State.suits_running(self, name: Name) -> Bool {
   true
 }
 
+// This reads the table in place, since a checklist asks it of every table of every stopped version.
+fn State.fits(self, name: Name, usage: Usage) -> Bool {
+  @tables.read(name, table => table.fits(usage)) else Table(Map()).fits(usage)
+}
+
 pub fn State.can_run(self, version: Version) -> Bool {
-  version.usages.all((name, usage) => @table_or_empty(name).fits(usage))
+  version.usages.all((name, usage) => @fits(name, usage))
 }
 
 pub fn State.fits_other_tables(self, version: Version, except_name: Name) -> Bool {
-  version.usages.all((name, usage) => name == except_name or @table_or_empty(name).fits(usage))
+  version.usages.all((name, usage) => name == except_name or @fits(name, usage))
 }
 
 // Says what would go wrong for the running versions if the named table were like `table`.
@@ -121,6 +126,7 @@ pub fn State.breakage(self, name: Name, table: Table, faults: [Fault] = Fault.al
 pub fn State.obstacles(self, name: VersionName) -> List<Text> {
   var lines = List<Text>()
   for table_name, usage in @version(name).usages {
+    if @fits(table_name, usage) { continue }
     lines += wording.problems(name, table_name, @table_or_empty(table_name).problems(usage))
   }
 

@@ -180,8 +180,7 @@ fn Table.columns_at_fault(self, fault: Fault, usage: Usage) -> List<Name> {
   match fault {
     :reads_missing => usage.reads.keys().filter(name => not @knows(name))
     :writes_missing => usage.inserted.union(usage.updated).keys().filter(name => not @knows(name))
-    :omits_required if usage.inserts() =>
-      @columns.keys().filter(name => @must_be_inserted(name) and not usage.inserted.has(name))
+    :omits_required if usage.inserts() => @required_but_not_in(usage.inserted)
     :omits_required => []
     :writes_early | :reads_early | :skips_old | :skips_new | :reads_old | :writes_old => {
       change = @change else return []
@@ -195,12 +194,15 @@ fn Table.knows(self, name: Name) -> Bool {
   @columns.has(name) or (@change is some(change) and change.targets.has(name))
 }
 
+fn Table.required_but_not_in(self, inserted: Set<Name>) -> List<Name> {
+  required = @columns.filter((_, presence) => presence is :required)
+  required.keys().filter(name => not inserted.has(name) and not @is_released(name))
+}
+
 // A required old column allows NULL from the constraints stage on. But an insert that left it out
 // would end the chance of rollback, so that has to wait for stop_writes.
-fn Table.must_be_inserted(self, name: Name) -> Bool {
-  is_released =
-    @change is some(change) and name == change.source and change.checklist.has_begun(:stop_writes)
-  @columns.get(name) == :required and not is_released
+fn Table.is_released(self, name: Name) -> Bool {
+  @change is some(change) and name == change.source and change.checklist.has_begun(:stop_writes)
 }
 
 // Approving a stage lets its new kind of version start, and finishing it shuts the old kind out. In
