@@ -9,11 +9,14 @@ SPEC.md is a short brief, so these are decisions that the owner may want to chan
 - **Which step "ends the chance of rollback"?** Two are treated so. When writes to the old column
   stop, it goes stale, and when it's removed, its values are lost. Rollback ends at the first
   confirmation, and not when that stage is done, because the work may begin at any time after it.
-- **Can writes to a dropped column stop early?** A drop has no new column to compare with. If every
-  running version's inserts wrote the old one when the drop was proposed, inserts have to write it
-  until `stop_writes` is confirmed. But a version that just stops updating it looks like one that
-  never did, so it may start. And if some running version's inserts already left the column out,
-  any later one's may too. Those are the two gaps in rules 3 and 4.
+- **Should a drop refuse more versions?** The console isn't told which version replaces which, and a
+  drop has no new column to compare with. So until `stop_writes` is confirmed, it goes by what was
+  running at the `PROPOSE`. If all inserts wrote the column, or there were none, later inserts have
+  to. If the table had writers and all of them wrote it, later writers have to. Any other version
+  that writes less of it than one that has run may start, with a caution: one beside an importer that
+  never wrote it, say, or one that no longer writes the table. If she ignores that, the column goes
+  stale while rollback is still offered, which is the one gap in rules 3 and 4. The alternative is to
+  refuse those too, which would hold up unrelated services, or to have `START` name what it replaces.
 - **Who may connect?** The brief has one engineer and no accounts, so there's no sign-in, and the
   server listens only on the loopback address.
 

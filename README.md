@@ -129,6 +129,9 @@ After a stage is done, a version that would have held it up can't start, unless 
 A checklist ends with a line for each stopped version, which names the move that would let it start
 again. That may be an `UNDO`, a `WITHDRAW`, or a move forward if no rollback would do.
 
+In a drop, go on writing the column until `stop_writes` is confirmed. Where the console can't tell
+whether a version would end those writes, `VERSION`, `CHECK` and `START` add a line of caution.
+
 ## What's proved
 These are about the versions and stages as you describe them, and take the store's word for its rows.
 
@@ -156,8 +159,10 @@ These are about the versions and stages as you describe them, and take the store
 - writes every required column when it inserts. It may leave out a required old one only after
   rollback has ended.
 - keeps the old column up while rollback is open: its inserts write that if they write a new one, and
-  so do its updates. In the drop of an optional column, its inserts write that column if every running
-  version's did when the drop was proposed. **Updates in a drop aren't covered** (see NOTES.md).
+  so do its updates. In a drop, its inserts write the column if every running version's did when the
+  drop was proposed. And if the table's running writers all wrote the column then, it does too, or
+  else writes nothing there. **Other ways to stop writing a dropped column get only a caution** (see
+  NOTES.md).
 
 **What's let through.**
 - A version fits just when it uses only columns that exist, inserts the required ones and keeps to

@@ -292,8 +292,7 @@ test "a version that may or may not end a dropped column's writes comes with a c
     "START importer",
     "PROPOSE t DROP note",
   ])
-  caution =
-    "  v2 leaves out t.note. If it replaces a version that writes that, confirm stop_writes first."
+  caution = "  v2 writes less of t.note than a version that has run. If it replaces that one, confirm stop_writes first."
   expect send(edit state, "VERSION v2 WRITES t.id")
     == "OK v2 is described, and can run now\n{caution}"
   expect send(edit state, "CHECK v2") == "OK v2 can run now\n{caution}"

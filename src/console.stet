@@ -34,7 +34,7 @@ pub fn answer(state: State, query: Query) -> Text {
     }
     :show_checklist(name) => show_checklist(state, name, state.table(name), [])
     :show_history(name, last) => show_history(state, name, last)
-    :check_version(name) => reply.ok("{name} {readiness(state, name)}", state.obstacles(name))
+    :check_version(name) => reply.ok("{name} {readiness(state, name)}", remarks(state, name))
   }
 }
 
@@ -52,6 +52,10 @@ fn show_history(state: State, name: Name, last: Int?) -> Text {
 
 fn readiness(state: State, name: VersionName) -> Str {
   if state.can_run(state.version(name)) { "can run now" } else { "can't run now" }
+}
+
+fn remarks(state: State, name: VersionName) -> List<Text> {
+  if state.can_run(state.version(name)) { state.cautions(name) } else { state.obstacles(name) }
 }
 
 pub fn run(edit state: State, command: Command, now: Moment) -> Text {
@@ -76,6 +80,13 @@ pub fn run(edit state: State, command: Command, now: Moment) -> Text {
     }
   }
 
+  // And any drop holds the table's writers to writing it, if they all did so far.
+  claim if succeeds and command is :propose(name, :drop(column)) {
+    if state.tables.row(name) is some(table) and (old state).do_all_writers_write(name, column) {
+      table.change is some(change) and change.writers_must_write_source
+    }
+  }
+
   match command {
     :describe_table(name, columns) => {
       state.describe_table(name, columns)
@@ -83,11 +94,11 @@ pub fn run(edit state: State, command: Command, now: Moment) -> Text {
     }
     :describe_version(name, base, mentions) => {
       state.describe_version(name, base, mentions)
-      reply.ok("{name} is described, and {readiness(state, name)}", state.obstacles(name))
+      reply.ok("{name} is described, and {readiness(state, name)}", remarks(state, name))
     }
     :start(name) => {
       state.start(name)
-      reply.ok("{name} is running")
+      reply.ok("{name} is running", state.cautions(name))
     }
     :stop(name) => {
       state.stop(name)

@@ -70,7 +70,8 @@ pub proof fn writers_keep_the_fill_true(
 
 // **Rollback.** While it's on offer, an insert or an update that writes a new column writes the old
 // one too, and so does every insert if the old one was required. So does every insert in the drop
-// of a column that all running inserts wrote when it was proposed (see State.propose).
+// of a column that all running inserts wrote when it was proposed (see State.propose). If all
+// running writers then wrote it in some way, so does any version that writes the table.
 pub proof fn the_old_column_is_kept_up(table: Table, change: Change, usage: Usage, column: Name) {
   require table.change is some(open) and identical(open, change), table.fits(usage)
   require change.checklist.can_roll_back()
@@ -85,6 +86,11 @@ pub proof fn the_old_column_is_kept_up(table: Table, change: Change, usage: Usag
 
   claim if table.columns.get(change.source) == :required or change.inserts_must_write_source {
     usage.inserted.is_empty() or usage.inserted.has(change.source)
+  }
+
+  claim if change.writers_must_write_source
+      and (usage.inserted.has(column) or usage.updated.has(column)) {
+    usage.inserted.has(change.source) or usage.updated.has(change.source)
   }
 }
 
@@ -106,6 +112,15 @@ spec fn is_sound(table: Table, usage: Usage, column: Name) -> Bool {
     and is_sound_read(table, usage.reads, column)
     and is_sound_write(table, usage.inserted, not usage.inserted.is_empty(), column)
     and is_sound_write(table, usage.updated, false, column)
+    and not ends_writes_early(table, usage)
+}
+
+spec fn ends_writes_early(table: Table, usage: Usage) -> Bool {
+  change = table.change else return false
+  change.writers_must_write_source
+    and not change.checklist.has_begun(:stop_writes)
+    and not (usage.inserted.is_empty() and usage.updated.is_empty())
+    and not (usage.inserted.has(change.source) or usage.updated.has(change.source))
 }
 
 spec fn is_sound_read(table: Table, reads: Set<Name>, column: Name) -> Bool {

@@ -130,7 +130,7 @@ fn way_back(name: Name, table: Table, usage: Usage) -> Text {
     if earlier.fits(usage) { return "can start again after {command(move, name, stage)}" }
   }
 
-  // Merely proposing a drop shuts out the versions that insert rows without the column.
+  // Merely proposing a drop shuts out the versions that write rows without the column.
   if earlier.change is some(change)
       and change.checklist.is_untouched()
       and Table(earlier.columns).fits(usage) {
@@ -162,7 +162,8 @@ pub fn instruction(table: Table, change: Change, stage: Stage) -> Text {
     :write_both => "Deploy until every writer writes {targets(change)} as well as {source}."
     // A value that was written during the last deploy may have gone stale since.
     :fill => "Fill {targets(change)} from {source} in every row, even one that has a value."
-    :move_reads if change.targets.is_empty() => "Deploy until nothing reads {source}."
+    :move_reads if change.targets.is_empty() =>
+      "Deploy until nothing reads {source}, but go on writing it."
     :move_reads => "Deploy until every reader reads {targets(change)} in place of {source}."
     :constraints => set_constraints(required_targets(change), required_source(table, change))
     :stop_writes => "Deploy until nothing writes {source}."

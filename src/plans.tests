@@ -40,7 +40,7 @@ test "a drop skips the stages that it has no work for" {
   expect send(edit state, "PROPOSE users DROP email") == """
     OK drop users.email
       Done in one step, it would break no running version.
-      [ ] move_reads: Deploy until nothing reads email.
+      [ ] move_reads: Deploy until nothing reads email, but go on writing it.
       [ ] stop_writes (one-way): Deploy until nothing writes email.
       [ ] remove (one-way): Remove email.
       Next: APPROVE users move_reads

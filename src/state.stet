@@ -133,6 +133,24 @@ pub fn State.obstacles(self, name: VersionName) -> List<Text> {
   lines
 }
 
+// A drop can't always tell whether a version would end its column's writes, since that depends on
+// which version it replaces. This says where it might.
+pub fn State.cautions(self, name: VersionName) -> List<Text> {
+  version = @version(name)
+  var lines = List<Text>()
+  for row in @tables.all() {
+    column = row.read(table => table.reversible_drop()) else continue
+    table_name = row.key()
+    may_end_writes = @versions.all().any(each => each.read(other => {
+      other.status is not :described and other.writes_more_than(version, table_name, column)
+    }))
+
+    if may_end_writes { lines.push(wording.caution(name, table_name, column)) }
+  }
+
+  lines
+}
+
 fn State.check_nothing_breaks(self, name: Name) {
   if not @suits_running(name) {
     details = @breakage(name, @table_or_empty(name))
@@ -181,8 +199,17 @@ pub fn State.propose(edit self, name: Name, proposal: Proposal) -> Table {
           and (old self).do_all_inserts_write(name, change.source))
   }
 
+  // In any drop, the table's writers are held to writing the column just if they all did so far.
+  claim if succeeds {
+    @tables.row(name) is some(table)
+      and table.change is some(change)
+      and change.writers_must_write_source
+        == (change.targets.is_empty() and (old self).do_all_writers_write(name, change.source))
+  }
+
   is_omitted = @is_omitted_by_inserts(name, proposal.source())
-  @edit_table(name, draft => draft.propose(proposal, is_omitted))
+  is_always_written = @is_always_written(name, proposal.source())
+  @edit_table(name, draft => draft.propose(proposal, is_omitted, is_always_written))
 }
 
 pub spec fn State.do_all_inserts_write(self, name: Name, column: Name) -> Bool {
@@ -209,6 +236,33 @@ fn State.is_omitted_by_inserts(self, name: Name, column: Name) -> Bool {
   }
 
   false
+}
+
+pub spec fn State.do_all_writers_write(self, name: Name, column: Name) -> Bool {
+  has_writer = any version_name: VersionName {
+    @versions.row(version_name)?.running_usage(name) is some(usage) and usage.writes(column)
+  }
+
+  has_writer and every version_name: VersionName {
+    if @versions.row(version_name)?.running_usage(name) is some(usage) and usage.is_writer() {
+      usage.writes(column)
+    }
+  }
+}
+
+// Whether the table has running writers, each of which inserts or updates the column.
+fn State.is_always_written(self, name: Name, column: Name) -> Bool {
+  claim result == @do_all_writers_write(name, column)
+
+  var has_writer = false
+  for row in @versions.all() {
+    if row.read(version => version.running_usage(name)) is some(usage) and usage.is_writer() {
+      if not usage.writes(column) { return false }
+      has_writer = true
+    }
+  }
+
+  has_writer
 }
 
 // Keeps an edit only if it suits the running versions, and returns the edited table.

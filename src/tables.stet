@@ -34,6 +34,8 @@ pub data Change {
   // A drop has no new column by which to tell that a version should be writing the old one. So this
   // is set for the drop of an optional column that all inserts wrote when it was proposed.
   inserts_must_write_source: Bool,
+  // And this is set for the drop of a column that all the table's running writers then wrote.
+  writers_must_write_source: Bool = false,
 }
 
 // `columns` stays as it was before the change, until that's finished.
@@ -51,8 +53,9 @@ pub fn Table.open_change(self) -> Change {
 }
 
 // This replaces any earlier proposal that has no stage begun. `is_omitted` says that some running
-// version leaves the old column out when it inserts.
-pub fn Table.propose(edit self, proposal: Proposal, is_omitted: Bool) {
+// version leaves the old column out when it inserts, and `is_always_written` that the table has
+// running writers, all of which write that column in some way.
+pub fn Table.propose(edit self, proposal: Proposal, is_omitted: Bool, is_always_written: Bool) {
   claim if succeeds and old @change is some(earlier) { earlier.checklist.is_untouched() }
   claim if succeeds { @change is some(change) and change.checklist.is_untouched() }
   claim if succeeds {
@@ -83,6 +86,7 @@ pub fn Table.propose(edit self, proposal: Proposal, is_omitted: Bool) {
     inserts_must_write_source: targets.is_empty()
       and @presence(source) is :optional
       and not is_omitted,
+    writers_must_write_source: targets.is_empty() and is_always_written,
   }
 }
 
@@ -162,6 +166,12 @@ pub fn Table.after_change(self) -> Table {
   Table(columns)
 }
 
+// The column that's being dropped, for as long as a rollback may need its values.
+pub fn Table.reversible_drop(self) -> Name? {
+  change = try @change
+  if change.targets.is_empty() and change.checklist.can_roll_back() { change.source } else { none }
+}
+
 // ## What a version may do
 
 // Whether a version that uses the table in this way can run.
@@ -226,6 +236,7 @@ fn Change.leaves_old_behind(self, usage: Usage) -> Bool {
   inserts_should = @has_new(usage.inserted) or (usage.inserts() and @inserts_must_write_source)
   (inserts_should and not usage.inserted.has(@source))
     or (@has_new(usage.updated) and not usage.updated.has(@source))
+    or (@writers_must_write_source and usage.is_writer() and not usage.writes(@source))
 }
 
 // An insert counts even if it leaves the old column out, since a default may fill that in.

@@ -86,6 +86,7 @@ pub fn is_same_plan(was: Change, now: Change) -> Bool {
   now.source == was.source
     and now.targets == was.targets
     and now.inserts_must_write_source == was.inserts_must_write_source
+    and now.writers_must_write_source == was.writers_must_write_source
     and Stage.all.all(stage => now.checklist.has(stage) == was.checklist.has(stage))
 }
 

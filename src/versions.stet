@@ -27,6 +27,8 @@ pub UsageV1 is store.Row
 
 pub fn Usage.inserts(self) -> Bool { not @inserted.is_empty() }
 
+pub fn Usage.is_writer(self) -> Bool { @inserts() or not @updated.is_empty() }
+
 pub fn Usage.writes(self, column: Name) -> Bool { @inserted.has(column) or @updated.has(column) }
 
 pub fn Usage.columns(self, access: Access) -> edit Set<Name> {
@@ -69,6 +71,14 @@ pub fn Version.apply(edit self, mention: Mention) {
 pub fn Version.has(self, mention: Mention) -> Bool {
   usage = @usages.get(mention.table_name) else return false
   usage.columns(mention.access).has(mention.column)
+}
+
+// Whether the version inserts or updates the column where `other` doesn't.
+pub fn Version.writes_more_than(self, other: Version, table_name: Name, column: Name) -> Bool {
+  [Access.writes, :updates].any(access => {
+    mention = Mention { access, table_name, column, is_removed: false }
+    @has(mention) and not other.has(mention)
+  })
 }
 
 pub fn Version.mention_count(self) -> Int { @usages.map((_, usage) => usage.mention_count()).sum() }

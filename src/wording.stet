@@ -38,6 +38,10 @@ pub fn problems(version: VersionName, table_name: Name, found: [Problem]) -> Lis
   })
 }
 
+pub fn caution(version: VersionName, table_name: Name, column: Name) -> Text {
+  "{version} writes less of {table_name}.{column} than a version that has run. If it replaces that one, confirm stop_writes first."
+}
+
 fn complaint(fault: Fault, subject: Str) -> Text {
   match fault {
     :reads_missing => "reads {subject}, which wouldn't exist"
