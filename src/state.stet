@@ -207,8 +207,10 @@ pub fn State.propose(edit self, name: Name, proposal: Proposal) -> Table {
         == (change.targets.is_empty() and (old self).do_all_writers_write(name, change.source))
   }
 
-  is_omitted = @is_omitted_by_inserts(name, proposal.source())
-  is_always_written = @is_always_written(name, proposal.source())
+  source = proposal.source()
+  is_omitted = @is_omitted_by_inserts(name, source)
+  is_always_written =
+    @has_writer(name, source, writing_it: true) and not @has_writer(name, source, writing_it: false)
   @edit_table(name, draft => draft.propose(proposal, is_omitted, is_always_written))
 }
 
@@ -238,31 +240,36 @@ fn State.is_omitted_by_inserts(self, name: Name, column: Name) -> Bool {
   false
 }
 
+// The table has running writers, and each of them inserts or updates the column.
 pub spec fn State.do_all_writers_write(self, name: Name, column: Name) -> Bool {
-  has_writer = any version_name: VersionName {
-    @versions.row(version_name)?.running_usage(name) is some(usage) and usage.writes(column)
-  }
+  not @is_each_writer(name, column, writing_it: false)
+    and @is_each_writer(name, column, writing_it: true)
+}
 
-  has_writer and every version_name: VersionName {
-    if @versions.row(version_name)?.running_usage(name) is some(usage) and usage.is_writer() {
-      usage.writes(column)
+spec fn State.is_each_writer(self, name: Name, column: Name, writing_it: Bool) -> Bool {
+  every version_name: VersionName {
+    if @versions.row(version_name) is some(version)
+        and version.status is :running
+        and version.usages.get(name) is some(usage)
+        and usage.is_writer() {
+      usage.writes(column) == writing_it
     }
   }
 }
 
-// Whether the table has running writers, each of which inserts or updates the column.
-fn State.is_always_written(self, name: Name, column: Name) -> Bool {
-  claim result == @do_all_writers_write(name, column)
+// Whether some running version that writes the table writes the column, or else doesn't.
+fn State.has_writer(self, name: Name, column: Name, writing_it: Bool) -> Bool {
+  claim result == not @is_each_writer(name, column, not writing_it)
 
-  var has_writer = false
   for row in @versions.all() {
-    if row.read(version => version.running_usage(name)) is some(usage) and usage.is_writer() {
-      if not usage.writes(column) { return false }
-      has_writer = true
+    if row.read(version => version.running_usage(name)) is some(usage)
+        and usage.is_writer()
+        and usage.writes(column) == writing_it {
+      return true
     }
   }
 
-  has_writer
+  false
 }
 
 // Keeps an edit only if it suits the running versions, and returns the edited table.

@@ -189,7 +189,7 @@ pub fn Table.problems(self, usage: Usage, faults: [Fault] = Fault.all) -> List<P
 fn Table.columns_at_fault(self, fault: Fault, usage: Usage) -> List<Name> {
   match fault {
     :reads_missing => usage.reads.keys().filter(name => not @knows(name))
-    :writes_missing => usage.inserted.union(usage.updated).keys().filter(name => not @knows(name))
+    :writes_missing => usage.written().filter(name => not @knows(name))
     :omits_required if usage.inserts() => @required_but_not_in(usage.inserted)
     :omits_required => []
     :writes_early | :reads_early | :skips_old | :skips_new | :reads_old | :writes_old => {

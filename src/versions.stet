@@ -31,6 +31,10 @@ pub fn Usage.is_writer(self) -> Bool { @inserts() or not @updated.is_empty() }
 
 pub fn Usage.writes(self, column: Name) -> Bool { @inserted.has(column) or @updated.has(column) }
 
+pub fn Usage.written(self) -> List<Name> {
+  @inserted.keys() + @updated.keys().filter(column => not @inserted.has(column))
+}
+
 pub fn Usage.columns(self, access: Access) -> edit Set<Name> {
   match access {
     :reads => @reads
