@@ -64,6 +64,15 @@ pub fn Version.apply(edit self, mention: Mention) {
     @has(other) == if is_same { not mention.is_removed } else { (old self).has(other) }
   }
 
+  // That's worded in `has`, so this ties each keyword to the list that the guarantees are about.
+  claim if not mention.is_removed {
+    @usages.get(mention.table_name) is some(now) and match mention.access {
+      :reads => now.reads.has(mention.column)
+      :writes => now.inserted.has(mention.column)
+      :updates => now.updated.has(mention.column)
+    }
+  }
+
   edit usage = @usages.get_or_insert(mention.table_name, Usage {})
   edit columns = usage.columns(mention.access)
   if mention.is_removed { columns.swap_remove(mention.column) } else { columns.add(mention.column) }
