@@ -17,6 +17,13 @@ SPEC.md is a short brief, so these are decisions that the owner may want to chan
   never wrote it, say, or one that no longer writes the table. If she ignores that, the column goes
   stale while rollback is still offered, which is the one gap in rules 3 and 4. The alternative is to
   refuse those too, which would hold up unrelated services, or to have `START` name what it replaces.
+- **Should an old version be shut out when a removed column's name is used again?** A column is
+  known only by its name. After `price` is renamed to `unit`, and then `total` to `price`, a version
+  from before both may start, and would read totals as prices. The alternative is to refuse it until
+  it's described again, which would also stop one whose column was renamed away and back.
+- **Should a new column get the old one's default?** The console knows only `!`, so no stage mentions
+  a default, an index or a key. Once a rename has finished, a version whose inserts relied on the old
+  default may start, and would leave NULLs. The alternative is a mark for defaults in `TABLE`.
 - **Who may connect?** The brief has one engineer and no accounts, so there's no sign-in, and the
   server listens only on the loopback address.
 
@@ -33,13 +40,13 @@ SPEC.md is a short brief, so these are decisions that the owner may want to chan
 ## Other rules
 - Names are compared exactly, so `Name` isn't `name`. Keywords and stages may be in either case.
 - A table's or column's name is 1 to 64 ASCII letters, digits or `_`. A version's may have `.-+` too.
-- A column is known only by its name. If a removed column's name is used again, an old version that
-  names it is taken to mean the new one.
 - A renamed column stays required if it was. A split's parts are required only where marked `!`.
 - A new column can't have the name of an existing one, so a split can't keep its source.
 - A table's only column can't be dropped.
+- `PROPOSE` replaces an earlier proposal that has no stage begun.
 - Adding an unrelated column has no stages. Describe the table again, which is refused if that would
   break a running version, or while the table has a change.
+- Each `READS`, `WRITES` or `UPDATES` needs columns of its own.
 - A version may name tables and columns that don't exist yet, but can't start until they do.
 - A running version can't be described again or forgotten. Describing a stopped one again takes it
   off the list of versions to go back to, until it has run again.

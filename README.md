@@ -149,7 +149,7 @@ These are about the versions and stages as you describe them, and take the store
   typed, a plan is for the change that was proposed, and only `START` and `STOP` alter what's running.
 - A move ends rollback only if it confirms `stop_writes`. Each one-way stage begins only by its own
   confirmation, after its own warning, and a stage is done only after it's approved.
-- Adding one read or write to a version's description, or taking one away, alters no other.
+- Adding one read, insert or update to a version's description, or taking one away, alters no other.
 
 **A version that fits**
 - doesn't use the old column once its removal is confirmed, or a new column before it's added or
@@ -177,7 +177,8 @@ These are about the versions and stages as you describe them, and take the store
   what `CHECK` says.
 - The lines that say when a stopped version can start again. A test makes each move and tries
   `START`, for every version of a small table at each point of a drop, a rename and a split.
-- That a fair command other than `START` is accepted.
+- The cautions in a drop. A test has each kind of version replace each other kind.
+- That a fair command other than `START` is accepted, and in good time at the largest sizes.
 - That no version ever reads a stale value. Two tests type random commands against a pretend
   database. One goes deep into a single change, and the other uses every command that changes
   anything, on two tables.
