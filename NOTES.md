@@ -55,6 +55,7 @@ SPEC.md is a short brief, so these are decisions that the owner may want to chan
 - Inserts have to write a required old column until `stop_writes` is confirmed, though the
   `constraints` stage has let it be NULL.
 - A warning waits for its `CONFIRM` across connections and restarts. An `UNDO` cancels it.
+- A command whose connection is lost may still be recorded, even a moment after reconnecting.
 - `APPROVE` on a stage that's being undone turns it forward again.
 - A stopped version's line in a checklist names the first move that lets it start: going back, then
   `WITHDRAW`, and only then going forward. Running versions may have to stop on the way. "Can't start

@@ -1,6 +1,6 @@
 // These tests run the real main on a simulated network, disk and clock.
 import tasks
-import server/scenarios { power_loss, set_disk_fault, start, write_bytes }
+import server/scenarios { power_loss, set_disk_fault, start, wait, write_bytes }
 import ./sessions
 
 with scenarios
@@ -89,11 +89,14 @@ test "when two clients race to make moves that rule each other out, just one suc
   })
 }
 
-// This runs many times, with a crash, a power loss, a full disk or a failed sync at each step.
-test "whatever fails, the checklist and the history agree, and a stage that got OK is kept" {
+// A save goes on after its connection is reset, and could land between two of a test's reads.
+fn let_saves_finish() { wait(1m) }
+
+fn check_recording_a_stage(replay: Str = "") {
   with_server(() => {
     rename_through("APPROVE users add")
-    reply = simulate(() => send("writer", "DONE users add"))
+    reply = simulate(replay: replay, () => send("writer", "DONE users add"))
+    let_saves_finish()
 
     is_done = send("reader", "CHECKLIST users").contains("[x] add")
     expect send("reader", "HISTORY users")
@@ -101,6 +104,17 @@ test "whatever fails, the checklist and the history agree, and a stage that got 
     if reply.starts_with("OK") { expect is_done }
     if reply.contains("wasn't recorded") { expect not is_done }
   })
+}
+
+// This runs many times, with a crash, a power loss, a full disk or a failed sync at each step.
+test "whatever fails, the checklist and the history agree, and a stage that got OK is kept" {
+  check_recording_a_stage()
+}
+
+test "they agree after a connection is reset during a slow save" {
+  check_recording_a_stage(
+    "random_fault(step, 1), random_fault(step, 2), random_fault(step, 7), order(3959097472), dice(184468)"
+  )
 }
 
 const views = ["TABLES users", "CHECKLIST users", "VERSIONS"]
@@ -121,6 +135,7 @@ test "whatever fails, a start, a confirmation or a last stage is kept whole or n
   with_server(() => {
     rename_through(last)
     reply = simulate(() => send("writer", line))
+    let_saves_finish()
 
     shown = views.map(view => send("reader", view))
     is_kept = shown == views_after(line)
