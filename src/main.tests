@@ -144,3 +144,22 @@ test "whatever fails, a start, a confirmation or a last stage is kept whole or n
     if reply.contains("wasn't recorded") { expect not is_kept }
   })
 }
+
+test "whatever fails, a finished change's column is never taken for a later one of its name" {
+  set_time_limit(120s)
+  with_server(() => {
+    rename_through("CONFIRM users remove")
+    reply = simulate(() => send("writer", "DONE users remove"))
+    let_saves_finish()
+    if not reply.starts_with("OK") { _ = send("retry", "DONE users remove") }
+
+    expect send("before", "TABLE users id! name full_name").starts_with("OK ")
+    power_loss()
+    start([])
+    expect send("after", "START v1") == """
+      ERR breaks: v1 can't start now
+        v1 reads users.name, which was removed after it was described
+        v1 writes users.name, which was removed after it was described
+      """
+  })
+}

@@ -97,3 +97,8 @@ pub fn renamed_through(last: Str) -> State {
   send_all(edit state, rename[..=rename.find(last) else panic("{last} isn't in the rename")])
   state
 }
+
+// Makes every forward move that's left in the table's change.
+pub fn finish(edit state: State, table: Str) {
+  while hint(edit state, table, next_label) is some(line) { send_all(edit state, [line]) }
+}

@@ -1,0 +1,106 @@
+// A removed column's name may be used again, but the versions from before don't mean the new
+// column.
+import ./sessions { finish, send, send_all, state_after }
+import ./state { State }
+
+// o1 has stopped, and its column has been renamed away.
+fn without_price() -> State {
+  var state = state_after([
+    "TABLE orders id! price total",
+    "VERSION o1 READS orders.id,price WRITES orders.id,price",
+    "START o1",
+    "STOP o1",
+    "PROPOSE orders RENAME price unit",
+  ])
+  finish(edit state, "orders")
+  state
+}
+
+fn with_another_price() -> State {
+  var state = without_price()
+  send_all(edit state, ["PROPOSE orders RENAME total price"])
+  finish(edit state, "orders")
+  state
+}
+
+fn outdated(use: Str) -> Text { "\n  {use}, which was removed after it was described" }
+
+fn both_problems(version: Str) -> Text {
+  outdated("{version} reads orders.price") + outdated("{version} writes orders.price")
+}
+
+test "a version can't start on another column that has taken its column's name" {
+  var state = without_price()
+  expect send(edit state, "CHECK o1") == """
+    OK o1 can't run now
+      o1 reads orders.price, which wouldn't exist
+      o1 writes orders.price, which wouldn't exist
+    """
+
+  expect send(edit state, "PROPOSE orders RENAME total price").ends_with("o1 can't start again")
+  expect send(edit state, "CHECK o1") == "OK o1 can't run now{both_problems("o1")}"
+
+  finish(edit state, "orders")
+  expect send(edit state, "START o1") == "ERR breaks: o1 can't start now{both_problems("o1")}"
+}
+
+test "FROM copies an outdated use, unless the line names it in the same list" {
+  var state = with_another_price()
+  expect send(edit state, "VERSION o2 FROM o1 READS orders.unit")
+    == "OK o2 is described, and can't run now{both_problems("o2")}"
+  expect send(edit state, "VERSION o3 FROM o1 READS orders.price")
+    == "OK o3 is described, and can't run now{outdated("o3 writes orders.price")}"
+  expect send(edit state, "VERSION o4 FROM o1 READS -orders.price WRITES orders.price")
+    == "OK o4 is described, and can run now"
+  expect send(edit state, "VERSION o1 FROM o1 UPDATES orders.price")
+    == "OK o1 is described, and can't run now{both_problems("o1")}"
+  expect send(edit state, "VERSION o1 READS orders.id,price WRITES orders.id,price")
+    == "OK o1 is described, and can run now"
+}
+
+test "a use stays outdated however the name comes back, even if its version never ran" {
+  var state = state_after(["TABLE t id! x", "VERSION a UPDATES t.x", "PROPOSE t DROP x"])
+  finish(edit state, "t")
+  if each(false, true) { send_all(edit state, ["FORGET TABLE t"]) }
+
+  send_all(edit state, ["VERSION b UPDATES t.x", "TABLE t id! x"])
+  expect send(edit state, "CHECK a") == "OK a can't run now{outdated("a writes t.x")}"
+  expect send(edit state, "CHECK b") == "OK b can run now"
+}
+
+test "a column that's renamed away and back gets no exception" {
+  var state = without_price()
+  send_all(edit state, ["PROPOSE orders RENAME unit price"])
+  finish(edit state, "orders")
+  expect send(edit state, "CHECK o1") == "OK o1 can't run now{both_problems("o1")}"
+}
+
+test "an outdated use hides none of a version's other problems" {
+  var state = with_another_price()
+  send_all(edit state, [
+    "VERSION o2 FROM o1 READS orders.unit",
+    "PROPOSE orders DROP unit",
+    "APPROVE orders move_reads",
+    "DONE orders move_reads",
+  ])
+  expect send(edit state, "CHECK o2") == """
+    OK o2 can't run now{both_problems("o2")}
+      o2 would let orders.unit go stale, which needs stop_writes to be confirmed
+      o2 still reads orders.unit
+    """
+}
+
+test "correcting a table, forgetting it or rolling a change back outdates nothing" {
+  var state = state_after(["TABLE u id! y", "VERSION b READS u.y", "TABLE u id!"])
+  send_all(edit state, [
+    "FORGET TABLE u",
+    "TABLE u id!",
+    "PROPOSE u RENAME id y",
+    "APPROVE u add",
+    "UNDO u add",
+    "UNDONE u add",
+    "WITHDRAW u",
+    "TABLE u id! y",
+  ])
+  expect send(edit state, "CHECK b") == "OK b can run now"
+}
