@@ -1,6 +1,6 @@
 // A removed column's name may be used again, but the versions from before don't mean the new
 // column.
-import ./sessions { finish, send, send_all, state_after }
+import ./sessions { finish, hint, next_label, send, send_all, state_after }
 import ./state { State }
 
 // o1 has stopped, and its column has been renamed away.
@@ -103,4 +103,49 @@ test "correcting a table, forgetting it or rolling a change back outdates nothin
     "TABLE u id! y",
   ])
   expect send(edit state, "CHECK b") == "OK b can run now"
+}
+
+// ## Every kind of use, removal and return
+
+// The ways in which t.x may come back.
+const returns = [
+  "TABLE t id x y",
+  "FORGET TABLE t; TABLE t x",
+  "PROPOSE t RENAME y x",
+  "PROPOSE t SPLIT y x w",
+  "TABLE t id x y; PROPOSE t DROP x",
+]
+
+// CHECK, VERSION, START and each table's checklist all have to say that `early` can't start.
+fn check_shut_out(state: State) {
+  var draft = copy state
+  expect send(edit draft, "CHECK early").starts_with("OK early can't run now\n")
+  expect send(edit draft, "VERSION heir FROM early").contains("can't run now\n")
+  expect send(edit draft, "START early").starts_with("ERR breaks")
+  expect send(edit draft, "CHECKLIST u").contains("early is held back by another table")
+  if hint(edit draft, "t", next_label) is not none {
+    expect send(edit draft, "CHECKLIST t").ends_with("early can't start again")
+  }
+}
+
+test "nothing says that a version may start, from when a change removes a column that it uses" {
+  var state = state_after([
+    "TABLE t id x y",
+    "TABLE u id x",
+    "VERSION early READS u.x {each("READS", "WRITES", "UPDATES")} t.x",
+    "START early",
+    "STOP early",
+    "PROPOSE u DROP id",
+    "PROPOSE t {each("DROP x", "RENAME x z", "SPLIT x a b")}",
+  ])
+  finish(edit state, "t")
+  for line in each(returns).split(';') {
+    send_all(edit state, [line])
+    check_shut_out(state)
+  }
+
+  while hint(edit state, "t", next_label) is some(line) {
+    send_all(edit state, [line])
+    check_shut_out(state)
+  }
 }

@@ -10,7 +10,25 @@ const table_names: List<Text> = ["t", "u"]
 const version_names: List<Text> = ["v0", "v1", "v2", "v3"]
 
 type Status = described | running | stopped
-data Version { status: Status = :described, apps: Map<Text, App> = Map() }
+
+data Version {
+  status: Status = :described,
+  apps: Map<Text, App> = Map(),
+  outdated: List<Use> = [],  // A change has removed the columns that these were written for.
+}
+
+data Use { access: Text, table: Text, column: Column }
+
+fn Version.has(self, use: Use) -> Bool {
+  app = @apps.get(use.table) else return false
+  match use.access[..] {
+    "READS" => app.reads.has(use.column)
+    "UPDATES" => app.updates.has(use.column)
+    else => app.inserts is some(inserted) and inserted.has(use.column)
+  }
+}
+
+const accesses: List<Text> = ["READS", "WRITES", "UPDATES"]
 
 type World {
   rng: random.Rng,
@@ -115,10 +133,21 @@ fn World.make_any_move(edit self, table: Str) {
 fn World.make_move(edit self, line: Str) -> Text {
   reply = @send(line)
   if reply.starts_with("OK") and line.words().list() is [move, table, stage] {
+    if move == "DONE" and stage == "remove" { @outdate_uses(table) }
     @databases[table].follow(move, stage)
   }
 
   reply
+}
+
+fn World.outdate_uses(edit self, table: Str) {
+  column = @databases[table].plan?.old_column else panic("a change is being finished")
+  for name in @versions.keys() {
+    for access in accesses {
+      use = Use { access, table, column }
+      if @versions[name].has(use) { @versions[name].outdated.push(use) }
+    }
+  }
 }
 
 // ## Versions
@@ -150,19 +179,20 @@ fn World.describe_version(edit self, name: Str, table: Str) {
   if @attempt("VERSION {name} {description}", not @is_running(name)) { @versions[name] = version }
 }
 
-// Describes a version as another one with a read or a write added or taken away.
+// Describes a version as another one with a read or a write added, named again or taken away.
 fn World.derive_version(edit self, name: Str, table: Str) {
   base = version_names[@rng.below(version_names.size)]
-  access = ["READS", "WRITES", "UPDATES"][@rng.below(3)]
+  access = accesses[@rng.below(accesses.size)]
   column = @any_column()
+  may_remove = not @one_in(4)
   var apps = @versions.get(base)?.apps else Map()
   edit app = apps.get(table) else return
-  is_removed = match access {
-    "READS" => toggle(edit app.reads, column)
-    "UPDATES" => toggle(edit app.updates, column)
+  is_removed = match access[..] {
+    "READS" => toggle(edit app.reads, column, may_remove)
+    "UPDATES" => toggle(edit app.updates, column, may_remove)
     else => {
       var inserted: List<Column> = app.inserts else []
-      was_inserted = toggle(edit inserted, column)
+      was_inserted = toggle(edit inserted, column, may_remove)
       app.inserts = inserted
       was_inserted
     }
@@ -170,28 +200,37 @@ fn World.derive_version(edit self, name: Str, table: Str) {
 
   mention = "{access} {table}.id {if is_removed { "-" } else { "" }}{table}.{column.name}"
   if @attempt("VERSION {name} FROM {base} {mention}", not @is_running(name)) {
-    @versions[name] = Version { apps }
+    outdated = @versions[base].outdated.filter(use => use != Use { access, table, column })
+    @versions[name] = Version { apps, outdated }
   }
 }
 
 // Takes the column away and returns true, or else adds it.
-fn toggle(edit columns: List<Column>, column: Column) -> Bool {
-  is_removed = columns.has(column)
-  if is_removed { columns.retain(each => each != column) } else { columns.push(column) }
+fn toggle(edit columns: List<Column>, column: Column, may_remove: Bool) -> Bool {
+  is_removed = may_remove and columns.has(column)
+  if is_removed { columns.retain(each => each != column) } else { columns.push_unique(column) }
   is_removed
 }
 
 fn World.is_running(self, name: Str) -> Bool { @versions.get(name)?.status == :running }
 
-fn World.start(edit self, name: Str) {
+// Returns whether CHECK says that the version can run.
+fn World.check_version(edit self, name: Str) -> Bool {
   can_run = @send("CHECK {name}").starts_with("OK {name} can run now")
-  if @versions.get(name) is some(version) and not version.apps.any((table, _) => @has_plan(table)) {
+  version = @versions.get(name) else return can_run
+  if not version.outdated.is_empty() {
+    expect not can_run
+  } else if not version.apps.any((table, _) => @has_plan(table)) {
     expect can_run == version.apps.all(
       (table, app) => @databases.get(table) is some(found) and found.accepts(app)
     )
   }
 
-  if @attempt("START {name}", can_run and not @is_running(name)) {
+  can_run
+}
+
+fn World.start(edit self, name: Str) {
+  if @attempt("START {name}", @check_version(name) and not @is_running(name)) {
     @versions[name].status = :running
   }
 }
@@ -261,6 +300,7 @@ test "whatever she types on two tables, the console and the database agree" (see
   for _ in 0..world.rng.below(600) {
     world.take_step()
     for table in table_names { world.check_table(table) }
+    for name in version_names { _ = world.check_version(name) }
     expect world.send("VERSIONS").lines()[1..].map(line => "{line}")
       == world.versions.map((name, version) => "  {name} {version.status.name}").sorted()
   }
