@@ -17,10 +17,6 @@ SPEC.md is a short brief, so these are decisions that the owner may want to chan
   never wrote it, say, or one that no longer writes the table. If she ignores that, the column goes
   stale while rollback is still offered, which is the one gap in rules 3 and 4. The alternative is to
   refuse those too, which would hold up unrelated services, or to have `START` name what it replaces.
-- **Should an old version be shut out when a removed column's name is used again?** A column is
-  known only by its name. After `price` is renamed to `unit`, and then `total` to `price`, a version
-  from before both may start, and would read totals as prices. The alternative is to refuse it until
-  it's described again, which would also stop one whose column was renamed away and back.
 - **Should a new column get the old one's default?** The console knows only `!`, so no stage mentions
   a default, an index or a key. Once a rename has finished, a version whose inserts relied on the old
   default may start, and would leave NULLs. The alternative is a mark for defaults in `TABLE`.
@@ -36,6 +32,8 @@ SPEC.md is a short brief, so these are decisions that the owner may want to chan
 6. A stage that the console said it recorded is still recorded after a crash.
 7. A change under way moves only as I tell it to, and ends with the columns that I proposed.
 8. A version counts as running, just as I described it, until I stop it.
+9. I'm never told that a version may start if it uses a column that a change removed after that use
+   was described, also after a crash.
 
 ## Other rules
 - Names are compared exactly, so `Name` isn't `name`. Keywords and stages may be in either case.
@@ -48,6 +46,10 @@ SPEC.md is a short brief, so these are decisions that the owner may want to chan
   break a running version, or while the table has a change.
 - Each `READS`, `WRITES` or `UPDATES` needs columns of its own.
 - A version may name tables and columns that don't exist yet, but can't start until they do.
+- A version that's described after a removal, while the name is unknown, means the next column to
+  have that name.
+- An outdated use isn't also blamed for coming too early or too late for a stage. `VERSIONS` shows it
+  like any other.
 - A running version can't be described again or forgotten. Describing a stopped one again takes it
   off the list of versions to go back to, until it has run again.
 - A version inserts rows in a table for as long as it has a column in `WRITES` there. If `UPDATES`

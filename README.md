@@ -132,6 +132,19 @@ again. That may be an `UNDO`, a `WITHDRAW`, or a move forward if no rollback wou
 In a drop, go on writing the column until `stop_writes` is confirmed. Where the console can't tell
 whether a version would end those writes, `VERSION`, `CHECK` and `START` add a line of caution.
 
+## When a name is used again
+When a change finishes, every read, insert and update of its removed column, in every version then
+described, becomes *outdated*. A version with an outdated use can't start, however the name comes
+back, even if the column was only renamed away and back. Once the name is back, even as a proposed
+column, the problem is `o1 reads orders.price, which was removed after it was described`.
+
+`FROM` copies an outdated use as outdated. A `VERSION` line that itself names the use, in the same
+list, means today's column, and `-` takes the use away as usual.
+
+**Only a finished change outdates a use.** Correcting or forgetting a table doesn't, and nor does
+rolling a change back, or a change that finished before the console had this rule. After those, a
+version is taken to mean whichever column has the name.
+
 ## What's proved
 These are about the versions and stages as you describe them, and take the store's word for its rows.
 

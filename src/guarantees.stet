@@ -123,14 +123,14 @@ spec fn ends_writes_early(table: Table, usage: Usage) -> Bool {
     and not (usage.inserted.has(change.source) or usage.updated.has(change.source))
 }
 
-spec fn is_sound_read(table: Table, reads: Set<Name>, column: Name) -> Bool {
+spec fn is_sound_read(table: Table, reads: Uses, column: Name) -> Bool {
   change = table.change else return true
   if not reads.has(column) { return true }
   (not change.targets.has(column) or change.checklist.has_begun(:move_reads))
     and not (column == change.source and change.checklist.is_done(:move_reads))
 }
 
-spec fn is_sound_write(table: Table, written: Set<Name>, is_insert: Bool, column: Name) -> Bool {
+spec fn is_sound_write(table: Table, written: Uses, is_insert: Bool, column: Name) -> Bool {
   writes = written.has(column)
   is_required = is_insert and table.columns.get(column) == :required
   change = table.change else return writes or not is_required

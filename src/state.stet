@@ -4,9 +4,9 @@ import server/store
 import ./names { Name, VersionName }
 import ./problems { Fault }
 import ./refusal { Refusal }
-import ./tables { Columns, Proposal, Table }
+import ./tables { Columns, Generations, Proposal, Table }
 import ./transitions
-import ./versions { Mention, Usage, Version }
+import ./versions { Generation, Mention, Usage, Version }
 import ./wording
 
 const max_tables = 1_000
@@ -20,6 +20,8 @@ pub type State {
   pub readonly tables: store.Table<Name, Table> = store.Table(),
   pub readonly versions: store.Table<VersionName, Version> = store.Table(),
   history: store.Table<(Name, Int), Entry> = store.Table(),  // Each table's entries count from 1.
+  // What's kept of a forgotten table, so that its outdated uses stay so if it's described again.
+  forgotten: store.Table<Name, Generations> = store.Table(),
 }
 
 pub State is store.Tables
@@ -65,7 +67,7 @@ pub State is saved_state.Stored {
 // ## What fits
 
 // A table that hasn't been described has no columns that a version could use.
-fn State.table_or_empty(self, name: Name) -> Table { @tables.get(name) else Table(Map()) }
+fn State.table_or_empty(self, name: Name) -> Table { @tables.get(name) else Table(Map(), Map()) }
 
 // Every running version fits every table that it uses. guarantees.stet says what follows from that.
 spec fn State.is_safe(self) -> Bool {
@@ -99,7 +101,7 @@ fn State.suits_running(self, name: Name) -> Bool {
 
 // This reads the table in place, since a checklist asks it of every table of every stopped version.
 fn State.fits(self, name: Name, usage: Usage) -> Bool {
-  @tables.read(name, table => table.fits(usage)) else Table(Map()).fits(usage)
+  @tables.read(name, table => table.fits(usage)) else Table(Map(), Map()).fits(usage)
 }
 
 pub fn State.can_run(self, version: Version) -> Bool {
@@ -170,15 +172,25 @@ pub fn State.describe_table(edit self, name: Name, take columns: Columns) {
     fail Refusal(:limit, "there's room for {max_tables} tables")
   }
 
-  @tables.put(name, Table(columns))
+  generations = @tables.get(name)?.generations else @forgotten.get(name) else Map()
+  @tables.put(name, Table(columns, generations))
+  @forgotten.remove(name)
   @check_nothing_breaks(name)
 }
 
 pub fn State.forget_table(edit self, name: Name) {
-  _ = @table(name)
+  generations = @table(name).generations
   @check_no_change(name)
+  if not generations.is_empty() { @forgotten.put(name, generations) }
   @tables.remove(name)
   @check_nothing_breaks(name)
+}
+
+// The generation that a column's name is in, whether or not its table is described.
+pub fn State.generation(self, name: Name, column: Name) -> Generation {
+  @tables.read(name, table => table.generation(column))
+    else @forgotten.read(name, generations => generations.get(column) else 0)
+    else 0
 }
 
 fn State.check_no_change(self, name: Name) {
@@ -307,7 +319,7 @@ pub fn State.describe_version(
       fail Refusal(:missing, "{mention.table_name}.{mention.column} isn't there to take away")
     }
 
-    version.apply(mention)
+    version.apply(mention, @generation(mention.table_name, mention.column))
   }
 
   if version.mention_count() > max_mentions {

@@ -20,9 +20,14 @@ fn rule_broken_by(before: State, make_edit: fn(edit State)) -> Text? {
 }
 
 test "a table can't be saved without a column that a running version uses" {
-  expect is_allowed(state => state.tables.put("t", Table(Map.of_pairs([("a", :optional)]))))
-  expect not is_allowed(state => state.tables.put("t", Table(Map.of_pairs([("b", :optional)]))))
+  expect is_allowed(state => state.tables.put("t", table_after(["TABLE t a"])))
+  expect not is_allowed(state => state.tables.put("t", table_after(["TABLE t b"])))
   expect not is_allowed(state => state.tables.remove("t"))
+}
+
+test "a column that a running version uses can't be saved as another of the same name" {
+  columns = table_after(["TABLE t a"]).columns
+  expect not is_allowed(state => state.tables.put("t", Table(columns, Map.of_pairs([("a", 1)]))))
 }
 
 test "a version that doesn't fit can't be saved as running" {
@@ -106,9 +111,13 @@ test "a move can't alter the plan or the columns" {
   expect rule_broken_by_swap(was, now) == in_turn
 }
 
+fn table_with(columns: Str, removals: [(Name, Generation)]) -> Table {
+  Table(table_after(["TABLE t {columns}"]).columns, Map.of_pairs(removals))
+}
+
 test "the last move leaves just the columns that were planned" {
   was = renamed_through("CONFIRM users remove").table("users")
-  expect rule_broken_by_swap(was, table_after(["TABLE t id! email full_name!"])) is none
+  expect rule_broken_by_swap(was, table_with("id! email full_name!", [("name", 1)])) is none
 
   columns = each(
     "id! email full_name",
@@ -118,5 +127,13 @@ test "the last move leaves just the columns that were planned" {
     "id! name! email full_name!",
     "id! email full_name! more",
   )
-  expect rule_broken_by_swap(was, table_after(["TABLE t {columns}"])) == in_turn
+  expect rule_broken_by_swap(was, table_with(columns, [("name", 1)])) == in_turn
+}
+
+test "the last move counts the removal of the old column, and of no other" {
+  was = renamed_through("CONFIRM users remove").table("users")
+  columns = "id! email full_name!"
+  for now in [table_with(columns, []), table_with(columns, [("name", 1), ("email", 1)])] {
+    expect rule_broken_by_swap(was, now) == in_turn
+  }
 }

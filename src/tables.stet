@@ -7,7 +7,7 @@ import ./names { Name }
 import ./problems { Fault, Problem }
 import ./refusal { Refusal }
 import ./transitions
-import ./versions { Usage }
+import ./versions { Access, Generation, Usage, Uses }
 
 pub const max_columns = 1_600
 
@@ -38,13 +38,24 @@ pub data Change {
   writers_must_write_source: Bool = false,
 }
 
+// The generation of each name that a finished change has removed. Any other name's is 0.
+pub type Generations = Map<Name, Generation>
+
 // `columns` stays as it was before the change, until that's finished.
-pub type Table { pub readonly columns: Columns, pub readonly change: Change? = none }
+pub type Table {
+  pub readonly columns: Columns,
+  pub readonly change: Change? = none,
+  pub readonly generations: Generations = Map(),
+}
   claim if @change is some(change) { change.checklist.has(:fill) == not change.targets.is_empty() }
 
 pub Table is store.Row
 
-pub fn Table.new(take columns: Columns) -> Table { Table { columns } }
+pub fn Table.new(take columns: Columns, take generations: Generations) -> Table {
+  Table { columns, generations }
+}
+
+pub fn Table.generation(self, name: Name) -> Generation { @generations.get(name) else 0 }
 
 // ## Changes
 
@@ -163,7 +174,9 @@ pub fn Table.after_change(self) -> Table {
   change = @change else return self
   var columns = @columns.filter((name, _) => name != change.source)
   for name, presence in change.targets { columns[name] = presence }
-  Table(columns)
+  var generations = copy @generations
+  generations[change.source] = @generation(change.source) + 1
+  Table(columns, generations)
 }
 
 // The column that's being dropped, for as long as a rollback may need its values.
@@ -182,14 +195,32 @@ pub fn Table.fits(self, usage: Usage) -> Bool {
 // Why it can't.
 pub fn Table.problems(self, usage: Usage, faults: [Fault] = Fault.all) -> List<Problem> {
   faults
-    .map(fault => Problem { fault, columns: @columns_at_fault(fault, usage) })
+    .map(fault => Problem { fault, columns: @columns_to_blame(fault, usage) })
     .filter(problem => not problem.columns.is_empty())
+}
+
+// No stage would mend an outdated use, so it isn't also blamed for coming too early or too late.
+fn Table.columns_to_blame(self, fault: Fault, usage: Usage) -> List<Name> {
+  columns = @columns_at_fault(fault, usage)
+  is_ill_timed = fault is :writes_early | :reads_early | :skips_old | :reads_old | :writes_old
+  if columns.is_empty() or not is_ill_timed { return columns }
+
+  var current = copy usage
+  for access in Access.all {
+    current.columns(access).retain((name, _) => not @is_outdated(usage.columns(access), name))
+  }
+
+  @columns_at_fault(fault, current)
 }
 
 fn Table.columns_at_fault(self, fault: Fault, usage: Usage) -> List<Name> {
   match fault {
     :reads_missing => usage.reads.keys().filter(name => not @knows(name))
     :writes_missing => usage.written().filter(name => not @knows(name))
+    :reads_outdated => usage.reads.keys().filter(name => @is_outdated(usage.reads, name))
+    :writes_outdated => usage.written().filter(name => {
+      @is_outdated(usage.inserted, name) or @is_outdated(usage.updated, name)
+    })
     :omits_required if usage.inserts() => @required_but_not_in(usage.inserted)
     :omits_required => []
     :writes_early | :reads_early | :skips_old | :skips_new | :reads_old | :writes_old => {
@@ -204,7 +235,13 @@ fn Table.knows(self, name: Name) -> Bool {
   @columns.has(name) or (@change is some(change) and change.targets.has(name))
 }
 
-fn Table.required_but_not_in(self, inserted: Set<Name>) -> List<Name> {
+// Whether the name is used for a column that was removed, and now belongs to another. Until it
+// does, the use's column is simply missing.
+pub fn Table.is_outdated(self, uses: Uses, name: Name) -> Bool {
+  uses.get(name) is some(generation) and generation < @generation(name) and @knows(name)
+}
+
+fn Table.required_but_not_in(self, inserted: Uses) -> List<Name> {
   required = @columns.filter((_, presence) => presence is :required)
   required.keys().filter(name => not inserted.has(name) and not @is_released(name))
 }
@@ -248,4 +285,4 @@ fn Change.new_left_behind(self, usage: Usage) -> List<Name> {
   })
 }
 
-fn Change.has_new(self, columns: Set<Name>) -> Bool { @targets.any((name, _) => columns.has(name)) }
+fn Change.has_new(self, columns: Uses) -> Bool { @targets.any((name, _) => columns.has(name)) }

@@ -59,7 +59,11 @@ pub fn is_allowed(before: Table?, after: Table?) -> Bool {
 
 // A change may be proposed, replaced or withdrawn only while no stage has begun.
 pub fn is_replanned(before: Table, after: Table) -> Bool {
-  has_no_stage_begun(before) and has_no_stage_begun(after) and after.columns == before.columns
+  has_no_stage_begun(before) and has_no_stage_begun(after) and has_same_columns(before, after)
+}
+
+fn has_same_columns(before: Table, after: Table) -> Bool {
+  after.columns == before.columns and after.generations == before.generations
 }
 
 fn has_no_stage_begun(table: Table) -> Bool {
@@ -73,13 +77,15 @@ pub fn is_move(before: Table, after: Table, move: Move, stage: Stage) -> Bool {
   if not is_in_turn(was.checklist, move, stage) { return false }
 
   if move is :done and stage is :remove {
-    return after.change is none and is_outcome(before.columns, was, after.columns)
+    return after.change is none
+      and is_outcome(before.columns, was, after.columns)
+      and counts_removal(before, was.source, after)
   }
 
   now = after.change else return false
   is_just_after(now.checklist, move, stage)
     and is_same_plan(was, now)
-    and after.columns == before.columns
+    and has_same_columns(before, after)
 }
 
 pub fn is_same_plan(was: Change, now: Change) -> Bool {
@@ -94,6 +100,13 @@ fn is_outcome(before: Columns, change: Change, after: Columns) -> Bool {
   before.all((name, _) => after.get(name) == outcome(before, change, name))
     and change.targets.all((name, _) => after.get(name) == outcome(before, change, name))
     and after.all((name, _) => after.get(name) == outcome(before, change, name))
+}
+
+// The removed name goes on to its next generation, and no other does.
+fn counts_removal(before: Table, removed: Name, after: Table) -> Bool {
+  ([removed] + before.generations.keys() + after.generations.keys()).all(name => {
+    after.generation(name) == before.generation(name) + if name == removed { 1 } else { 0 }
+  })
 }
 
 // What a finished change leaves under a name: a new column as it was proposed, nothing in place of

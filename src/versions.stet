@@ -2,21 +2,45 @@
 import server/store
 import ./names { Name }
 
+// Tells apart the columns that have had one name in a table. It's how many times a finished change
+// has removed that name, so a use is outdated once its name has gone on to a later generation.
+pub type Generation = Int
+
+// Columns, each with its name's generation when the use was described.
+pub type Uses = Map<Name, Generation>
+
 // What one version does with one table. A column in one kind of write says nothing of the other.
 pub data Usage {
-  reads: Set<Name> = Set(),
-  inserted: Set<Name> = Set(),  // WRITES: the columns of the rows that it inserts.
-  updated: Set<Name> = Set(),   // UPDATES: those that it changes in rows that are already there.
+  reads: Uses = Map(),
+  inserted: Uses = Map(),  // WRITES: the columns of the rows that it inserts.
+  updated: Uses = Map(),   // UPDATES: those that it changes in rows that are already there.
 }
 
 pub Usage is store.Row {
+  version = 3
+
+  fn upgrade(take old: UsageV2) -> Usage {
+    Usage {
+      reads: first_generation(old.reads),
+      inserted: first_generation(old.inserted),
+      updated: first_generation(old.updated),
+    }
+  }
+}
+
+fn first_generation(columns: Set<Name>) -> Uses { Map.of(columns.keys(), column => (column, 0)) }
+
+// Usage as it was saved before removals were counted.
+data UsageV2 { reads: Set<Name> = Set(), inserted: Set<Name> = Set(), updated: Set<Name> = Set() }
+
+pub UsageV2 is store.Row {
   version = 2
 
-  fn upgrade(take old: UsageV1) -> Usage {
+  fn upgrade(take old: UsageV1) -> UsageV2 {
     if old.inserts {
-      Usage { reads: old.reads, inserted: old.writes }
+      UsageV2 { reads: old.reads, inserted: old.writes }
     } else {
-      Usage { reads: old.reads, updated: old.writes }
+      UsageV2 { reads: old.reads, updated: old.writes }
     }
   }
 }
@@ -35,7 +59,7 @@ pub fn Usage.written(self) -> List<Name> {
   @inserted.keys() + @updated.keys().filter(column => not @inserted.has(column))
 }
 
-pub fn Usage.columns(self, access: Access) -> edit Set<Name> {
+pub fn Usage.columns(self, access: Access) -> edit Uses {
   match access {
     :reads => @reads
     :writes => @inserted
@@ -55,7 +79,8 @@ pub type Access = reads | writes | updates
 // One column in a version's description, which is added or taken away.
 pub data Mention { access: Access, table_name: Name, column: Name, is_removed: Bool }
 
-pub fn Version.apply(edit self, mention: Mention) {
+// `generation` is the one that the column's name is in today.
+pub fn Version.apply(edit self, mention: Mention, generation: Generation) {
   // A mention adds or takes away its own read or write, and no other is lost or gained.
   claim every other: Mention {
     is_same = other.table_name == mention.table_name
@@ -75,7 +100,11 @@ pub fn Version.apply(edit self, mention: Mention) {
 
   edit usage = @usages.get_or_insert(mention.table_name, Usage {})
   edit columns = usage.columns(mention.access)
-  if mention.is_removed { columns.swap_remove(mention.column) } else { columns.add(mention.column) }
+  if mention.is_removed {
+    columns.swap_remove(mention.column)
+  } else {
+    columns[mention.column] = generation
+  }
 
   if usage.mention_count() == 0 { @usages.swap_remove(mention.table_name) }
 }

@@ -2,7 +2,7 @@
 import ./names { Name, VersionName }
 import ./problems { Fault, Problem }
 import ./tables { Columns }
-import ./versions { Access, Version }
+import ./versions { Access, Uses, Version }
 
 const max_columns_shown = 20
 
@@ -26,7 +26,7 @@ pub fn usages(version: Version) -> List<Text> {
   lines
 }
 
-fn qualified(table_name: Name, names: Set<Name>) -> Text {
+fn qualified(table_name: Name, names: Uses) -> Text {
   "{table_name}.{names.keys().sorted().join(",")}"
 }
 
@@ -46,6 +46,8 @@ fn complaint(fault: Fault, subject: Str) -> Text {
   match fault {
     :reads_missing => "reads {subject}, which wouldn't exist"
     :writes_missing => "writes {subject}, which wouldn't exist"
+    :reads_outdated => "reads {subject}, which was removed after it was described"
+    :writes_outdated => "writes {subject}, which was removed after it was described"
     :omits_required => "inserts rows without the required {subject}"
     :writes_early => "writes {subject}, which needs write_both to be approved"
     :reads_early => "reads {subject}, which needs move_reads to be approved"
