@@ -1,6 +1,7 @@
 // A drop has no new column to compare the old one with, so these tests compare a version with the
 // one that it replaces.
-import ./sessions { send, send_all, state_after }
+import ./sessions { finish, send, send_all, state_after }
+import ./state { State }
 
 // What a version's inserts, or its updates, write in the table.
 type Written = nothing | others | note
@@ -69,4 +70,66 @@ fn check_replacement(earlier: App, beside: App, later: App, stops_first: Bool) {
   _ = send(edit state, "STOP later")
   send_all(edit state, ["DONE t move_reads", "APPROVE t stop_writes", "CONFIRM t stop_writes"])
   expect send(edit state, "START later") == "OK later is running"
+}
+
+// ## A column that nothing writes any more
+
+fn rollback(edit state: State, line: Str) -> Text {
+  reply = send(edit state, line)
+  (reply.cut_text("Rollback: ").1 else panic("{line} got {reply}")).cut('\n').0
+}
+
+test "a drop's rollback comes with a warning once the column's last inserter has stopped" {
+  var state = state_after([
+    "TABLE docs id! note body",
+    "VERSION d1 READS docs.id,note WRITES docs.id,note,body",
+    "VERSION imp WRITES docs.id,body",
+    "START d1",
+    "START imp",
+    "PROPOSE docs DROP note",
+    "APPROVE docs move_reads",
+    "VERSION d2 FROM d1 READS -docs.note WRITES -docs.note",
+  ])
+  expect send(edit state, "START d2").contains("d2 writes less of docs.note than a version")
+  offer = "all the way, starting with UNDO docs move_reads"
+  expect rollback(edit state, "CHECKLIST docs") == offer
+
+  send_all(edit state, ["STOP d1"])
+  for line in ["DONE docs move_reads", "CHECKLIST docs", "APPROVE docs stop_writes"] {
+    expect rollback(edit state, line) == "{offer}, but docs.note may be stale"
+  }
+
+  expect rollback(edit state, "CONFIRM docs stop_writes") == "ended when stop_writes was confirmed"
+}
+
+test "it comes with one while the column's only updater is stopped" {
+  var state = state_after([
+    "TABLE logins id! ip seen",
+    "VERSION w1 UPDATES logins.ip,seen",
+    "VERSION job UPDATES logins.seen",
+    "START w1",
+    "START job",
+    "PROPOSE logins DROP ip",
+    "STOP w1",
+  ])
+  expect rollback(edit state, "CHECKLIST logins") == "nothing to undo"
+  offer = "all the way, starting with UNDO logins move_reads"
+  expect rollback(edit state, "APPROVE logins move_reads") == "{offer}, but logins.ip may be stale"
+
+  send_all(edit state, ["START w1"])
+  expect rollback(edit state, "CHECKLIST logins") == offer
+}
+
+test "a stopped version that wrote an earlier column of the same name brings no warning" {
+  var state = state_after([
+    "TABLE t id! note",
+    "VERSION v1 {each("WRITES", "UPDATES")} t.id,note",
+    "START v1",
+    "STOP v1",
+    "PROPOSE t DROP note",
+  ])
+  finish(edit state, "t")
+  send_all(edit state, ["TABLE t id! note", "PROPOSE t DROP note"])
+  expect rollback(edit state, "APPROVE t move_reads")
+    == "all the way, starting with UNDO t move_reads"
 }
