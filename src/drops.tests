@@ -133,3 +133,42 @@ test "a stopped version that wrote an earlier column of the same name brings no 
   expect rollback(edit state, "APPROVE t move_reads")
     == "all the way, starting with UNDO t move_reads"
 }
+
+test "every offer of rollback warns just when only stopped versions insert, or update, the column" {
+  statuses = ["described", "running", "stopped"]
+  (first_status, second_status) = (each(statuses), each(statuses))
+  for first in every_app() {
+    for second in every_app() {
+      check_warning([(first, first_status), (second, second_status)])
+    }
+  }
+}
+
+fn check_warning(apps: [(App, Str)]) {
+  var state = state_after(["TABLE t id! note", "TABLE u id"])
+  for i, (app, status) in apps {
+    send_all(edit state, ["VERSION v{i} {app.description()}"])
+    if status != "described" { send_all(edit state, ["START v{i}"]) }
+    if status == "stopped" { send_all(edit state, ["STOP v{i}"]) }
+  }
+
+  inserters = apps.filter(((app, _)) => app.inserts is :note).map(((_, status)) => status)
+  updaters = apps.filter(((app, _)) => app.updates is :note).map(((_, status)) => status)
+  is_unwritten =
+    [inserters, updaters].any(found => found.has("stopped") and not found.has("running"))
+
+  expect rollback(edit state, "PROPOSE t DROP note") == "nothing to undo"
+  for line in [
+    "APPROVE t move_reads",
+    "UNDO t move_reads",
+    "APPROVE t move_reads",
+    "DONE t move_reads",
+    "CONFIRM t remove",  // This is refused, with the choices that she does have.
+    "APPROVE t stop_writes",
+    "CHECKLIST t",
+  ] {
+    offer = rollback(edit state, line)
+    expect offer.starts_with("all the way, ")
+    expect (line, offer.ends_with(", but t.note may be stale")) == (line, is_unwritten)
+  }
+}

@@ -55,10 +55,10 @@ pub fn status(edit state: State, line: Str) -> Text { send(edit state, line).cut
 pub const next_label = "Next: "
 pub const back_label = "Rollback: all the way, starting with "
 
-// Returns what follows `label` in the table's checklist, up to the end of its line.
+// Returns what follows `label` in the table's checklist, up to any warning or the end of its line.
 pub fn hint(edit state: State, table: Str, label: Str) -> Text? {
   checklist = send(edit state, "CHECKLIST {table}")
-  (try checklist.cut_text(label).1).cut('\n').0
+  (try checklist.cut_text(label).1).cut('\n').0.cut(',').0
 }
 
 // A whole rename, in which v2 writes both columns, v3 reads the new one and v4 leaves the old one.

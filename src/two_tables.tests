@@ -37,7 +37,26 @@ type World {
   versions: Map<Text, Version> = Map(),
 }
 
-fn World.send(edit self, line: Str) -> Text { send(edit @state, line) }
+fn World.send(edit self, line: Str) -> Text {
+  reply = send(edit @state, line)
+  if reply.cut_text(back_label).1 is some(rest) { @check_offer(rest.cut('\n').0) }
+  reply
+}
+
+// A rollback is offered with a warning just if only stopped versions keep a dropped column up.
+fn World.check_offer(self, offer: Str) {
+  table = offer.words().get(1) else panic("a move names its table")
+  plan = @databases[table].plan else panic("a rollback is offered with no change proposed")
+  is_unwritten = plan.new_columns.is_empty() and ["WRITES", "UPDATES"].any(access => {
+    use = Use { access, table, column: plan.old_column }
+    writers = @versions.values().filter(each => each.has(use) and not each.outdated.has(use))
+    writers.any(each => each.status is :stopped)
+      and not writers.any(each => each.status is :running)
+  })
+
+  warning = if is_unwritten { " but {table}.{plan.old_column.name} may be stale" } else { "" }
+  expect (offer.cut(',').1 else "") == warning
+}
 
 // Sends a line that has to be accepted just if it's fair.
 fn World.attempt(edit self, line: Str, is_fair: Bool) -> Bool {
