@@ -9,14 +9,6 @@ SPEC.md is a short brief, so these are decisions that the owner may want to chan
 - **Which step "ends the chance of rollback"?** Two are treated so. When writes to the old column
   stop, it goes stale, and when it's removed, its values are lost. Rollback ends at the first
   confirmation, and not when that stage is done, because the work may begin at any time after it.
-- **Should a drop refuse more versions?** The console isn't told which version replaces which, and a
-  drop has no new column to compare with. So until `stop_writes` is confirmed, it goes by what was
-  running at the `PROPOSE`. If all inserts wrote the column, or there were none, later inserts have
-  to. If the table had writers and all of them wrote it, later writers have to. Any other version
-  that writes less of it than one that has run may start, with a caution: one beside an importer that
-  never wrote it, say, or one that no longer writes the table. If she ignores that, the column goes
-  stale while rollback is still offered, which is the one gap in rules 3 and 4. The alternative is to
-  refuse those too, which would hold up unrelated services, or to have `START` name what it replaces.
 - **Should a new column get the old one's default?** The console knows only `!`, so no stage mentions
   a default, an index or a key. Once a rename has finished, a version whose inserts relied on the old
   default may start, and would leave NULLs. The alternative is a mark for defaults in `TABLE`.
@@ -27,13 +19,16 @@ SPEC.md is a short brief, so these are decisions that the owner may want to chan
 1. No approved stage removes a column that a running version uses, and nor does a rollback.
 2. Reads move to a new column only after every writer maintains it and the old rows are filled.
 3. A step that ends the chance of rollback needs its own confirmation.
-4. While the checklist says that I can roll back, I can: the old column is there and up to date.
+4. While the checklist says that I can roll back, I can: the old column is there and up to date. The
+   one gap, here and in rule 3, is a drop whose writes I end early, despite any caution.
 5. I'm never told that a version may start if it would break, or would undo a stage's work.
 6. A stage that the console said it recorded is still recorded after a crash.
 7. A change under way moves only as I tell it to, and ends with the columns that I proposed.
 8. A version counts as running, just as I described it, until I stop it.
 9. I'm never told that a version may start if it uses a column that a change removed after that use
    was described, also after a crash.
+10. In a drop, I'm never offered rollback without a warning while only stopped versions insert the
+    column, or only stopped versions update it.
 
 ## Other rules
 - Names are compared exactly, so `Name` isn't `name`. Keywords and stages may be in either case.
@@ -56,6 +51,10 @@ SPEC.md is a short brief, so these are decisions that the owner may want to chan
   names none of a change's columns, any updates of those are taken to write what `WRITES` lists.
 - Inserts have to write a required old column until `stop_writes` is confirmed, though the
   `constraints` stage has let it be NULL.
+- Until `stop_writes` is confirmed, a drop goes by what was running at the `PROPOSE`. If all inserts
+  wrote the column, or there were none, later inserts have to. If the table had writers and all of
+  them wrote it, later writers have to. Any other version that writes less of it than one that has
+  run may start, with a caution. For the caution, an outdated use counts too.
 - A warning waits for its `CONFIRM` across connections and restarts. An `UNDO` cancels it.
 - A command whose connection is lost may still be recorded, even a moment after reconnecting.
 - `APPROVE` on a stage that's being undone turns it forward again.

@@ -132,6 +132,15 @@ again. That may be an `UNDO`, a `WITHDRAW`, or a move forward if no rollback wou
 In a drop, go on writing the column until `stop_writes` is confirmed. Where the console can't tell
 whether a version would end those writes, `VERSION`, `CHECK` and `START` add a line of caution.
 
+Whenever a drop's Rollback line says "all the way", it ends with `, but docs.note may be stale` if a
+stopped version has the column in `WRITES` and no running one does, or the same for `UPDATES`.
+Outdated uses (see below) don't count. The warning refuses nothing, and goes only by the versions as
+they stand now, so **its absence doesn't mean that the column is up to date.**
+- A stale column can go unnoticed. One running version may still write it while another's rows leave
+  it out, or its last writer may have been forgotten or described again.
+- It can stay stale after the warning has gone. Starting a writer again ends the warning, but doesn't
+  mend the rows that were written in the meantime.
+
 ## When a name is used again
 When a change finishes, every read, insert and update of its removed column, in every version then
 described, becomes *outdated*. A version with an outdated use can't start, however the name comes

@@ -130,17 +130,17 @@ fn show_checklist(state: State, name: Name, table: Table, take preface: List<Tex
   change = table.open_change()
   details = preface
     + plans.stages(state, name, table, change)
-    + plans.choices(name, change.checklist)
+    + plans.choices(state, name, table)
     + plans.ways_back(state, name, table)
   reply.ok(plans.title(name, change), details)
 }
 
 fn make(edit state: State, name: Name, move: Move, stage: Stage, now: Moment) -> Text {
+  choices_before = plans.choices(state, name, state.table(name))
   table = state.edit_table(name, draft => {
-    checklist = draft.open_change().checklist
     if not draft.make(move, stage) {
       message = "{plans.command(move, name, stage)} is out of turn"
-      fail Refusal { code: :state, message, details: plans.choices(name, checklist) }
+      fail Refusal { code: :state, message, details: choices_before }
     }
   })
 
@@ -152,7 +152,7 @@ fn make(edit state: State, name: Name, move: Move, stage: Stage, now: Moment) ->
 
   change = table.change
     else return reply.ok("the change is finished: {name} {wording.columns(table.columns)}")
-  choices = plans.choices(name, change.checklist)
+  choices = plans.choices(state, name, table)
   if is_warning {
     return reply.wait("{stage.name} is one-way. {plans.warning(name, change, stage)}", choices)
   }

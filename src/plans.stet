@@ -87,17 +87,19 @@ pub fn command(move: Move, name: Name, stage: Stage) -> Text {
 }
 
 // What the user can type now.
-pub fn choices(name: Name, checklist: Checklist) -> List<Text> {
+pub fn choices(state: State, name: Name, table: Table) -> List<Text> {
+  checklist = table.open_change().checklist
   [
     "Next: {command(checklist.forward_move(), name, checklist.current)}",
-    "Rollback: {reach_of_rollback(name, checklist)}",
+    "Rollback: {reach_of_rollback(name, checklist, state.stale_column(name, table))}",
   ]
 }
 
-fn reach_of_rollback(name: Name, checklist: Checklist) -> Text {
+fn reach_of_rollback(name: Name, checklist: Checklist, stale_column: Name?) -> Text {
   if not checklist.can_roll_back() { return "ended when stop_writes was confirmed" }
   (move, stage) = checklist.backward_move() else return "nothing to undo"
-  "all the way, starting with {command(move, name, stage)}"
+  offer = "all the way, starting with {command(move, name, stage)}"
+  if stale_column is some(column) { "{offer}, but {name}.{column} may be stale" } else { offer }
 }
 
 // Says which move has to be made before each stopped version of the table can start again.

@@ -6,7 +6,7 @@ import ./problems { Fault }
 import ./refusal { Refusal }
 import ./tables { Columns, Generations, Proposal, Table }
 import ./transitions
-import ./versions { Generation, Mention, Usage, Version }
+import ./versions { Access, Generation, Mention, Status, Usage, Version }
 import ./wording
 
 const max_tables = 1_000
@@ -151,6 +151,28 @@ pub fn State.cautions(self, name: VersionName) -> List<Text> {
   }
 
   lines
+}
+
+// The column in the table's drop, if only stopped versions insert it, or only stopped ones update
+// it.
+pub fn State.stale_column(self, name: Name, table: Table) -> Name? {
+  column = try table.reversible_drop()
+  is_stale = [Access.writes, :updates].any(access => {
+    use = Mention { access, table_name: name, column, is_removed: false }
+    generation = table.generation(column)
+    @has_user(:stopped, use, generation) and not @has_user(:running, use, generation)
+  })
+
+  if is_stale { column } else { none }
+}
+
+// Whether a version with that status has the use, and not as one from before that generation.
+fn State.has_user(self, status: Status, use: Mention, generation: Generation) -> Bool {
+  @versions.all().any(row => row.read(version => {
+    version.status == status
+      and version.generation_of(use) is some(described)
+      and described >= generation
+  }))
 }
 
 fn State.check_nothing_breaks(self, name: Name) {

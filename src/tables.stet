@@ -237,7 +237,7 @@ fn Table.knows(self, name: Name) -> Bool {
 
 // Whether the name is used for a column that was removed, and now belongs to another. Until it
 // does, the use's column is simply missing.
-pub fn Table.is_outdated(self, uses: Uses, name: Name) -> Bool {
+fn Table.is_outdated(self, uses: Uses, name: Name) -> Bool {
   uses.get(name) is some(generation) and generation < @generation(name) and @knows(name)
 }
 

@@ -115,6 +115,12 @@ pub fn Version.has(self, mention: Mention) -> Bool {
   usage.columns(mention.access).has(mention.column)
 }
 
+// The generation for which that read or write was described, if the version has it.
+pub fn Version.generation_of(self, mention: Mention) -> Generation? {
+  usage = try @usages.get(mention.table_name)
+  usage.columns(mention.access).get(mention.column)
+}
+
 // Whether the version inserts or updates the column where `other` doesn't.
 pub fn Version.writes_more_than(self, other: Version, table_name: Name, column: Name) -> Bool {
   [Access.writes, :updates].any(access => {
