@@ -108,3 +108,27 @@ test "each UNDO says what to do to which columns" {
     "OK move_reads is being undone. Versions may read name again.",
   ]
 }
+
+// ## Defaults, indexes and keys
+
+test "a rename's fill says to carry over a default, an index or a key, and its undo to take it off" {
+  var state = state_after([
+    "TABLE users id! email name",
+    "PROPOSE users RENAME email mail",
+    "APPROVE users add",
+    "DONE users add",
+    "APPROVE users write_both",
+    "DONE users write_both",
+  ])
+  expect status(edit state, "APPROVE users fill")
+    == "OK fill is approved. Fill mail from email in every row, even one that has a value. Then give mail any default, index or key that email has."
+  expect status(edit state, "UNDO users fill")
+    == "OK fill is being undone. Stop any fill that's running. The values can stay, but they won't count as filled. Take off any default, index or key that you gave mail."
+}
+
+test "a split's fill says to give its parts those that they need" {
+  var state = state_after(["TABLE users id! name"])
+  expect send(edit state, "PROPOSE users SPLIT name first! last").contains(
+    "\n  [ ] fill: Fill first, last from name in every row, even one that has a value. Then give first, last any default, index or key that they need.\n"
+  )
+}
