@@ -1,4 +1,5 @@
 import ./sessions { back_label, hint, next_label, send, send_all, shop, state_after, status }
+import ./state { State }
 
 test "a rename says what would break, and is expanded into stages" {
   var state = state_after(shop)
@@ -131,4 +132,35 @@ test "a split's fill says to give its parts those that they need" {
   expect send(edit state, "PROPOSE users SPLIT name first! last").contains(
     "\n  [ ] fill: Fill first, last from name in every row, even one that has a value. Then give first, last any default, index or key that they need.\n"
   )
+}
+
+// Follows the checklist's hints up to `last`, and returns the work that the replies asked for.
+fn work_until(edit state: State, label: Str, last: Str) -> Text {
+  var work = ""
+  while hint(edit state, "t", label) is some(line) and line != last {
+    work.add(status(edit state, line))
+  }
+
+  work
+}
+
+test "new columns are given their defaults, indexes and keys before reads move, and lose them before writes end" {
+  parts = List.filled_by(each(1..=3), i => "p{i}")
+  proposal = if parts.size == 1 {
+    "RENAME name p0"
+  } else {
+    "SPLIT name {parts.join(each(" ", "! "))}"
+  }
+
+  var state = state_after(["TABLE t id! name{each("", "!")}"])
+  give = "Then give {parts.join(", ")} any default, index or key that "
+  take_off = "Take off any default, index or key that you gave {parts.join(", ")}."
+
+  expect send(edit state, "PROPOSE t {proposal}").contains(give)
+
+  // After a rollback has taken them off, she has to be told to give them again.
+  for _ in 0..2 {
+    expect work_until(edit state, next_label, "APPROVE t move_reads").contains(give)
+    expect work_until(edit state, back_label, "UNDO t write_both").contains(take_off)
+  }
 }
