@@ -9,9 +9,6 @@ SPEC.md is a short brief, so these are decisions that the owner may want to chan
 - **Which step "ends the chance of rollback"?** Two are treated so. When writes to the old column
   stop, it goes stale, and when it's removed, its values are lost. Rollback ends at the first
   confirmation, and not when that stage is done, because the work may begin at any time after it.
-- **Should a new column get the old one's default?** The console knows only `!`, so no stage mentions
-  a default, an index or a key. Once a rename has finished, a version whose inserts relied on the old
-  default may start, and would leave NULLs. The alternative is a mark for defaults in `TABLE`.
 - **Who may connect?** The brief has one engineer and no accounts, so there's no sign-in, and the
   server listens only on the loopback address.
 

@@ -32,7 +32,7 @@ OK split users.name into first, last
   [ ] add: Add first, last, allowing NULL.
   [ ] write_both: Deploy until every writer writes first, last as well as name.
       v1 writes rows without maintaining users.first,last
-  [ ] fill: Fill first, last from name in every row, even one that has a value.
+  [ ] fill: Fill first, last from name in every row, even one that has a value. Then give first, last any default, index or key that they need.
   [ ] move_reads: Deploy until every reader reads first, last in place of name.
       v1 still reads users.name
   [ ] stop_writes (one-way): Deploy until nothing writes name.
@@ -78,7 +78,7 @@ OK write_both is done
 OK split users.name into first, last
   [x] add: Add first, last, allowing NULL.
   [x] write_both: Deploy until every writer writes first, last as well as name.
-  [ ] fill: Fill first, last from name in every row, even one that has a value.
+  [ ] fill: Fill first, last from name in every row, even one that has a value. Then give first, last any default, index or key that they need.
   [ ] move_reads: Deploy until every reader reads first, last in place of name.
       v2 still reads users.name
   [ ] stop_writes (one-way): Deploy until nothing writes name.
@@ -128,6 +128,10 @@ A change skips those that it has no work for.
 After a stage is done, a version that would have held it up can't start, unless you undo the stage.
 A checklist ends with a line for each stopped version, which names the move that would let it start
 again. That may be an `UNDO`, a `WITHDRAW`, or a move forward if no rollback would do.
+
+`fill` also tells you to give the new columns their defaults, indexes and keys, and its `UNDO` to take
+them off. That's only a reminder: **the console can't check defaults, indexes or keys,** since all that
+it knows of a column is its name and its `!`.
 
 In a drop, go on writing the column until `stop_writes` is confirmed. Where the console can't tell
 whether a version would end those writes, `VERSION`, `CHECK` and `START` add a line of caution.

@@ -16,7 +16,7 @@ test "the checklist marks what's done and what's under way, and who is in the wa
     OK rename users.name to full_name
       [x] add: Add full_name, allowing NULL.
       [x] write_both: Deploy until every writer writes full_name as well as name.
-      [x] fill: Fill full_name from name in every row, even one that has a value.
+      [x] fill: Fill full_name from name in every row, even one that has a value. Then give full_name any default, index or key that name has.
       [>] move_reads: Deploy until every reader reads full_name in place of name.
           v2 still reads users.name
       [ ] constraints: Make full_name NOT NULL. Allow NULL in name.

@@ -163,7 +163,7 @@ pub fn instruction(table: Table, change: Change, stage: Stage) -> Text {
     :add => "Add {targets(change)}, allowing NULL."
     :write_both => "Deploy until every writer writes {targets(change)} as well as {source}."
     // A value that was written during the last deploy may have gone stale since.
-    :fill => "Fill {targets(change)} from {source} in every row, even one that has a value."
+    :fill => "Fill {targets(change)} from {source} in every row, even one that has a value. {carry_over(change)}"
     :move_reads if change.targets.is_empty() =>
       "Deploy until nothing reads {source}, but go on writing it."
     :move_reads => "Deploy until every reader reads {targets(change)} in place of {source}."
@@ -173,12 +173,18 @@ pub fn instruction(table: Table, change: Change, stage: Stage) -> Text {
   }
 }
 
+// The console isn't told of defaults, indexes or keys, so all that it can do is remind the user.
+fn carry_over(change: Change) -> Text {
+  which = if change.targets.size == 1 { "{change.source} has" } else { "they need" }
+  "Then give {targets(change)} any default, index or key that {which}."
+}
+
 // What the user has to do to reverse a stage.
 pub fn undo_instruction(table: Table, change: Change, stage: Stage) -> Text {
   match stage {
     :add => "Remove {targets(change)}."
     :write_both => "Deploy until nothing writes {targets(change)}."
-    :fill => "Stop any fill that's running. The values can stay, but they won't count as filled."
+    :fill => "Stop any fill that's running. The values can stay, but they won't count as filled. Take off any default, index or key that you gave {targets(change)}."
     :move_reads if change.targets.is_empty() => "Versions may read {change.source} again."
     :move_reads => "Deploy until every reader reads {change.source} in place of {targets(change)}."
     :constraints => set_constraints(required_source(table, change), required_targets(change))

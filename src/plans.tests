@@ -14,7 +14,7 @@ test "a rename says what would break, and is expanded into stages" {
       [ ] add: Add full_name, allowing NULL.
       [ ] write_both: Deploy until every writer writes full_name as well as name.
           v1 writes rows without maintaining users.full_name
-      [ ] fill: Fill full_name from name in every row, even one that has a value.
+      [ ] fill: Fill full_name from name in every row, even one that has a value. Then give full_name any default, index or key that name has.
       [ ] move_reads: Deploy until every reader reads full_name in place of name.
           v1 still reads users.name
       [ ] constraints: Make full_name NOT NULL. Allow NULL in name.
@@ -100,7 +100,7 @@ test "each UNDO says what to do to which columns" {
   expect undo_replies("SPLIT name a! b") == [
     "OK constraints is being undone. Make name NOT NULL. Allow NULL in a.",
     "OK move_reads is being undone. Deploy until every reader reads name in place of a, b.",
-    "OK fill is being undone. Stop any fill that's running. The values can stay, but they won't count as filled.",
+    "OK fill is being undone. Stop any fill that's running. The values can stay, but they won't count as filled. Take off any default, index or key that you gave a, b.",
     "OK write_both is being undone. Deploy until nothing writes a, b.",
     "OK add is being undone. Remove a, b.",
   ]
