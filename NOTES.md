@@ -1,16 +1,7 @@
 # Notes
 
 ## Open questions
-SPEC.md is a short brief, so these are decisions that the owner may want to change.
-
-- **Who is "every writer"?** Any running version that inserts rows into the table, or that writes
-  the old column or a new one. An inserter counts even if it leaves the old column out, since a
-  default may fill that in. A version that only updates other columns doesn't count.
-- **Which step "ends the chance of rollback"?** Two are treated so. When writes to the old column
-  stop, it goes stale, and when it's removed, its values are lost. Rollback ends at the first
-  confirmation, and not when that stage is done, because the work may begin at any time after it.
-- **Who may connect?** The brief has one engineer and no accounts, so there's no sign-in, and the
-  server listens only on the loopback address.
+None.
 
 ## Rules that must always hold
 1. No approved stage removes a column that a running version uses, and nor does a rollback.
@@ -28,6 +19,12 @@ SPEC.md is a short brief, so these are decisions that the owner may want to chan
     column, or only stopped versions update it.
 
 ## Other rules
+- "Every writer" is any running version that inserts rows into the table, or that writes the old
+  column or a new one. An inserter counts even if it leaves the old column out, since a default may
+  fill that in. A version that only updates other columns doesn't count.
+- Rollback ends when `stop_writes` is confirmed, and not when it's done, because the work may begin
+  at any time after that. `remove` needs a confirmation too, since the values are lost.
+- There's no sign-in, and the server listens only on the loopback address.
 - Names are compared exactly, so `Name` isn't `name`. Keywords and stages may be in either case.
 - A table's or column's name is 1 to 64 ASCII letters, digits or `_`. A version's may have `.-+` too.
 - A renamed column stays required if it was. A split's parts are required only where marked `!`.
