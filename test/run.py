@@ -103,6 +103,22 @@ def check_largest(console):
         send(console, f"DONE {table} {stage}")
     assert send(console, f"CHECKLIST {table}").count("can start again after") == 200
 
+    # The last move outdates two uses in each version, and then the name comes back.
+    for move in ["APPROVE", "DONE"]:
+        send(console, f"{move} {table} constraints")
+    for stage in ["stop_writes", "remove"]:
+        send(console, f"APPROVE {table} {stage}", "WAIT")
+        for move in ["CONFIRM", "DONE"]:
+            send(console, f"{move} {table} {stage}")
+    plan = send(console, f"PROPOSE {table} RENAME {columns[1]} {columns[0]}")
+    assert plan.count("can't start again") == 200
+    send(console, f"VERSION {versions[1]} FROM {versions[0]}")
+    assert send(console, f"START {versions[1]}", "ERR breaks").count("which was removed") == 2
+
+    send(console, f"PROPOSE {wide[0]} DROP {columns[0]}")
+    for line in [f"APPROVE {wide[0]} move_reads", f"CHECKLIST {wide[0]}"]:
+        assert "may be stale" in send(console, line)
+
     for _ in range(100):
         send(console, f"PROPOSE small0 SPLIT id {' '.join(longest('p', 1599))}")
     for line in ["HISTORY small0", "TABLES", "VERSIONS", f"VERSIONS {versions[0]}"]:
