@@ -207,7 +207,7 @@ fn Table.columns_to_blame(self, fault: Fault, usage: Usage) -> List<Name> {
 
   var current = copy usage
   for access in Access.all {
-    current.columns(access).retain((name, _) => not @is_outdated(usage.columns(access), name))
+    current.columns(access).retain((name, generation) => not @is_outdated(name, generation))
   }
 
   @columns_at_fault(fault, current)
@@ -217,10 +217,9 @@ fn Table.columns_at_fault(self, fault: Fault, usage: Usage) -> List<Name> {
   match fault {
     :reads_missing => usage.reads.keys().filter(name => not @knows(name))
     :writes_missing => usage.written().filter(name => not @knows(name))
-    :reads_outdated => usage.reads.keys().filter(name => @is_outdated(usage.reads, name))
-    :writes_outdated => usage.written().filter(name => {
-      @is_outdated(usage.inserted, name) or @is_outdated(usage.updated, name)
-    })
+    :reads_outdated => @outdated(usage.reads).keys()
+    :writes_outdated =>
+      Usage { inserted: @outdated(usage.inserted), updated: @outdated(usage.updated) }.written()
     :omits_required if usage.inserts() => @required_but_not_in(usage.inserted)
     :omits_required => []
     :writes_early | :reads_early | :skips_old | :skips_new | :reads_old | :writes_old => {
@@ -235,10 +234,14 @@ fn Table.knows(self, name: Name) -> Bool {
   @columns.has(name) or (@change is some(change) and change.targets.has(name))
 }
 
-// Whether the name is used for a column that was removed, and now belongs to another. Until it
-// does, the use's column is simply missing.
-fn Table.is_outdated(self, uses: Uses, name: Name) -> Bool {
-  uses.get(name) is some(generation) and generation < @generation(name) and @knows(name)
+fn Table.outdated(self, uses: Uses) -> Uses {
+  uses.filter((name, generation) => @is_outdated(name, generation))
+}
+
+// Whether a use from that generation is of a column that was removed, and whose name now belongs to
+// another. Until it does, the use's column is simply missing.
+fn Table.is_outdated(self, name: Name, generation: Generation) -> Bool {
+  generation < @generation(name) and @knows(name)
 }
 
 fn Table.required_but_not_in(self, inserted: Uses) -> List<Name> {
