@@ -26,6 +26,19 @@ pub proof fn only_known_columns_are_used(table: Table, usage: Usage, column: Nam
   claim table.columns.has(column) or (table.change is some(change) and change.targets.has(column))
 }
 
+// Nor does anything use a column that has gone, and whose name may have come back.
+pub proof fn no_use_predates_a_removal(table: Table, usage: Usage, column: Name) {
+  require table.fits(usage)
+  claim not predates_removal(table, usage, column)
+}
+
+spec fn predates_removal(table: Table, usage: Usage, column: Name) -> Bool {
+  removals = table.generations.get(column) else 0
+  (usage.reads.get(column) is some(reading) and reading < removals)
+    or (usage.inserted.get(column) is some(inserted) and inserted < removals)
+    or (usage.updated.get(column) is some(updated) and updated < removals)
+}
+
 // **Inserts.** An insert writes every column that may be NOT NULL. The old one may be until its
 // constraints stage is done, and a new one from when that stage begins.
 pub proof fn inserts_write_required_columns(table: Table, usage: Usage, column: Name) {
@@ -104,11 +117,28 @@ pub proof fn sound_versions_fit(table: Table, usage: Usage) {
   }
 
   claim if every column: Name { is_sound(table, usage, column) } { table.fits(usage) }
+
+  if table.fits(usage) {
+    prove every column: Name { is_sound(table, usage, column) } by {
+      fitting_column_is_sound(table, usage, column)
+    }
+  }
+}
+
+proof fn fitting_column_is_sound(table: Table, usage: Usage, column: Name) {
+  require table.fits(usage)
+  claim is_sound(table, usage, column)
+
+  no_use_predates_a_removal(table, usage, column)
+  prove is_sound_read(table, usage.reads, column)
+  prove is_sound_write(table, usage.inserted, not usage.inserted.is_empty(), column)
+  prove is_sound_write(table, usage.updated, false, column)
 }
 
 spec fn is_sound(table: Table, usage: Usage, column: Name) -> Bool {
   exists = table.columns.has(column) or (table.change is some(open) and open.targets.has(column))
   (exists or not uses(usage, column))
+    and not predates_removal(table, usage, column)
     and is_sound_read(table, usage.reads, column)
     and is_sound_write(table, usage.inserted, not usage.inserted.is_empty(), column)
     and is_sound_write(table, usage.updated, false, column)
@@ -167,6 +197,10 @@ pub proof fn only_deploys_wait_for_versions(
   require transitions.is_move(before, after, move, stage), before.fits(usage)
   claim if not after.fits(usage) {
     move is :done | :undone and stage is :write_both | :move_reads | :stop_writes
+  }
+
+  prove every column: Name {
+    after.generation(column) == before.generation(column) or not uses(usage, column)
   }
 
   sound_versions_fit(before, usage)

@@ -73,7 +73,7 @@ pub fn Table.propose(edit self, proposal: Proposal, is_omitted: Bool, is_always_
     @change is some(change) and is_plan_for(proposal, @columns, change)
   }
 
-  claim identical(@columns, old @columns)
+  claim identical(@columns, old @columns) and identical(@generations, old @generations)
 
   @check_untouched()
   (source, targets) = match proposal {
@@ -168,6 +168,12 @@ pub fn Table.after_change(self) -> Table {
   claim if @change is some(change) {
     every name: Name {
       result.columns.get(name) == transitions.outcome(@columns, change, name)
+    }
+  }
+
+  claim if @change is some(change) {
+    every name: Name {
+      result.generation(name) == @generation(name) + if name == change.source { 1 } else { 0 }
     }
   }
 
