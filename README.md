@@ -177,6 +177,15 @@ These are about the versions and stages as you describe them, and take the store
   confirmation, after its own warning, and a stage is done only after it's approved.
 - Adding one read, insert or update to a version's description, or taking one away, alters no other.
 
+**Outdated uses and stale columns.**
+- A use becomes outdated just when a change that removes its column finishes. It stays so through
+  every command, and so does its copy by `FROM`, until a `VERSION` line names it in the same list, or
+  the version is described afresh or forgotten.
+- A version with an outdated use doesn't fit, and `START` refuses it.
+- A column is judged possibly stale just when its drop can be rolled back, and only stopped versions
+  insert it or only stopped versions update it, leaving out outdated uses. Putting that on the
+  Rollback line is only tested.
+
 **A version that fits**
 - doesn't use the old column once its removal is confirmed, or a new column before it's added or
   while a rollback removes it.
@@ -187,12 +196,13 @@ These are about the versions and stages as you describe them, and take the store
 - keeps the old column up while rollback is open: its inserts write that if they write a new one, and
   so do its updates. In a drop, its inserts write the column if every running version's did when the
   drop was proposed. And if the table's running writers all wrote the column then, it does too, or
-  else writes nothing there. **Other ways to stop writing a dropped column get only a caution** (see
-  NOTES.md).
+  else writes nothing there. **Other ways to stop writing a dropped column get only a caution or a
+  warning** (see above).
 
 **What's let through.**
-- A version fits just when it uses only columns that exist, inserts the required ones and keeps to
-  the stages above. `START` is accepted just when it isn't running and fits every table.
+- A version fits just when it uses only columns that exist, has no outdated use, inserts the required
+  columns and keeps to the stages above. `START` is accepted just when it isn't running and fits
+  every table.
 - While rollback is open, a change that has begun always has a move back toward the start. A running
   version can hold up only the `DONE` or `UNDONE` of a deploy, and never an `UNDO`.
 
@@ -204,6 +214,9 @@ These are about the versions and stages as you describe them, and take the store
 - The lines that say when a stopped version can start again. A test makes each move and tries
   `START`, for every version of a small table at each point of a drop, a rename and a split.
 - The cautions in a drop. A test has each kind of version replace each other kind.
+- That every reply with a Rollback line has the warning just when it should.
+- That `CHECK`, `VERSION` and the checklists agree with `START` about an outdated use, for each way
+  that a name can go and come back.
 - That a fair command other than `START` is accepted, and in good time at the largest sizes.
 - That no version ever reads a stale value. Two tests type random commands against a pretend
   database. One goes deep into a single change, and the other uses every command that changes

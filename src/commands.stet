@@ -42,3 +42,24 @@ spec fn is_version_after(
     else => identical(before, after)
   }
 }
+
+// A use becomes outdated just when a change that removes its column finishes. It stays so, and so
+// does a copy by FROM, until a VERSION line names it or the version is replaced or forgotten.
+spec fn is_outdated_after(
+  command: Command,
+  before: State,
+  name: VersionName,
+  use: Mention,
+) -> Bool {
+  match command {
+    :make(table_name, :done, :remove)
+      if table_name == use.table_name
+        and before.tables.row(table_name)?.change?.source == use.column =>
+          before.generation_of(name, use) is not none
+    :describe_version(named, base, mentions) if named == name => base is some(earlier)
+      and before.is_outdated(earlier, use)
+      and not mentions.any(mention => mention.is_about(use))
+    :forget_version(named) if named == name => false
+    else => before.is_outdated(name, use)
+  }
+}

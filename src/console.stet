@@ -11,7 +11,7 @@ import ./reply
 import ./state { State }
 import ./tables { Table }
 import ./transitions
-import ./versions { Version }
+import ./versions { Mention, Version }
 import ./wording
 
 const history_page_size = 100
@@ -69,6 +69,29 @@ pub fn run(edit state: State, command: Command, now: Moment) -> Text {
     every name: VersionName {
       is_version_after(command, name, (old state).versions.row(name), state.versions.row(name))
     }
+  }
+
+  // Only a finished change moves a name on to its next generation, and nothing moves it back.
+  claim if succeeds {
+    every name: Name, column: Name {
+      is_removed = command is :make(named, :done, :remove)
+        and named == name
+        and (old state).tables.row(name)?.change?.source == column
+      state.generation(name, column)
+        == (old state).generation(name, column) + if is_removed { 1 } else { 0 }
+    }
+  }
+
+  claim if succeeds and (old state).has_no_future_use() { state.has_no_future_use() }
+
+  claim if succeeds and (old state).has_no_future_use() {
+    every name: VersionName, use: Mention {
+      state.is_outdated(name, use) == is_outdated_after(command, old state, name, use)
+    }
+  }
+
+  claim if succeeds and command is :start(name) {
+    every use: Mention { not (old state).is_outdated(name, use) }
   }
 
   // The drop of an optional column holds inserts to writing it, if they all did so far.

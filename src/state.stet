@@ -84,7 +84,47 @@ spec fn State.is_table_safe(self, name: Name) -> Bool {
   }
 }
 
-pub proof fn new_state_is_safe() { claim State {}.is_safe() }
+pub proof fn new_state_is_safe() { claim State {}.is_safe() and State {}.has_no_future_use() }
+
+pub spec fn State.generation_of(self, name: VersionName, use: Mention) -> Generation? {
+  version = @versions.row(name) else return none
+  version.generation_of(use)
+}
+
+// The version has that use, and it means a column that has been removed. `console.run` claims just
+// when that comes about.
+pub spec fn State.is_outdated(self, name: VersionName, use: Mention) -> Bool {
+  opaque
+  @generation_of(name, use) is some(described)
+    and described < @generation(use.table_name, use.column)
+}
+
+// No use was described for a generation that's still to come.
+pub spec fn State.has_no_future_use(self) -> Bool {
+  opaque
+  every name: VersionName, use: Mention {
+    if @generation_of(name, use) is some(described) {
+      described <= @generation(use.table_name, use.column)
+    }
+  }
+}
+
+// CHECK and VERSION go by `can_run`, as START does.
+pub proof fn outdated_versions_cannot_run(
+  state: State,
+  name: VersionName,
+  version: Version,
+  use: Mention,
+) {
+  require state.versions.row(name) is some(saved) and identical(saved, version)
+  claim if state.is_outdated(name, use) { not state.can_run(version) }
+
+  if state.tables.row(use.table_name) is some(table)
+      and version.usages.get(use.table_name) is some(usage)
+      and table.fits(usage) {
+    tables.no_use_predates_a_removal(table, usage, use.column)
+  }
+}
 
 fn State.suits_running(self, name: Name) -> Bool {
   claim result == @is_table_safe(name)
@@ -156,6 +196,19 @@ pub fn State.cautions(self, name: VersionName) -> List<Text> {
 // The column in the table's drop, if only stopped versions insert it, or only stopped ones update
 // it.
 pub fn State.stale_column(self, name: Name, table: Table) -> Name? {
+  claim if @tables.row(name) is some(saved) and identical(saved, table) {
+    result
+      == if table.change is some(change)
+          and change.targets.is_empty()
+          and change.checklist.can_roll_back()
+          and (@is_left_to_stopped(:writes, name, change.source)
+            or @is_left_to_stopped(:updates, name, change.source)) {
+              some(change.source)
+            } else {
+              none
+            }
+  }
+
   column = try table.reversible_drop()
   is_stale = [Access.writes, :updates].any(access => {
     use = Mention { access, table_name: name, column, is_removed: false }
@@ -166,8 +219,26 @@ pub fn State.stale_column(self, name: Name, table: Table) -> Name? {
   if is_stale { column } else { none }
 }
 
+spec fn State.is_left_to_stopped(self, access: Access, table_name: Name, column: Name) -> Bool {
+  use = Mention { access, table_name, column, is_removed: false }
+  @has_current_use(:stopped, use) and not @has_current_use(:running, use)
+}
+
+spec fn State.has_current_use(self, status: Status, use: Mention) -> Bool {
+  any name: VersionName {
+    @versions.row(name) is some(version)
+      and version.status == status
+      and version.has(use)
+      and not @is_outdated(name, use)
+  }
+}
+
 // Whether a version with that status has the use, and not as one from before that generation.
 fn State.has_user(self, status: Status, use: Mention, generation: Generation) -> Bool {
+  claim if generation == @generation(use.table_name, use.column) {
+    result == @has_current_use(status, use)
+  }
+
   @versions.all().any(row => row.read(version => {
     version.status == status
       and version.generation_of(use) is some(described)
@@ -189,6 +260,8 @@ pub fn State.table(self, name: Name) -> Table {
 }
 
 pub fn State.describe_table(edit self, name: Name, take columns: Columns) {
+  claim if succeeds { @has_generations_of(old self) }
+
   @check_no_change(name)
   if not @tables.has(name) and @tables.size() >= max_tables {
     fail Refusal(:limit, "there's room for {max_tables} tables")
@@ -201,9 +274,11 @@ pub fn State.describe_table(edit self, name: Name, take columns: Columns) {
 }
 
 pub fn State.forget_table(edit self, name: Name) {
+  claim if succeeds { @has_generations_of(old self) }
+
   generations = @table(name).generations
   @check_no_change(name)
-  if not generations.is_empty() { @forgotten.put(name, generations) }
+  @forgotten.put(name, generations)
   @tables.remove(name)
   @check_nothing_breaks(name)
 }
@@ -213,6 +288,10 @@ pub fn State.generation(self, name: Name, column: Name) -> Generation {
   @tables.read(name, table => table.generation(column))
     else @forgotten.read(name, generations => generations.get(column) else 0)
     else 0
+}
+
+spec fn State.has_generations_of(self, other: State) -> Bool {
+  every name: Name, column: Name { @generation(name, column) == other.generation(name, column) }
 }
 
 fn State.check_no_change(self, name: Name) {
@@ -328,6 +407,19 @@ pub fn State.describe_version(
   base: VersionName?,
   mentions: [Mention],
 ) {
+  // The uses that the line names mean today's columns, and the others what they meant in the base.
+  claim if succeeds {
+    every use: Mention {
+      if mentions.any(mention => mention.is_about(use)) {
+        @generation_of(name, use) is none
+          or @generation_of(name, use) == @generation(use.table_name, use.column)
+      } else {
+        @generation_of(name, use)
+          == if base is some(earlier) { (old self).generation_of(earlier, use) } else { none }
+      }
+    }
+  }
+
   @check_not_running(name)
   if not @versions.has(name) and @versions.size() >= max_versions {
     fail Refusal(:limit, "there's room for {max_versions} versions")
@@ -336,7 +428,17 @@ pub fn State.describe_version(
   var version = Version {}
   if base is some(earlier) { version.usages = @version(earlier).usages }
 
-  for mention in mentions {
+  spec inherited = version
+  for at, mention in mentions {
+    invariant every use: Mention {
+      if mentions[..at].any(done => done.is_about(use)) {
+        version.generation_of(use) is none
+          or version.generation_of(use) == @generation(use.table_name, use.column)
+      } else {
+        version.generation_of(use) == inherited.generation_of(use)
+      }
+    }
+
     if mention.is_removed and not version.has(mention) {
       fail Refusal(:missing, "{mention.table_name}.{mention.column} isn't there to take away")
     }
@@ -365,10 +467,18 @@ pub fn State.start(edit self, name: VersionName) {
         (old self).table_or_empty(table_name).fits(usage)
       })
 
+  claim if succeeds {
+    every use: Mention { not (old self).is_outdated(name, use) }
+  }
+
   @check_not_running(name)
   version = @version(name)
   if not @can_run(version) {
     fail Refusal { code: :breaks, message: "{name} can't start now", details: @obstacles(name) }
+  }
+
+  prove every use: Mention { not @is_outdated(name, use) } by {
+    outdated_versions_cannot_run(self, name, version, use)
   }
 
   @versions.put(name, Version { ..version, status: :running })

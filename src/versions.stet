@@ -79,14 +79,28 @@ pub type Access = reads | writes | updates
 // One column in a version's description, which is added or taken away.
 pub data Mention { access: Access, table_name: Name, column: Name, is_removed: Bool }
 
+pub spec fn Mention.is_about(self, use: Mention) -> Bool {
+  @table_name == use.table_name and @column == use.column and @access == use.access
+}
+
 // `generation` is the one that the column's name is in today.
 pub fn Version.apply(edit self, mention: Mention, generation: Generation) {
   // A mention adds or takes away its own read or write, and no other is lost or gained.
   claim every other: Mention {
-    is_same = other.table_name == mention.table_name
-      and other.column == mention.column
-      and other.access == mention.access
-    @has(other) == if is_same { not mention.is_removed } else { (old self).has(other) }
+    @has(other)
+      == if mention.is_about(other) { not mention.is_removed } else { (old self).has(other) }
+  }
+
+  // Only the use that it adds comes to mean today's column.
+  claim every other: Mention {
+    @generation_of(other)
+      == if not mention.is_about(other) {
+        (old self).generation_of(other)
+      } else if mention.is_removed {
+        none
+      } else {
+        some(generation)
+      }
   }
 
   // That's worded in `has`, so this ties each keyword to the list that the guarantees are about.
