@@ -193,20 +193,10 @@ pub fn State.cautions(self, name: VersionName) -> List<Text> {
   lines
 }
 
-// The column in the table's drop, if only stopped versions insert it, or only stopped ones update
-// it.
+// The column that's being dropped, if only stopped versions insert it, or only they update it.
 pub fn State.stale_column(self, name: Name, table: Table) -> Name? {
   claim if @tables.row(name) is some(saved) and identical(saved, table) {
-    result
-      == if table.change is some(change)
-          and change.targets.is_empty()
-          and change.checklist.can_roll_back()
-          and (@is_left_to_stopped(:writes, name, change.source)
-            or @is_left_to_stopped(:updates, name, change.source)) {
-              some(change.source)
-            } else {
-              none
-            }
+    every candidate: Name { (result == candidate) == @may_be_stale(name, candidate) }
   }
 
   column = try table.reversible_drop()
@@ -217,6 +207,14 @@ pub fn State.stale_column(self, name: Name, table: Table) -> Name? {
   })
 
   if is_stale { column } else { none }
+}
+
+spec fn State.may_be_stale(self, name: Name, column: Name) -> Bool {
+  change = @tables.row(name)?.change else return false
+  change.source == column
+    and change.targets.is_empty()
+    and change.checklist.can_roll_back()
+    and (@is_left_to_stopped(:writes, name, column) or @is_left_to_stopped(:updates, name, column))
 }
 
 spec fn State.is_left_to_stopped(self, access: Access, table_name: Name, column: Name) -> Bool {
