@@ -53,9 +53,8 @@ spec fn is_outdated_after(
 ) -> Bool {
   match command {
     :make(table_name, :done, :remove)
-      if table_name == use.table_name
-        and before.tables.row(table_name)?.change?.source == use.column =>
-          before.generation_of(name, use) is not none
+      if table_name == use.table_name and before.is_old_column(table_name, use.column) =>
+        before.generation_of(name, use) is not none
     :describe_version(named, base, mentions) if named == name => base is some(earlier)
       and before.is_outdated(earlier, use)
       and not mentions.any(mention => mention.is_about(use))

@@ -76,7 +76,7 @@ pub fn run(edit state: State, command: Command, now: Moment) -> Text {
     every name: Name, column: Name {
       is_removed = command is :make(named, :done, :remove)
         and named == name
-        and (old state).tables.row(name)?.change?.source == column
+        and (old state).is_old_column(name, column)
       state.generation(name, column)
         == (old state).generation(name, column) + if is_removed { 1 } else { 0 }
     }
@@ -99,14 +99,14 @@ pub fn run(edit state: State, command: Command, now: Moment) -> Text {
     if state.tables.row(name) is some(table)
         and table.columns.get(column) == :optional
         and (old state).do_all_inserts_write(name, column) {
-      table.change is some(change) and change.inserts_must_write_source
+      table.change is some(change) and change.sources.get(column)?.inserts_must_write == true
     }
   }
 
   // And any drop holds the table's writers to writing it, if they all did so far.
   claim if succeeds and command is :propose(name, :drop(column)) {
     if state.tables.row(name) is some(table) and (old state).do_all_writers_write(name, column) {
-      table.change is some(change) and change.writers_must_write_source
+      table.change is some(change) and change.sources.get(column)?.writers_must_write == true
     }
   }
 

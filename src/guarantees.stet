@@ -6,10 +6,12 @@ spec fn uses(usage: Usage, column: Name) -> Bool {
   usage.reads.has(column) or usage.inserted.has(column) or usage.updated.has(column)
 }
 
-// **Removal.** Nothing uses the old column once its removal is approved.
-pub proof fn removal_breaks_nothing(table: Table, change: Change, usage: Usage) {
+// **Removal.** Nothing uses an old column once its removal is approved.
+pub proof fn removal_breaks_nothing(table: Table, change: Change, usage: Usage, column: Name) {
   require table.change is some(open) and identical(open, change), table.fits(usage)
-  claim if change.checklist.has_begun(:remove) { not uses(usage, change.source) }
+  claim if change.sources.has(column) and change.checklist.has_begun(:remove) {
+    not uses(usage, column)
+  }
 }
 
 // Nothing uses a new column before it has been added, or while a rollback removes it.
@@ -39,13 +41,13 @@ spec fn predates_removal(table: Table, usage: Usage, column: Name) -> Bool {
     or (usage.updated.get(column) is some(updated) and updated < removals)
 }
 
-// **Inserts.** An insert writes every column that may be NOT NULL. The old one may be until its
+// **Inserts.** An insert writes every column that may be NOT NULL. An old one may be until its
 // constraints stage is done, and a new one from when that stage begins.
 pub proof fn inserts_write_required_columns(table: Table, usage: Usage, column: Name) {
   require table.fits(usage), not usage.inserted.is_empty()
   claim if table.columns.get(column) == :required and not usage.inserted.has(column) {
     table.change is some(change)
-      and column == change.source
+      and change.sources.has(column)
       and change.checklist.is_done(:constraints)
       and not change.checklist.can_roll_back()
   }
@@ -63,8 +65,8 @@ pub proof fn reads_wait_for_the_fill(table: Table, change: Change, usage: Usage,
   }
 }
 
-// From the moment that the fill begins, every insert writes every new column, and so does an update
-// of the old column or of a new one.
+// From the moment that the fill begins, every insert writes every new column. An update writes
+// all of a part's new columns if it writes that part's old column, or one of its new ones.
 pub proof fn writers_keep_the_fill_true(
   table: Table,
   change: Change,
@@ -75,35 +77,43 @@ pub proof fn writers_keep_the_fill_true(
   require table.change is some(open) and identical(open, change), table.fits(usage)
   require change.checklist.has_begun(:fill), change.targets.has(column)
   claim if usage.inserted.has(written) { usage.inserted.has(column) }
+
+  spec source = change.targets[column].source
   claim if usage.updated.has(written)
-      and (written == change.source or change.targets.has(written)) {
+      and (written == source or change.targets.get(written)?.source == source) {
     usage.updated.has(column)
   }
 }
 
-// **Rollback.** While it's on offer, an insert or an update that writes a new column writes the old
+// **Rollback.** While it's on offer, an insert or an update that writes a new column writes its old
 // one too, and so does every insert if the old one was required. So does every insert in the drop
 // of a column that all running inserts wrote when it was proposed (see State.propose). If all
 // running writers then wrote it in some way, so does any version that writes the table.
-pub proof fn the_old_column_is_kept_up(table: Table, change: Change, usage: Usage, column: Name) {
+pub proof fn old_columns_are_kept_up(
+  table: Table,
+  change: Change,
+  usage: Usage,
+  source: Name,
+  column: Name,
+) {
   require table.change is some(open) and identical(open, change), table.fits(usage)
-  require change.checklist.can_roll_back()
+  require change.checklist.can_roll_back(), change.sources.has(source)
   claim not change.checklist.has_begun(:remove)
-  claim if change.targets.has(column) and usage.inserted.has(column) {
-    usage.inserted.has(change.source)
+  claim if change.targets.get(column)?.source == source and usage.inserted.has(column) {
+    usage.inserted.has(source)
   }
 
-  claim if change.targets.has(column) and usage.updated.has(column) {
-    usage.updated.has(change.source)
+  claim if change.targets.get(column)?.source == source and usage.updated.has(column) {
+    usage.updated.has(source)
   }
 
-  claim if table.columns.get(change.source) == :required or change.inserts_must_write_source {
-    usage.inserted.is_empty() or usage.inserted.has(change.source)
+  claim if table.columns.get(source) == :required or change.sources[source].inserts_must_write {
+    usage.inserted.is_empty() or usage.inserted.has(source)
   }
 
-  claim if change.writers_must_write_source
+  claim if change.sources[source].writers_must_write
       and (usage.inserted.has(column) or usage.updated.has(column)) {
-    usage.inserted.has(change.source) or usage.updated.has(change.source)
+    usage.inserted.has(source) or usage.updated.has(source)
   }
 }
 
@@ -142,22 +152,22 @@ spec fn is_sound(table: Table, usage: Usage, column: Name) -> Bool {
     and is_sound_read(table, usage.reads, column)
     and is_sound_write(table, usage.inserted, not usage.inserted.is_empty(), column)
     and is_sound_write(table, usage.updated, false, column)
-    and not ends_writes_early(table, usage)
+    and not ends_writes_early(table, usage, column)
 }
 
-spec fn ends_writes_early(table: Table, usage: Usage) -> Bool {
+spec fn ends_writes_early(table: Table, usage: Usage, column: Name) -> Bool {
   change = table.change else return false
-  change.writers_must_write_source
+  change.sources.get(column)?.writers_must_write == true
     and not change.checklist.has_begun(:stop_writes)
     and not (usage.inserted.is_empty() and usage.updated.is_empty())
-    and not (usage.inserted.has(change.source) or usage.updated.has(change.source))
+    and not (usage.inserted.has(column) or usage.updated.has(column))
 }
 
 spec fn is_sound_read(table: Table, reads: Uses, column: Name) -> Bool {
   change = table.change else return true
   if not reads.has(column) { return true }
   (not change.targets.has(column) or change.checklist.has_begun(:move_reads))
-    and not (column == change.source and change.checklist.is_done(:move_reads))
+    and not (change.sources.has(column) and change.checklist.is_done(:move_reads))
 }
 
 spec fn is_sound_write(table: Table, written: Uses, is_insert: Bool, column: Name) -> Bool {
@@ -165,24 +175,32 @@ spec fn is_sound_write(table: Table, written: Uses, is_insert: Bool, column: Nam
   is_required = is_insert and table.columns.get(column) == :required
   change = table.change else return writes or not is_required
   checklist = change.checklist
-  writes_new = any name, _ in change.targets { written.has(name) }
-  is_writer = is_insert or writes_new or written.has(change.source)
-  is_old_needed = is_required or writes_new or (is_insert and change.inserts_must_write_source)
 
   suits_new = if writes {
     checklist.has_begun(:write_both)
   } else {
+    is_writer = is_insert
+      or (change.targets.get(column) is some(target)
+        and (written.has(target.source) or writes_new(change, written, target.source)))
     not (is_writer and checklist.is_done(:write_both))
   }
 
   suits_old = if writes {
     not checklist.is_done(:stop_writes)
   } else {
-    not is_old_needed or checklist.has_begun(:stop_writes)
+    is_needed = is_required
+      or writes_new(change, written, column)
+      or (is_insert and change.sources.get(column)?.inserts_must_write == true)
+    not is_needed or checklist.has_begun(:stop_writes)
   }
 
   (suits_new or not change.targets.has(column))
-    and if column == change.source { suits_old } else { writes or not is_required }
+    and if change.sources.has(column) { suits_old } else { writes or not is_required }
+}
+
+// One of the new columns that replace `source` is written.
+spec fn writes_new(change: Change, written: Uses, source: Name) -> Bool {
+  any name, target in change.targets { target.source == source and written.has(name) }
 }
 
 // No running version holds up a move, except by what the move says has ended. So an UNDO is never

@@ -7,13 +7,30 @@ import ./tables { Change, Table }
 import ./versions { Usage }
 import ./wording
 
+// An old column, and the new ones that replace it.
+data Replacement { source: Name, targets: List<Name> }
+
+fn replacements(change: Change) -> List<Replacement> {
+  var groups = Map.of(change.sources.keys(), source => (source, List<Name>()))
+  for name, target in change.targets { groups[target.source].push(name) }
+  groups.map((source, names) => Replacement { source, targets: names })
+}
+
+fn Replacement.listed(self) -> Text { @targets.join(", ") }
+
 pub fn title(name: Name, change: Change) -> Text {
-  match change.targets.size {
-    0 => "drop {name}.{change.source}"
-    1 => "rename {name}.{change.source} to {targets(change)}"
-    else => "split {name}.{change.source} into {targets(change)}"
+  replacements(change).map(each => each.title(name)).join("; ")
+}
+
+fn Replacement.title(self, name: Name) -> Text {
+  match @targets.size {
+    0 => "drop {name}.{@source}"
+    1 => "rename {name}.{@source} to {@listed()}"
+    else => "split {name}.{@source} into {@listed()}"
   }
 }
+
+fn sources(change: Change) -> Text { change.sources.keys().join(", ") }
 
 fn targets(change: Change) -> Text { change.targets.keys().join(", ") }
 
@@ -91,15 +108,15 @@ pub fn choices(state: State, name: Name, table: Table) -> List<Text> {
   checklist = table.open_change().checklist
   [
     "Next: {command(checklist.forward_move(), name, checklist.current)}",
-    "Rollback: {reach_of_rollback(name, checklist, state.stale_column(name, table))}",
+    "Rollback: {reach_of_rollback(name, checklist, state.stale_columns(name, table))}",
   ]
 }
 
-fn reach_of_rollback(name: Name, checklist: Checklist, stale_column: Name?) -> Text {
+fn reach_of_rollback(name: Name, checklist: Checklist, stale: [Name]) -> Text {
   if not checklist.can_roll_back() { return "ended when stop_writes was confirmed" }
   (move, stage) = checklist.backward_move() else return "nothing to undo"
   offer = "all the way, starting with {command(move, name, stage)}"
-  if stale_column is some(column) { "{offer}, but {name}.{column} may be stale" } else { offer }
+  if stale.is_empty() { offer } else { "{offer}, but {name}.{stale.join(",")} may be stale" }
 }
 
 // Says which move has to be made before each stopped version of the table can start again.
@@ -149,34 +166,24 @@ fn way_back(name: Name, table: Table, usage: Usage) -> Text {
   "can't start again"
 }
 
-// What the user gives up by confirming a one-way stage.
+// What the user gives up by confirming a one-way stage. It names every old column, however many.
 pub fn warning(name: Name, change: Change, stage: Stage) -> Text {
-  column = "{name}.{change.source}"
-  if stage is :remove { return "The values in {column} will be lost for good." }
-  "{column} will go stale. No stage can be undone after that, and no version that reads it can start."
+  columns = "{name}.{change.sources.keys().join(",")}"
+  if stage is :remove { return "The values in {columns} will be lost for good." }
+  "{columns} will go stale. No stage can be undone after that, and no version that reads it can start."
 }
 
 // What the user has to do in a stage.
 pub fn instruction(table: Table, change: Change, stage: Stage) -> Text {
-  source = change.source
   match stage {
     :add => "Add {targets(change)}, allowing NULL."
-    :write_both => "Deploy until every writer writes {targets(change)} as well as {source}."
-    // A value that was written during the last deploy may have gone stale since.
-    :fill => "Fill {targets(change)} from {source} in every row, even one that has a value. {carry_over(change)}"
-    :move_reads if change.targets.is_empty() =>
-      "Deploy until nothing reads {source}, but go on writing it."
-    :move_reads => "Deploy until every reader reads {targets(change)} in place of {source}."
-    :constraints => set_constraints(required_targets(change), required_source(table, change))
-    :stop_writes => "Deploy until nothing writes {source}."
-    :remove => "Remove {source}."
+    :write_both => for_each_part(change, each => each.write_both())
+    :fill => for_each_part(change, each => each.fill())
+    :move_reads => for_each_part(change, each => each.move_reads())
+    :constraints => set_constraints(required_targets(change), required_sources(table, change))
+    :stop_writes => "Deploy until nothing writes {sources(change)}."
+    :remove => "Remove {sources(change)}."
   }
-}
-
-// The console isn't told of defaults, indexes or keys, so all that it can do is remind the user.
-fn carry_over(change: Change) -> Text {
-  which = if change.targets.size == 1 { "{change.source} has" } else { "they need" }
-  "Then give {targets(change)} any default, index or key that {which}."
 }
 
 // What the user has to do to reverse a stage.
@@ -185,19 +192,54 @@ pub fn undo_instruction(table: Table, change: Change, stage: Stage) -> Text {
     :add => "Remove {targets(change)}."
     :write_both => "Deploy until nothing writes {targets(change)}."
     :fill => "Stop any fill that's running. The values can stay, but they won't count as filled. Take off any default, index or key that you gave {targets(change)}."
-    :move_reads if change.targets.is_empty() => "Versions may read {change.source} again."
-    :move_reads => "Deploy until every reader reads {change.source} in place of {targets(change)}."
-    :constraints => set_constraints(required_source(table, change), required_targets(change))
+    :move_reads => for_each_part(change, each => each.move_reads_back())
+    :constraints => set_constraints(required_sources(table, change), required_targets(change))
     :stop_writes | :remove => panic("a one-way stage is never undone")
   }
 }
 
-fn required_targets(change: Change) -> List<Name> {
-  change.targets.filter((_, presence) => presence is :required).keys()
+// `words` returns none for a part that doesn't have the stage.
+fn for_each_part(change: Change, words: fn(Replacement) -> Text?) -> Text {
+  replacements(change).filter_map(each => words(each)).join(" ")
 }
 
-fn required_source(table: Table, change: Change) -> List<Name> {
-  if table.columns.get(change.source) == :required { [change.source] } else { [] }
+fn Replacement.write_both(self) -> Text? {
+  if @targets.is_empty() { return none }
+  "Deploy until every writer writes {@listed()} as well as {@source}."
+}
+
+fn Replacement.fill(self) -> Text? {
+  if @targets.is_empty() { return none }
+
+  // A value that was written during the last deploy may have gone stale since.
+  "Fill {@listed()} from {@source} in every row, even one that has a value. {@carry_over()}"
+}
+
+// The console isn't told of defaults, indexes or keys, so all that it can do is remind the user.
+fn Replacement.carry_over(self) -> Text {
+  which = if @targets.size == 1 { "{@source} has" } else { "they need" }
+  "Then give {@listed()} any default, index or key that {which}."
+}
+
+fn Replacement.move_reads(self) -> Text {
+  if @targets.is_empty() {
+    return "Deploy until nothing reads {@source}, but go on writing it."
+  }
+
+  "Deploy until every reader reads {@listed()} in place of {@source}."
+}
+
+fn Replacement.move_reads_back(self) -> Text {
+  if @targets.is_empty() { return "Versions may read {@source} again." }
+  "Deploy until every reader reads {@source} in place of {@listed()}."
+}
+
+fn required_targets(change: Change) -> List<Name> {
+  change.targets.filter((_, target) => target.presence is :required).keys()
+}
+
+fn required_sources(table: Table, change: Change) -> List<Name> {
+  change.sources.keys().filter(name => table.columns.get(name) == :required)
 }
 
 fn set_constraints(tightened: [Name], loosened: [Name]) -> Text {

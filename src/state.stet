@@ -181,38 +181,35 @@ pub fn State.cautions(self, name: VersionName) -> List<Text> {
   version = @version(name)
   var lines = List<Text>()
   for row in @tables.all() {
-    column = row.read(table => table.reversible_drop()) else continue
     table_name = row.key()
-    may_end_writes = @versions.all().any(each => each.read(other => {
-      other.status is not :described and other.writes_more_than(version, table_name, column)
-    }))
+    for column in row.read(table => table.reversible_drops()) {
+      may_end_writes = @versions.all().any(each => each.read(other => {
+        other.status is not :described and other.writes_more_than(version, table_name, column)
+      }))
 
-    if may_end_writes { lines.push(wording.caution(name, table_name, column)) }
+      if may_end_writes { lines.push(wording.caution(name, table_name, column)) }
+    }
   }
 
   lines
 }
 
-// The column that's being dropped, if only stopped versions insert it, or only they update it.
-pub fn State.stale_column(self, name: Name, table: Table) -> Name? {
+// The columns that are being dropped, and that only stopped versions insert, or only they update.
+pub fn State.stale_columns(self, name: Name, table: Table) -> List<Name> {
   claim if @tables.row(name) is some(saved) and identical(saved, table) {
-    every candidate: Name { (result == candidate) == @may_be_stale(name, candidate) }
+    every candidate: Name { result.has(candidate) == @may_be_stale(name, candidate) }
   }
 
-  column = try table.reversible_drop()
-  is_stale = [Access.writes, :updates].any(access => {
+  table.reversible_drops().filter(column => [Access.writes, :updates].any(access => {
     use = Mention { access, table_name: name, column, is_removed: false }
     generation = table.generation(column)
     @has_user(:stopped, use, generation) and not @has_user(:running, use, generation)
-  })
-
-  if is_stale { column } else { none }
+  }))
 }
 
 spec fn State.may_be_stale(self, name: Name, column: Name) -> Bool {
   change = @tables.row(name)?.change else return false
-  change.source == column
-    and change.targets.is_empty()
+  change.drops(column)
     and change.checklist.can_roll_back()
     and (@is_left_to_stopped(:writes, name, column) or @is_left_to_stopped(:updates, name, column))
 }
@@ -288,6 +285,11 @@ pub fn State.generation(self, name: Name, column: Name) -> Generation {
     else 0
 }
 
+// The table's change will remove the column.
+pub spec fn State.is_old_column(self, name: Name, column: Name) -> Bool {
+  @tables.row(name)?.change is some(change) and change.sources.has(column)
+}
+
 spec fn State.has_generations_of(self, other: State) -> Bool {
   every name: Name, column: Name { @generation(name, column) == other.generation(name, column) }
 }
@@ -304,18 +306,22 @@ pub fn State.propose(edit self, name: Name, proposal: Proposal) -> Table {
   claim if succeeds {
     @tables.row(name) is some(table)
       and table.change is some(change)
-      and change.inserts_must_write_source
-        == (change.targets.is_empty()
-          and table.columns.get(change.source) == :optional
-          and (old self).do_all_inserts_write(name, change.source))
+      and every column, source in change.sources {
+        source.inserts_must_write
+          == (change.drops(column)
+            and table.columns.get(column) == :optional
+            and (old self).do_all_inserts_write(name, column))
+      }
   }
 
   // In any drop, the table's writers are held to writing the column just if they all did so far.
   claim if succeeds {
     @tables.row(name) is some(table)
       and table.change is some(change)
-      and change.writers_must_write_source
-        == (change.targets.is_empty() and (old self).do_all_writers_write(name, change.source))
+      and every column, source in change.sources {
+        source.writers_must_write
+          == (change.drops(column) and (old self).do_all_writers_write(name, column))
+      }
   }
 
   source = proposal.source()

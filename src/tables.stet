@@ -26,16 +26,51 @@ pub fn Proposal.source(self) -> Name {
   }
 }
 
-// Every change replaces one old column, its source, with any number of new ones.
-pub data Change {
+// An old column.
+pub data Source {
+  // A drop has no new column by which to tell that a version should be writing the old one. So this
+  // is set for the drop of an optional column that all inserts wrote when it was proposed.
+  inserts_must_write: Bool,
+  // And this is set for the drop of a column that all the table's running writers then wrote.
+  writers_must_write: Bool,
+}
+
+// A new column, and the old one that it's filled from.
+pub data Target { source: Name, presence: Presence }
+
+// Each part of a change replaces one old column with any number of new ones. The parts have just
+// one checklist, so they can only move together. Both maps are in the proposal's order.
+pub data Change { sources: Map<Name, Source>, targets: Map<Name, Target>, checklist: Checklist }
+
+pub Change is store.Row {
+  version = 2
+
+  fn upgrade(take old: ChangeV1) -> Change {
+    source = Source {
+      inserts_must_write: old.inserts_must_write_source,
+      writers_must_write: old.writers_must_write_source,
+    }
+
+    var targets = Map<Name, Target>()
+    for name, presence in old.targets { targets[name] = Target { source: old.source, presence } }
+    Change { sources: Map.of_pairs([(old.source, source)]), targets, checklist: old.checklist }
+  }
+}
+
+// Change as it was saved when it had just one part.
+data ChangeV1 {
   source: Name,
   targets: Columns,
   checklist: Checklist,
-  // A drop has no new column by which to tell that a version should be writing the old one. So this
-  // is set for the drop of an optional column that all inserts wrote when it was proposed.
   inserts_must_write_source: Bool,
-  // And this is set for the drop of a column that all the table's running writers then wrote.
   writers_must_write_source: Bool = false,
+}
+
+pub ChangeV1 is store.Row
+
+// The change removes the column, and has no new one in its place.
+pub spec fn Change.drops(self, column: Name) -> Bool {
+  @sources.has(column) and every _, target in @targets { target.source != column }
 }
 
 // The generation of each name that a finished change has removed. Any other name's is 0.
@@ -48,6 +83,9 @@ pub type Table {
   pub readonly generations: Generations = Map(),
 }
   claim if @change is some(change) { change.checklist.has(:fill) == not change.targets.is_empty() }
+  claim if @change is some(change) {
+    change.targets.all((_, target) => change.sources.has(target.source))
+  }
 
 pub Table is store.Row
 
@@ -78,7 +116,7 @@ pub fn Table.propose(edit self, proposal: Proposal, is_omitted: Bool, is_always_
   @check_untouched()
   (source, targets) = match proposal {
     :rename(from, to) => (from, Map.of_pairs([(to, @presence(from))]))
-    :split(from, parts) => (from, parts)
+    :split(from, parts) => (from, copy parts)
     :drop(from) => (from, Map<Name, Presence>())
   }
 
@@ -90,33 +128,38 @@ pub fn Table.propose(edit self, proposal: Proposal, is_omitted: Bool, is_always_
   if @columns.size + targets.size == 1 { fail Refusal(:state, "that's the table's only column") }
   check_width(@columns.size + targets.size)
 
+  rules = Source {
+    inserts_must_write: targets.is_empty() and @presence(source) is :optional and not is_omitted,
+    writers_must_write: targets.is_empty() and is_always_written,
+  }
+
   @change = Change {
-    source,
-    targets,
+    sources: Map.of_pairs([(source, rules)]),
+    targets: Map.of_pairs(targets.map((name, presence) => (name, Target { source, presence }))),
     checklist: Checklist(not targets.is_empty(), moves_constraints),
-    inserts_must_write_source: targets.is_empty()
-      and @presence(source) is :optional
-      and not is_omitted,
-    writers_must_write_source: targets.is_empty() and is_always_written,
   }
 }
 
 // The change is the one that was proposed, and has a stage for each NOT NULL that has to move.
 pub spec fn is_plan_for(proposal: Proposal, columns: Columns, change: Change) -> Bool {
-  is_as_proposed = match proposal {
-    :rename(from, to) => change.source == from and every name: Name {
-      change.targets.get(name) == if name == to { columns.get(from) } else { none }
-    }
-    :split(from, parts) => change.source == from and change.targets == parts
-    :drop(from) => change.source == from and change.targets.is_empty()
-  }
-
-  moves_not_null = columns.get(change.source) == :required
-    or any _, presence in change.targets { presence is :required }
-  is_as_proposed
-    and columns.has(change.source)
+  moves_not_null = any name, _ in change.sources { columns.get(name) == :required }
+    or any _, target in change.targets { target.presence is :required }
+  every name: Name { change.sources.has(name) == (name == proposal.source()) }
+    and every name: Name { change.targets.get(name) == proposal.target(columns, name) }
+    and every name, _ in change.sources { columns.has(name) }
     and every name, _ in change.targets { not columns.has(name) }
     and change.checklist.has(:constraints) == moves_not_null
+}
+
+// The new column of that name, if it asks for one.
+spec fn Proposal.target(self, columns: Columns, name: Name) -> Target? {
+  presence = match self {
+    :rename(from, to) => if name == to { columns.get(from) } else { none }
+    :split(_, targets) => targets.get(name)
+    :drop(_) => none
+  }
+
+  Target { source: @source(), presence: try presence }
 }
 
 pub fn check_width(column_count: Int) {
@@ -145,10 +188,10 @@ fn Table.check_untouched(self) {
 
 // Returns false, and changes nothing, if the move is out of turn. The last move ends the change.
 pub fn Table.make(edit self, move: Move, stage: Stage) -> Bool {
-  // A move takes away no column but the old one, and only once its removal was confirmed.
+  // A move takes away no column but the old ones, and only once their removal was confirmed.
   claim every name: Name {
     if (old @columns).has(name) and not @columns.has(name) {
-      old @change is some(was) and name == was.source and was.checklist.has_begun(:remove)
+      old @change is some(was) and was.sources.has(name) and was.checklist.has_begun(:remove)
     }
   }
 
@@ -173,22 +216,25 @@ pub fn Table.after_change(self) -> Table {
 
   claim if @change is some(change) {
     every name: Name {
-      result.generation(name) == @generation(name) + if name == change.source { 1 } else { 0 }
+      result.generation(name) == @generation(name) + if change.sources.has(name) { 1 } else { 0 }
     }
   }
 
   change = @change else return self
-  var columns = @columns.filter((name, _) => name != change.source)
-  for name, presence in change.targets { columns[name] = presence }
+  var columns = @columns.filter((name, _) => not change.sources.has(name))
+  for name, target in change.targets { columns[name] = target.presence }
   var generations = copy @generations
-  generations[change.source] = @generation(change.source) + 1
+  for name, _ in change.sources { generations[name] = @generation(name) + 1 }
   Table(columns, generations)
 }
 
-// The column that's being dropped, for as long as a rollback may need its values.
-pub fn Table.reversible_drop(self) -> Name? {
-  change = try @change
-  if change.targets.is_empty() and change.checklist.can_roll_back() { change.source } else { none }
+// The columns that are being dropped, for as long as a rollback may need their values.
+pub fn Table.reversible_drops(self) -> List<Name> {
+  change = @change else return []
+  if not change.checklist.can_roll_back() { return [] }
+
+  replaced = Set.of(change.targets.map((_, target) => target.source))
+  change.sources.keys().filter(name => not replaced.has(name))
 }
 
 // ## What a version may do
@@ -258,7 +304,7 @@ fn Table.required_but_not_in(self, inserted: Uses) -> List<Name> {
 // A required old column allows NULL from the constraints stage on. But an insert that left it out
 // would end the chance of rollback, so that has to wait for stop_writes.
 fn Table.is_released(self, name: Name) -> Bool {
-  @change is some(change) and name == change.source and change.checklist.has_begun(:stop_writes)
+  @change is some(change) and change.sources.has(name) and change.checklist.has_begun(:stop_writes)
 }
 
 // Approving a stage lets its new kind of version start, and finishing it shuts the old kind out. In
@@ -270,28 +316,41 @@ fn Change.columns_at_fault(self, fault: Fault, usage: Usage) -> List<Name> {
     :reads_early if not @checklist.has_begun(:move_reads) =>
       @targets.keys().filter(name => usage.reads.has(name))
     :skips_new if @checklist.is_done(:write_both) => @new_left_behind(usage)
-    :skips_old if not @checklist.has_begun(:stop_writes) and @leaves_old_behind(usage) => [@source]
-    :reads_old if @checklist.is_done(:move_reads) and usage.reads.has(@source) => [@source]
-    :writes_old if @checklist.is_done(:stop_writes) and usage.writes(@source) => [@source]
+    :skips_old if not @checklist.has_begun(:stop_writes) => @old_left_behind(usage)
+    :reads_old if @checklist.is_done(:move_reads) =>
+      @sources.keys().filter(name => usage.reads.has(name))
+    :writes_old if @checklist.is_done(:stop_writes) =>
+      @sources.keys().filter(name => usage.writes(name))
     else => []
   }
 }
 
-// A version's inserts and its updates each have to keep the copies in step.
-fn Change.leaves_old_behind(self, usage: Usage) -> Bool {
-  inserts_should = @has_new(usage.inserted) or (usage.inserts() and @inserts_must_write_source)
-  (inserts_should and not usage.inserted.has(@source))
-    or (@has_new(usage.updated) and not usage.updated.has(@source))
-    or (@writers_must_write_source and usage.is_writer() and not usage.writes(@source))
+// A version's inserts and its updates each have to keep a part's copies in step.
+fn Change.old_left_behind(self, usage: Usage) -> List<Name> {
+  (inserts_new, updates_new) = (@sources_of(usage.inserted), @sources_of(usage.updated))
+  left_behind = @sources.filter((name, source) => {
+    inserts_should = inserts_new.has(name) or (usage.inserts() and source.inserts_must_write)
+    (inserts_should and not usage.inserted.has(name))
+      or (updates_new.has(name) and not usage.updated.has(name))
+      or (source.writers_must_write and usage.is_writer() and not usage.writes(name))
+  })
+
+  left_behind.keys()
 }
 
 // An insert counts even if it leaves the old column out, since a default may fill that in.
 fn Change.new_left_behind(self, usage: Usage) -> List<Name> {
-  updates_should = usage.updated.has(@source) or @has_new(usage.updated)
-  @targets.keys().filter(name => {
+  updates_new = @sources_of(usage.updated)
+  left_behind = @targets.filter((name, target) => {
+    updates_should = usage.updated.has(target.source) or updates_new.has(target.source)
     (usage.inserts() and not usage.inserted.has(name))
       or (updates_should and not usage.updated.has(name))
   })
+
+  left_behind.keys()
 }
 
-fn Change.has_new(self, columns: Uses) -> Bool { @targets.any((name, _) => columns.has(name)) }
+// The old column of each new one that's among `columns`.
+fn Change.sources_of(self, columns: Uses) -> Set<Name> {
+  Set.of(columns.filter_map((name, _) => @targets.get(name)?.source))
+}

@@ -79,7 +79,7 @@ pub fn is_move(before: Table, after: Table, move: Move, stage: Stage) -> Bool {
   if move is :done and stage is :remove {
     return after.change is none
       and is_outcome(before.columns, was, after.columns)
-      and counts_removal(before, was.source, after)
+      and counts_removals(before, was, after)
   }
 
   now = after.change else return false
@@ -89,10 +89,8 @@ pub fn is_move(before: Table, after: Table, move: Move, stage: Stage) -> Bool {
 }
 
 pub fn is_same_plan(was: Change, now: Change) -> Bool {
-  now.source == was.source
+  now.sources == was.sources
     and now.targets == was.targets
-    and now.inserts_must_write_source == was.inserts_must_write_source
-    and now.writers_must_write_source == was.writers_must_write_source
     and Stage.all.all(stage => now.checklist.has(stage) == was.checklist.has(stage))
 }
 
@@ -102,18 +100,18 @@ fn is_outcome(before: Columns, change: Change, after: Columns) -> Bool {
     and after.all((name, _) => after.get(name) == outcome(before, change, name))
 }
 
-// The removed name goes on to its next generation, and no other does.
-fn counts_removal(before: Table, removed: Name, after: Table) -> Bool {
-  ([removed] + before.generations.keys() + after.generations.keys()).all(name => {
-    after.generation(name) == before.generation(name) + if name == removed { 1 } else { 0 }
+// Each removed name goes on to its next generation, and no other does.
+fn counts_removals(before: Table, change: Change, after: Table) -> Bool {
+  (change.sources.keys() + before.generations.keys() + after.generations.keys()).all(name => {
+    after.generation(name) == before.generation(name) + if change.sources.has(name) { 1 } else { 0 }
   })
 }
 
 // What a finished change leaves under a name: a new column as it was proposed, nothing in place of
-// the old one, and any other as it was.
+// an old one, and any other as it was.
 pub fn outcome(before: Columns, change: Change, name: Name) -> Presence? {
-  if change.targets.has(name) { return change.targets.get(name) }
-  if name == change.source { none } else { before.get(name) }
+  if change.targets.get(name) is some(target) { return target.presence }
+  if change.sources.has(name) { none } else { before.get(name) }
 }
 
 // ## A version
