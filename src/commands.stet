@@ -9,11 +9,11 @@ spec fn is_table_after(command: Command, name: Name, before: Table?, after: Tabl
       and now.change is none
       and now.columns == columns
     :forget_table(named) if named == name => before?.change is none and after is none
-    :propose(named, proposal) if named == name => before is some(was)
+    :propose(named, parts) if named == name => before is some(was)
       and after is some(now)
       and transitions.is_replanned(was, now)
       and now.change is some(change)
-      and tables.is_plan_for(proposal, was.columns, change)
+      and tables.is_plan_for(parts, was.columns, change)
     :withdraw(named) if named == name => before is some(was)
       and after is some(now)
       and transitions.is_replanned(was, now)

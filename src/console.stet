@@ -95,18 +95,25 @@ pub fn run(edit state: State, command: Command, now: Moment) -> Text {
   }
 
   // The drop of an optional column holds inserts to writing it, if they all did so far.
-  claim if succeeds and command is :propose(name, :drop(column)) {
-    if state.tables.row(name) is some(table)
-        and table.columns.get(column) == :optional
-        and (old state).do_all_inserts_write(name, column) {
-      table.change is some(change) and change.sources.get(column)?.inserts_must_write == true
+  claim if succeeds and command is :propose(name, parts) {
+    every part in parts {
+      if part is :drop(column)
+          and state.tables.row(name) is some(table)
+          and table.columns.get(column) == :optional
+          and (old state).do_all_inserts_write(name, column) {
+        table.change is some(change) and change.sources.get(column)?.inserts_must_write == true
+      }
     }
   }
 
   // And any drop holds the table's writers to writing it, if they all did so far.
-  claim if succeeds and command is :propose(name, :drop(column)) {
-    if state.tables.row(name) is some(table) and (old state).do_all_writers_write(name, column) {
-      table.change is some(change) and change.sources.get(column)?.writers_must_write == true
+  claim if succeeds and command is :propose(name, parts) {
+    every part in parts {
+      if part is :drop(column)
+          and state.tables.row(name) is some(table)
+          and (old state).do_all_writers_write(name, column) {
+        table.change is some(change) and change.sources.get(column)?.writers_must_write == true
+      }
     }
   }
 
@@ -135,8 +142,8 @@ pub fn run(edit state: State, command: Command, now: Moment) -> Text {
       state.forget_version(name)
       reply.ok("{name} is forgotten")
     }
-    :propose(name, proposal) => {
-      table = state.propose(name, proposal)
+    :propose(name, parts) => {
+      table = state.propose(name, parts)
       state.record(name, now, "PROPOSE {plans.title(name, table.open_change())}")
       show_checklist(state, name, table, plans.rehearsal(state, name, table))
     }

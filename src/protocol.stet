@@ -2,7 +2,7 @@
 import ./checklist { Move, Stage }
 import ./names { Name, VersionName }
 import ./refusal { Refusal }
-import ./tables { Columns, Presence, Proposal }
+import ./tables { Columns, Part, Presence }
 import ./versions { Access, Mention }
 
 pub type Request = query(Query) | command(Command) | quit
@@ -24,7 +24,7 @@ pub type Command =
   | stop(VersionName)
   | forget_table(Name)
   | forget_version(VersionName)
-  | propose(Name, Proposal)
+  | propose(Name, List<Part>)
   | withdraw(Name)
   | make(Name, Move, Stage)
 
@@ -51,7 +51,7 @@ pub const syntaxes: List<Syntax> = [
   Syntax("FORGET", "TABLE|VERSION name", "remove a description"),
   Syntax(
     "PROPOSE",
-    "table RENAME old new | SPLIT old new[!] new[!] ... | DROP old",
+    "table RENAME old new | SPLIT old new[!] new[!] ... | DROP old [, RENAME|SPLIT|DROP ...] ...",
     "say what a change would break, and expand it into stages",
   ),
   Syntax("WITHDRAW", "table", "give up a change that has no stage begun"),
@@ -93,8 +93,7 @@ pub fn parse(line: [u8]) -> Request {
       :command(:forget_table(parse_name(name)))
     ("FORGET", [kind, name]) if kind.upper_ascii() == "VERSION" =>
       :command(:forget_version(parse_version_name(name)))
-    ("PROPOSE", [name, kind, ..]) =>
-      :command(:propose(parse_name(name), parse_proposal(kind, words[3..])))
+    ("PROPOSE", [name, _, ..]) => :command(:propose(parse_name(name), parse_proposal(words[2..])))
     ("WITHDRAW", [name]) => :command(:withdraw(parse_name(name)))
     ("CHECKLIST", [name]) => :query(:show_checklist(parse_name(name)))
     ("HISTORY", [name]) => :query(:show_history(parse_name(name), none))
@@ -117,6 +116,8 @@ fn wrong_arguments(keyword: Str) -> Refusal {
   Refusal(:syntax, "write {syntax.usage()}")
 }
 
+fn listed_twice(name: Name) -> Refusal { Refusal(:syntax, "{name} is listed twice") }
+
 fn parse_name(word: Str) -> Name {
   Name.of(word)
     else fail Refusal(:syntax, "a table's or column's name is 1 to 64 letters, digits or _")
@@ -128,7 +129,7 @@ fn parse_columns(words: [Str]) -> Columns {
   var columns = Map<Name, Presence>()
   for word in words {
     name = parse_name(word.strip_suffix("!") else word)
-    if columns.has(name) { fail Refusal(:syntax, "{name} is listed twice") }
+    if columns.has(name) { fail listed_twice(name) }
     columns[name] = if word.ends_with("!") { :required } else { :optional }
   }
 
@@ -177,11 +178,26 @@ fn parse_mentions(words: [Str]) -> List<Mention> {
 
 fn parse_access(word: Str) -> Access? { Access.from_name(word.lower_ascii()) }
 
-fn parse_proposal(kind: Str, words: [Str]) -> Proposal {
-  keyword = kind.upper_ascii()
-  match (keyword[..], words) {
+// A comma ends a part, whether or not it has spaces around it.
+fn parse_proposal(words: [Str]) -> List<Part> {
+  parts = words.join(" ").split(',').map(text => parse_part(text.words().list()))
+
+  var sources = Set<Name>(), targets = Set<Name>()
+  for part in parts {
+    if not sources.add(part.source()) { fail listed_twice(part.source()) }
+    for name in part.targets(:optional).keys() {
+      if not targets.add(name) { fail listed_twice(name) }
+    }
+  }
+
+  parts
+}
+
+fn parse_part(words: [Str]) -> Part {
+  keyword = (words.first() else fail wrong_arguments("PROPOSE")).upper_ascii()
+  match (keyword[..], words[1..]) {
     ("RENAME", [source, target]) => :rename(parse_name(source), parse_name(target))
-    ("SPLIT", [source, _, _, ..]) => :split(parse_name(source), parse_columns(words[1..]))
+    ("SPLIT", [source, _, _, ..]) => :split(parse_name(source), parse_columns(words[2..]))
     ("DROP", [source]) => :drop(parse_name(source))
     else => fail wrong_arguments("PROPOSE")
   }

@@ -4,7 +4,7 @@ import server/store
 import ./names { Name, VersionName }
 import ./problems { Fault }
 import ./refusal { Refusal }
-import ./tables { Columns, Generations, Proposal, Table }
+import ./tables { Columns, Generations, Part, Table }
 import ./transitions
 import ./versions { Access, Generation, Mention, Status, Usage, Version }
 import ./wording
@@ -301,7 +301,7 @@ fn State.check_no_change(self, name: Name) {
 }
 
 // Returns the table with its new change.
-pub fn State.propose(edit self, name: Name, proposal: Proposal) -> Table {
+pub fn State.propose(edit self, name: Name, parts: [Part]) -> Table {
   // In the drop of an optional column, inserts are held to writing it just if they all did so far.
   claim if succeeds {
     @tables.row(name) is some(table)
@@ -324,11 +324,13 @@ pub fn State.propose(edit self, name: Name, proposal: Proposal) -> Table {
       }
   }
 
-  source = proposal.source()
-  is_omitted = @is_omitted_by_inserts(name, source)
-  is_always_written =
-    @has_writer(name, source, writing_it: true) and not @has_writer(name, source, writing_it: false)
-  @edit_table(name, draft => draft.propose(proposal, is_omitted, is_always_written))
+  sources = Set.of(parts.map(part => part.source()))
+  omitted = sources.filter(column => @is_omitted_by_inserts(name, column))
+  always_written = sources.filter(column => {
+    @has_writer(name, column, writing_it: true) and not @has_writer(name, column, writing_it: false)
+  })
+
+  @edit_table(name, draft => draft.propose(parts, omitted, always_written))
 }
 
 pub spec fn State.do_all_inserts_write(self, name: Name, column: Name) -> Bool {

@@ -15,14 +15,24 @@ pub const max_columns = 1_600
 pub type Presence = optional | required
 pub type Columns = Map<Name, Presence>
 
-pub type Proposal =
+// One of the things that a PROPOSE asks for.
+pub type Part =
   | rename(source: Name, target: Name)
   | split(source: Name, targets: Columns)
   | drop(source: Name)
 
-pub fn Proposal.source(self) -> Name {
+pub fn Part.source(self) -> Name {
   match self {
     :rename(source, _) | :split(source, _) | :drop(source) => source
+  }
+}
+
+// Its new columns. `presence` is its old column's, which a rename keeps.
+pub fn Part.targets(self, presence: Presence) -> Columns {
+  match self {
+    :rename(_, target) => Map.of_pairs([(target, presence)])
+    :split(_, targets) => targets
+    :drop(_) => Map()
   }
 }
 
@@ -101,65 +111,87 @@ pub fn Table.open_change(self) -> Change {
   @change else fail Refusal(:missing, "no change is proposed for that table")
 }
 
-// This replaces any earlier proposal that has no stage begun. `is_omitted` says that some running
-// version leaves the old column out when it inserts, and `is_always_written` that the table has
-// running writers, all of which write that column in some way.
-pub fn Table.propose(edit self, proposal: Proposal, is_omitted: Bool, is_always_written: Bool) {
+// This replaces any earlier proposal that has no stage begun. `omitted` has the old columns that
+// some running version leaves out when it inserts. If the table has running writers,
+// `always_written` has those that all of them write in some way.
+pub fn Table.propose(edit self, parts: [Part], omitted: Set<Name>, always_written: Set<Name>) {
   claim if succeeds and old @change is some(earlier) { earlier.checklist.is_untouched() }
   claim if succeeds { @change is some(change) and change.checklist.is_untouched() }
   claim if succeeds {
-    @change is some(change) and is_plan_for(proposal, @columns, change)
+    @change is some(change) and is_plan_for(parts, @columns, change)
   }
 
   claim identical(@columns, old @columns) and identical(@generations, old @generations)
 
   @check_untouched()
-  (source, targets) = match proposal {
-    :rename(from, to) => (from, Map.of_pairs([(to, @presence(from))]))
-    :split(from, parts) => (from, copy parts)
-    :drop(from) => (from, Map<Name, Presence>())
-  }
+  var sources = Map<Name, Source>(), targets = Map<Name, Target>()
+  for part in parts {
+    source = part.source()
+    if sources.has(source) {
+      panic("the parser refuses an old column that's listed twice")
+    }
 
-  moves_constraints = @presence(source) is :required or targets.values().has(:required)
-  if targets.keys().first_where(name => @columns.has(name)) is some(taken) {
-    fail Refusal(:state, "there's already a column {taken}")
+    new_columns = part.targets(@presence(source))
+    for name, presence in new_columns {
+      if targets.has(name) { panic("the parser refuses a new column that's listed twice") }
+      if @columns.has(name) { fail Refusal(:state, "there's already a column {name}") }
+      targets[name] = Target { source, presence }
+    }
+
+    is_drop = new_columns.is_empty()
+    sources[source] = Source {
+      inserts_must_write: is_drop and @presence(source) is :optional and not omitted.has(source),
+      writers_must_write: is_drop and always_written.has(source),
+    }
   }
 
   if @columns.size + targets.size == 1 { fail Refusal(:state, "that's the table's only column") }
+  if @columns.size + targets.size == sources.size {
+    fail Refusal(:state, "that would leave no column")
+  }
+
   check_width(@columns.size + targets.size)
 
-  rules = Source {
-    inserts_must_write: targets.is_empty() and @presence(source) is :optional and not is_omitted,
-    writers_must_write: targets.is_empty() and is_always_written,
-  }
-
-  @change = Change {
-    sources: Map.of_pairs([(source, rules)]),
-    targets: Map.of_pairs(targets.map((name, presence) => (name, Target { source, presence }))),
-    checklist: Checklist(not targets.is_empty(), moves_constraints),
-  }
+  moves_constraints = sources.any((name, _) => @columns.get(name) == :required)
+    or targets.any((_, target) => target.presence is :required)
+  checklist = Checklist(not targets.is_empty(), moves_constraints)
+  @change = Change { sources, targets, checklist }
 }
 
-// The change is the one that was proposed, and has a stage for each NOT NULL that has to move.
-pub spec fn is_plan_for(proposal: Proposal, columns: Columns, change: Change) -> Bool {
+// The change has all the parts that were proposed and nothing else, and has a stage for each NOT
+// NULL that has to move.
+pub spec fn is_plan_for(parts: [Part], columns: Columns, change: Change) -> Bool {
   moves_not_null = any name, _ in change.sources { columns.get(name) == :required }
     or any _, target in change.targets { target.presence is :required }
-  every name: Name { change.sources.has(name) == (name == proposal.source()) }
-    and every name: Name { change.targets.get(name) == proposal.target(columns, name) }
-    and every name, _ in change.sources { columns.has(name) }
+  every part in parts { has_part(change.sources, change.targets, part, columns) }
+    and every name, _ in change.sources {
+      columns.has(name) and any part in parts { part.source() == name }
+    }
     and every name, _ in change.targets { not columns.has(name) }
     and change.checklist.has(:constraints) == moves_not_null
 }
 
-// The new column of that name, if it asks for one.
-spec fn Proposal.target(self, columns: Columns, name: Name) -> Target? {
-  presence = match self {
-    :rename(from, to) => if name == to { columns.get(from) } else { none }
-    :split(_, targets) => targets.get(name)
-    :drop(_) => none
-  }
+// The part's old column is to be replaced by just the new ones that the part asks for.
+spec fn has_part(
+  sources: Map<Name, Source>,
+  targets: Map<Name, Target>,
+  part: Part,
+  columns: Columns,
+) -> Bool {
+  sources.has(part.source()) and every name: Name {
+    asked = match part {
+      :rename(from, to) => if name == to { columns.get(from) } else { none }
+      :split(_, listed) => listed.get(name)
+      :drop(_) => none
+    }
 
-  Target { source: @source(), presence: try presence }
+    asked
+      == if targets.get(name) is some(target) and target.source == part.source() {
+        some(target.presence)
+      } else {
+        none
+      }
+  }
 }
 
 pub fn check_width(column_count: Int) {
