@@ -1,5 +1,6 @@
 // A change with several parts.
-import ./sessions { send, send_all, state_after, status }
+import ./sessions { back_label, do_stages, hint, send, send_all, state_after, status }
+import ./state { State }
 
 // ## Proposing
 
@@ -85,4 +86,141 @@ test "a change has each stage that any of its parts has" {
     stages = lines.filter_map(line => line.strip_prefix("  [ ] ")?.cut(':').0.cut(' ').0)
     expect stages.join(" ") == expected
   }
+}
+
+// ## One checklist
+
+const not_ready = "ERR breaks: the running versions aren't ready for that"
+
+// Takes the cleanup through move_reads, with a version at each deploy that's behind in one part.
+fn with_reads_moved() -> State {
+  var state = state_after(users)
+  send_all(edit state, [cleanup])
+  do_stages(edit state, "users", ["add"])
+  send_all(edit state, [
+    "APPROVE users write_both",
+    "VERSION v2 FROM v1 WRITES users.mail",
+    "START v2",
+    "STOP v1",
+  ])
+  expect send(edit state, "DONE users write_both")
+    == "{not_ready}\n  v2 writes rows without maintaining users.first,last"
+  send_all(edit state, [
+    "VERSION v3 FROM v2 WRITES users.first,last",
+    "START v3",
+    "STOP v2",
+    "DONE users write_both",
+  ])
+
+  do_stages(edit state, "users", ["fill"])
+  send_all(edit state, [
+    "APPROVE users move_reads",
+    "VERSION v4 FROM v3 READS -users.email,name users.mail,first,last",
+    "START v4",
+    "STOP v3",
+  ])
+  expect send(edit state, "DONE users move_reads") == "{not_ready}\n  v4 still reads users.fax"
+  send_all(edit state, [
+    "VERSION v5 FROM v4 READS -users.fax",
+    "START v5",
+    "STOP v4",
+    "DONE users move_reads",
+  ])
+  state
+}
+
+test "a deploy waits for every part, and so does each stopped version" {
+  var state = with_reads_moved()
+  expect send(edit state, "CHECKLIST users").ends_with("""
+      Rollback: all the way, starting with UNDO users move_reads
+          v1 can start again after UNDO users write_both
+          v2 can start again after UNDO users write_both
+          v3 can start again after UNDO users move_reads
+          v4 can start again after UNDO users move_reads
+    """)
+}
+
+test "two confirmations remove every old column, and outdate its uses" {
+  var state = with_reads_moved()
+  do_stages(edit state, "users", ["constraints"])
+  expect status(edit state, "APPROVE users stop_writes")
+    == "WAIT stop_writes is one-way. users.email,name,fax will go stale. No stage can be undone after that, and no version that reads any of them can start."
+  send_all(edit state, [
+    "CONFIRM users stop_writes",
+    "VERSION v6 FROM v5 WRITES -users.email,name,fax",
+    "START v6",
+    "STOP v5",
+    "DONE users stop_writes",
+  ])
+  expect status(edit state, "APPROVE users remove")
+    == "WAIT remove is one-way. The values in users.email,name,fax will be lost for good."
+  send_all(edit state, ["CONFIRM users remove"])
+  expect send(edit state, "DONE users remove")
+    == "OK the change is finished: users id! mail! first! last"
+
+  send_all(edit state, ["TABLE users id! mail! first! last email name fax"])
+  expect send(edit state, "CHECK v5") == """
+    OK v5 can't run now
+      v5 writes users.email,name,fax, which was removed after it was described
+    """
+}
+
+test "a warning about one column says it, however many columns replace that" {
+  var state = state_after(["TABLE t id a", "PROPOSE t SPLIT a x y"])
+  do_stages(edit state, "t", ["add", "write_both", "fill", "move_reads"])
+  expect status(edit state, "APPROVE t stop_writes").ends_with("version that reads it can start.")
+}
+
+test "an update keeps in step just the parts that it writes, and holds up their rollback" {
+  var state = state_after(["TABLE t id! a b", "PROPOSE t RENAME a x,RENAME b y"])
+  do_stages(edit state, "t", ["add", "write_both"])
+  expect send(edit state, "VERSION j1 UPDATES t.a,x") == "OK j1 is described, and can run now"
+  expect send(edit state, "VERSION j2 UPDATES t.a,x,b")
+    == "OK j2 is described, and can't run now\n  j2 writes rows without maintaining t.y"
+  expect send(edit state, "VERSION j3 UPDATES t.a,x,y")
+    == "OK j3 is described, and can't run now\n  j3 would let t.b go stale, which needs stop_writes to be confirmed"
+
+  send_all(edit state, ["START j1"])
+  expect status(edit state, "UNDO t write_both")
+    == "OK write_both is being undone. Deploy until nothing writes x, y."
+  expect status(edit state, "UNDONE t write_both") == not_ready
+  send_all(edit state, ["STOP j1", "UNDONE t write_both"])
+  expect status(edit state, "UNDO t add") == "OK add is being undone. Remove x, y."
+  send_all(edit state, ["UNDONE t add", "WITHDRAW t"])
+  expect send(edit state, "TABLES t") == "OK t id! a b"
+}
+
+test "each UNDO covers every part that has the stage, in the proposal's order" {
+  var state = state_after(["TABLE t a! b c! d", "PROPOSE t DROP c, SPLIT b z y!, RENAME a x"])
+  do_stages(edit state, "t", ["add", "write_both", "fill", "move_reads", "constraints"])
+
+  var replies = List<Text>()
+  while hint(edit state, "t", back_label) is some(line) {
+    reply = status(edit state, line)
+    if line.starts_with("UNDO ") { replies.push(reply) }
+  }
+
+  expect replies == [
+    "OK constraints is being undone. Make c, a NOT NULL. Allow NULL in y, x.",
+    "OK move_reads is being undone. Versions may read c again. Deploy until every reader reads b in place of z, y. Deploy until every reader reads a in place of x.",
+    "OK fill is being undone. Stop any fill that's running. The values can stay, but they won't count as filled. Take off any default, index or key that you gave z, y, x.",
+    "OK write_both is being undone. Deploy until nothing writes z, y, x.",
+    "OK add is being undone. Remove z, y, x.",
+  ]
+}
+
+test "800 columns are renamed at once, and each warning names them all" {
+  (before, after) = (List.filled_by(800, i => "c{i + 1}"), List.filled_by(800, i => "n{i + 1}"))
+  renames = List.filled_by(800, i => "RENAME {before[i]} {after[i]}")
+  var state = state_after(["TABLE w {before.join(" ")}", "PROPOSE w {renames.join(", ")}"])
+  expect send(edit state, "PROPOSE w {renames[..799].join(", ")}, SPLIT c800 n800 n801")
+    == "ERR limit: a table can have 1600 columns"
+
+  do_stages(edit state, "w", ["add", "write_both", "fill", "move_reads"])
+  for stage in ["stop_writes", "remove"] {
+    expect status(edit state, "APPROVE w {stage}").contains(" w.{before.join(",")} will ")
+    do_stages(edit state, "w", [stage])
+  }
+
+  expect send(edit state, "TABLES w") == "OK w {after.join(" ")}"
 }

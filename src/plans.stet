@@ -170,7 +170,8 @@ fn way_back(name: Name, table: Table, usage: Usage) -> Text {
 pub fn warning(name: Name, change: Change, stage: Stage) -> Text {
   columns = "{name}.{change.sources.keys().join(",")}"
   if stage is :remove { return "The values in {columns} will be lost for good." }
-  "{columns} will go stale. No stage can be undone after that, and no version that reads it can start."
+  them = if change.sources.size == 1 { "it" } else { "any of them" }
+  "{columns} will go stale. No stage can be undone after that, and no version that reads {them} can start."
 }
 
 // What the user has to do in a stage.

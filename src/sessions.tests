@@ -102,3 +102,14 @@ pub fn renamed_through(last: Str) -> State {
 pub fn finish(edit state: State, table: Str) {
   while hint(edit state, table, next_label) is some(line) { send_all(edit state, [line]) }
 }
+
+// Approves each stage, confirms it if it's one-way, and records it as done.
+pub fn do_stages(edit state: State, table: Str, stages: [Str]) {
+  for stage in stages {
+    if send(edit state, "APPROVE {table} {stage}").starts_with("WAIT") {
+      send_all(edit state, ["CONFIRM {table} {stage}"])
+    }
+
+    send_all(edit state, ["DONE {table} {stage}"])
+  }
+}
