@@ -90,6 +90,16 @@ test "an outdated use hides none of a version's other problems" {
     """
 }
 
+test "one part's problem doesn't get an outdated use blamed in another" {
+  var state = state_after(["TABLE t id a b", "VERSION v WRITES t.id,a", "PROPOSE t DROP a"])
+  finish(edit state, "t")
+  send_all(edit state, ["TABLE t id a b", "PROPOSE t DROP a, DROP b"])
+  expect send(edit state, "CHECK v") == """
+    OK v can't run now{outdated("v writes t.a")}
+      v would let t.b go stale, which needs stop_writes to be confirmed
+    """
+}
+
 test "correcting a table, forgetting it or rolling a change back outdates nothing" {
   var state = state_after(["TABLE u id! y", "VERSION b READS u.y", "TABLE u id!"])
   send_all(edit state, [

@@ -294,7 +294,9 @@ fn Table.columns_to_blame(self, fault: Fault, usage: Usage) -> List<Name> {
     current.columns(access).retain((name, generation) => not @is_outdated(name, generation))
   }
 
-  @columns_at_fault(fault, current)
+  // Without its outdated uses, a version may seem to skip a column that it does write.
+  still_at_fault = Set.of(@columns_at_fault(fault, current))
+  columns.filter(name => still_at_fault.has(name))
 }
 
 fn Table.columns_at_fault(self, fault: Fault, usage: Usage) -> List<Name> {
