@@ -172,3 +172,66 @@ fn check_warning(apps: [(App, Str)]) {
     expect (line, offer.ends_with(", but t.note may be stale")) == (line, is_unwritten)
   }
 }
+
+// ## Several drops
+
+fn caution(version: Str, column: Str) -> Text {
+  "\n  {version} writes less of {column} than a version that has run. If it replaces that one, confirm stop_writes first."
+}
+
+test "each dropped column has its own caution, and may be stale from the first stage on" {
+  var state = state_after([
+    "TABLE logins id! ip agent seen tag",
+    "VERSION w1 UPDATES logins.ip,agent,seen",
+    "VERSION job UPDATES logins.seen",
+    "START w1",
+    "START job",
+    "PROPOSE logins RENAME tag label , DROP ip , DROP agent",
+    "STOP w1",
+  ])
+  offer = "all the way, starting with UNDO logins add"
+  expect rollback(edit state, "APPROVE logins add") == "{offer}, but logins.ip,agent may be stale"
+  expect send(edit state, "CHECK job")
+    == "OK job can run now{caution("job", "logins.ip")}{caution("job", "logins.agent")}"
+  expect send(edit state, "VERSION w2 UPDATES logins.ip")
+    == "OK w2 is described, and can run now{caution("w2", "logins.agent")}"
+
+  send_all(edit state, ["START w2"])
+  expect rollback(edit state, "CHECKLIST logins") == "{offer}, but logins.agent may be stale"
+}
+
+test "whether a dropped column must still be written is settled for each by itself" {
+  var state = state_after([
+    "TABLE d id! p q",
+    "VERSION a WRITES d.id,p,q",
+    "VERSION b WRITES d.id,p",
+    "START a",
+    "START b",
+  ])
+  expect send(edit state, "PROPOSE d DROP p, DROP q").lines().filter(line => line.contains("[ ]"))
+    == [
+      "  [ ] move_reads: Deploy until nothing reads p, but go on writing it. Deploy until nothing reads q, but go on writing it.",
+      "  [ ] stop_writes (one-way): Deploy until nothing writes p, q.",
+      "  [ ] remove (one-way): Remove p, q.",
+    ]
+  expect send(edit state, "VERSION c WRITES d.id,q")
+    == "OK c is described, and can't run now\n  c would let d.p go stale, which needs stop_writes to be confirmed"
+  expect send(edit state, "VERSION e FROM b")
+    == "OK e is described, and can run now{caution("e", "d.q")}"
+}
+
+test "cautions and the Rollback line name every dropped column in the proposal's order, and no renamed one" {
+  columns = List.filled_by(30, i => "c{i}")
+  dropped = columns[1..].reversed()
+  var state = state_after([
+    "TABLE t {columns.join(" ")}",
+    "VERSION writer {each("WRITES", "UPDATES")} t.{columns.join(",")}",
+    "START writer",
+    "STOP writer",
+    "PROPOSE t RENAME c0 x, DROP {dropped.join(", DROP ")}",
+  ])
+  expect rollback(edit state, "APPROVE t add").ends_with(" t.{dropped.join(",")} may be stale")
+  cautions = dropped.map(column => caution("reader", "t.{column}")).join("")
+  expect send(edit state, "VERSION reader READS t.c0")
+    == "OK reader is described, and can run now{cautions}"
+}

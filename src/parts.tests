@@ -1,5 +1,6 @@
 // A change with several parts.
-import ./sessions { back_label, do_stages, hint, send, send_all, state_after, status }
+import random
+import ./sessions { back_label, do_stages, hint, next_label, send, send_all, state_after, status }
 import ./state { State }
 
 // ## Proposing
@@ -223,4 +224,83 @@ test "800 columns are renamed at once, and each warning names them all" {
   }
 
   expect send(edit state, "TABLES w") == "OK w {after.join(" ")}"
+}
+
+// ## Each part asks what it would ask alone
+
+const old_columns = ["a", "b", "c"]
+const every_column = "a a1 a2 b b1 b2 c c1 c2"
+
+fn random_part(edit rng: random.Rng, column: Str) -> Text {
+  match rng.below(3) {
+    0 => "DROP {column}"
+    1 => "RENAME {column} {column}1"
+    else => "SPLIT {column} {column}1! {column}2"
+  }
+}
+
+fn random_uses(edit rng: random.Rng, columns: [Str]) -> Text {
+  var uses = "READS t.id"
+  for access in ["READS", "WRITES", "UPDATES"] {
+    tenths = [0, 2, 8, 10][rng.below(4)]
+    used = columns.filter(_ => rng.below(10) < tenths)
+    if not used.is_empty() { uses.add(" {access} t.{used.join(",")}") }
+  }
+
+  uses
+}
+
+// Each of CHECK's problems and cautions, as a line for each column that it names.
+fn remarks(edit state: State, uses: Str) -> List<Text> {
+  send(edit state, "VERSION v {uses}").lines()[1..].flat_map(line => {
+    (before, rest) = line.cut_text(" t.")
+    (columns, after) = (rest else panic("a remark names its columns")).cut(' ')
+    columns.trim_suffix(",").split(',').map(column => "{before} {column} {after else ""}")
+  })
+}
+
+test "at any point, a version's problems and cautions are those that each part would give alone" (
+  seed: u64,
+) {
+  var rng = random.new(seed)
+  described = old_columns[..].map(column => "{column}{if rng.below(3) == 0 { "!" } else { "" }}")
+  parts = old_columns[..].map(column => random_part(edit rng, column))
+  known = every_column.words().filter(column => parts.any(part => part.contains(" {column}")))
+
+  // The first state has all the parts. In each other, the rest are just optional columns.
+  var states: List<State> = [state_after(["TABLE t id {described.join(" ")}"])]
+  for at, column in old_columns {
+    others = known.filter(other => not other.starts_with(column))
+    states.push(state_after(["TABLE t id {described[at]} {others.join(" ")}"]))
+  }
+
+  for name in ["first", "second"] {
+    uses = random_uses(edit rng, old_columns)
+    send_all(edit states[0], ["VERSION {name} {uses}"])
+    if send(edit states[0], "START {name}").starts_with("ERR") { continue }
+    for edit state in states[1..] {
+      send_all(edit state, ["VERSION {name} {uses}", "START {name}"])
+    }
+  }
+
+  for at, proposal in [parts.join(", ")] + parts {
+    send_all(edit states[at], ["PROPOSE t {proposal}"])
+    for name in ["first", "second"] { _ = send(edit states[at], "STOP {name}") }
+  }
+
+  while hint(edit states[0], "t", next_label) is some(forward) {
+    uses = random_uses(edit rng, known)
+    var alone = List<Text>()
+    for edit state in states[1..] { alone += remarks(edit state, uses) }
+
+    // A version that can't run isn't given cautions.
+    problems = alone.filter(remark => not remark.contains("writes less of"))
+    expect remarks(edit states[0], uses).sorted()
+      == if problems.is_empty() { alone.sorted() } else { problems.sorted() }
+
+    // A part that doesn't have the stage refuses the move.
+    back = hint(edit states[0], "t", back_label)
+    move = if back is some(line) and rng.below(5) == 0 { line } else { forward }
+    for edit state in states { _ = send(edit state, move) }
+  }
 }
