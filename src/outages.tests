@@ -69,6 +69,7 @@ const changes = [
   ("DROP name", "name"),
   ("RENAME name first", "name first"),
   ("SPLIT name first! last", "name first last"),
+  ("DROP note, RENAME name first", "name first note"),
 ]
 
 // A state in which every version that the columns allow has run once, and those versions' names.
@@ -97,7 +98,7 @@ test "at each point of each change, each stopped version starts just when the ch
   (proposal, columns) = each(changes)
   (initial, stopped) = with_every_version(columns)
   var state = initial
-  send_all(edit state, ["TABLE t id! name{each("", "!")}", "PROPOSE t {proposal}"])
+  send_all(edit state, ["TABLE t id! name{each("", "!")} note", "PROPOSE t {proposal}"])
   while hint(edit state, "t", next_label) is some(line) {
     check_ways_back(state, "t", stopped)
     if hint(edit state, "t", back_label) is some(undo) {
@@ -137,7 +138,7 @@ test "forward or back, the checklist shows the work under way and just who holds
   (proposal, columns) = each(changes)
   (initial, names) = with_every_version(columns)
   var state = initial
-  send_all(edit state, ["TABLE t id! name!", "PROPOSE t {proposal}"])
+  send_all(edit state, ["TABLE t id! name! note", "PROPOSE t {proposal}"])
   while hint(edit state, "t", next_label) is some(line) {
     check_work_under_way(state, line, names)
     if hint(edit state, "t", back_label) is some(undo) { check_work_under_way(state, undo, names) }

@@ -1,26 +1,42 @@
 // An erratic engineer types commands at random in the course of one change, and does to a pretend
 // database whatever the console approves.
 import random
-import ./pretend { App, Column, Database }
+import ./pretend { App, Column, Database, Replacement }
 import ./sessions { back_label, hint, next_label, send, send_all, state_after }
 import ./state { State }
 
-table Kind | proposal: Str            | new_columns: Size {
-  rename   | "RENAME name first"      | 1
-  split    | "SPLIT name first! last" | 2
-  drop     | "DROP name"              | 0
+table Kind       | proposal: Str {
+  rename         | "RENAME name first"
+  split          | "SPLIT name first! last"
+  drop           | "DROP name"
+  two_renames    | "RENAME name first, RENAME note last"
+  drop_and_split | "DROP note, SPLIT name first! last"
+  two_drops      | "DROP name, DROP note"
 }
 
-fn Kind.columns(self) -> List<Column> { copy Column.all[..=@new_columns] }
+fn Kind.parts(self) -> List<Replacement> {
+  @proposal.split(',').map(part => {
+    columns = part.words().filter_map(word => Column.from_name(word.trim_suffix("!")))
+    Replacement { old_column: columns[0], new_columns: columns[1..] }
+  })
+}
 
+fn Kind.old_columns(self) -> List<Column> { @parts().map(part => part.old_column) }
+
+fn Kind.new_columns(self) -> List<Column> { @parts().flat_map(part => part.new_columns) }
+
+fn Kind.columns(self) -> List<Column> { @old_columns() + @new_columns() }
+
+// `is_required` is about the column `name`.
 fn proposed(kind: Kind, is_required: Bool) -> Database {
   var database = Database {
-    existing: Set.of([Column.name]),
+    existing: Set.of(kind.old_columns()),
     not_null: Set.of([Column.name].filter(_ => is_required)),
   }
 
-  gets_required = kind is :split or (kind is :rename and is_required)
-  database.propose(:name, kind.columns()[1..], [Column.first].filter(_ => gets_required), [])
+  gets_required =
+    kind is :split | :drop_and_split or (kind is :rename | :two_renames and is_required)
+  database.propose(kind.parts(), [Column.first].filter(_ => gets_required), [])
   database
 }
 
@@ -36,10 +52,7 @@ fn random_app(edit rng: random.Rng, columns: [Column]) -> App {
 
 fn type_move(edit state: State, edit database: Database, line: Str) -> Text {
   reply = send(edit state, line)
-  if reply.starts_with("OK") and line.words().list() is [move, _, stage] {
-    database.follow(move, stage)
-  }
-
+  if line.words().list() is [move, _, stage] { database.obey(move, stage, reply) }
   reply
 }
 
@@ -80,9 +93,11 @@ test "whatever she types, no version breaks or reads a stale value, and a promis
   seed: u64,
 ) {
   var rng = random.new(seed), database = proposed(kind, is_required), running = Map<Text, App>()
+  others = kind.old_columns().filter(column => column is not :name).map(column => column.name)
+  original = App { reads: kind.old_columns(), updates: [], inserts: kind.old_columns() }
   var state = state_after([
-    "TABLE t id! name{if is_required { "!" } else { "" }}",
-    "VERSION original READS t.id,name WRITES t.id,name",
+    "TABLE t id! name{if is_required { "!" } else { "" }} {others.join(" ")}",
+    "VERSION original {original.description("t")}",
     "PROPOSE t {kind.proposal}",
   ])
 
@@ -101,5 +116,5 @@ test "whatever she types, no version breaks or reads a stale value, and a promis
 
   expect send(edit state, "START original").starts_with("OK") == can_go_back
   expect database.existing
-    == if can_go_back { Set.of([Column.name]) } else { Set.of(kind.columns()[1..]) }
+    == Set.of(if can_go_back { kind.old_columns() } else { kind.new_columns() })
 }

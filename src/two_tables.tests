@@ -2,7 +2,7 @@
 // after another. A pretend database for each table says what the console has to accept and show.
 import random
 import ./outages { check_ways_back }
-import ./pretend { App, Column, Database }
+import ./pretend { App, Column, Database, Replacement }
 import ./sessions { back_label, hint, next_label, send }
 import ./state { State }
 
@@ -47,14 +47,16 @@ fn World.send(edit self, line: Str) -> Text {
 fn World.check_offer(self, offer: Str) {
   table = offer.words().get(1) else panic("a move names its table")
   plan = @databases[table].plan else panic("a rollback is offered with no change proposed")
-  is_unwritten = plan.new_columns.is_empty() and ["WRITES", "UPDATES"].any(access => {
-    use = Use { access, table, column: plan.old_column }
+  dropped = plan.parts.filter(part => part.new_columns.is_empty()).map(part => part.old_column)
+  unwritten = dropped.filter(column => ["WRITES", "UPDATES"].any(access => {
+    use = Use { access, table, column }
     writers = @versions.values().filter(each => each.has(use) and not each.outdated.has(use))
     writers.any(each => each.status is :stopped)
       and not writers.any(each => each.status is :running)
-  })
+  }))
 
-  warning = if is_unwritten { " but {table}.{plan.old_column.name} may be stale" } else { "" }
+  names = unwritten.map(column => column.name).join(",")
+  warning = if unwritten.is_empty() { "" } else { " but {table}.{names} may be stale" }
   expect (offer.cut(',').1 else "") == warning
 }
 
@@ -105,25 +107,53 @@ fn World.propose(edit self, table: Str) {
     return
   }
 
-  old_column = @any_column()
-  is_careless = @one_in(8)
-  parts = Column.all.filter(
-    column => (is_careless or not database.existing.has(column)) and not @one_in(3)
-  )
-  required =
-    parts.filter(_ => if parts.size == 1 { database.not_null.has(old_column) } else { @one_in(2) })
-  proposal = match parts {
-    [] => "DROP {old_column.name}"
-    [part] => "RENAME {old_column.name} {part.name}"
-    else => "SPLIT {old_column.name} {listed(parts, Set.of(required)).join(" ")}"
+  var parts: List<Replacement> = [@draw_part(database, [])]
+  while parts.size < database.existing.size and not @one_in(3) {
+    parts.push(@draw_part(database, parts))
   }
 
-  is_fair = not database.is_under_way()
-    and database.existing.has(old_column)
-    and not database.existing.has_any(Set.of(parts))
-  if @attempt("PROPOSE {table} {proposal}", is_fair) {
-    database.propose(old_column, parts, required, @running_apps(table))
+  var required = List<Column>(), words = List<Text>()
+  for part in parts {
+    required_here = part.new_columns.filter(_ => {
+      if part.new_columns.size == 1 { database.not_null.has(part.old_column) } else { @one_in(2) }
+    })
+
+    words.push(match part.new_columns {
+      [] => "DROP {part.old_column.name}"
+      [column] => "RENAME {part.old_column.name} {column.name}"
+      else =>
+        "SPLIT {part.old_column.name} {listed(part.new_columns, Set.of(required_here)).join(" ")}"
+    })
+
+    required += required_here
+  }
+
+  named = columns_in(parts)
+  is_fair = not database.is_under_way() and Set.of(named).size == named.size and parts.all(part => {
+    database.existing.has(part.old_column)
+      and not database.existing.has_any(Set.of(part.new_columns))
+  })
+
+  if @attempt("PROPOSE {table} {words.join(", ")}", is_fair) {
+    database.propose(parts, required, @running_apps(table))
     @databases[table] = database
+  }
+}
+
+fn columns_in(parts: [Replacement]) -> List<Column> {
+  parts.flat_map(part => part.new_columns + [part.old_column])
+}
+
+// Few proposals would be fair if each part were drawn blindly, so most later ones suit the earlier.
+fn World.draw_part(edit self, database: Database, earlier: [Replacement]) -> Replacement {
+  is_careless = @one_in(8)
+  unused = Column.all.filter(column => is_careless or not columns_in(earlier).has(column))
+  candidates = unused.filter(column => earlier.is_empty() or database.existing.has(column))
+  Replacement {
+    old_column: @rng.choice(candidates) else @any_column(),
+    new_columns: unused.filter(
+      column => (is_careless or not database.existing.has(column)) and not @one_in(3)
+    ),
   }
 }
 
@@ -151,20 +181,22 @@ fn World.make_any_move(edit self, table: Str) {
 
 fn World.make_move(edit self, line: Str) -> Text {
   reply = @send(line)
-  if reply.starts_with("OK") and line.words().list() is [move, table, stage] {
+  if not reply.starts_with("ERR") and line.words().list() is [move, table, stage] {
     if move == "DONE" and stage == "remove" { @outdate_uses(table) }
-    @databases[table].follow(move, stage)
+    @databases[table].obey(move, stage, reply)
   }
 
   reply
 }
 
 fn World.outdate_uses(edit self, table: Str) {
-  column = @databases[table].plan?.old_column else panic("a change is being finished")
+  columns = @databases[table].plan?.old_columns() else panic("a change is being finished")
   for name in @versions.keys() {
     for access in accesses {
-      use = Use { access, table, column }
-      if @versions[name].has(use) { @versions[name].outdated.push(use) }
+      for column in columns {
+        use = Use { access, table, column }
+        if @versions[name].has(use) { @versions[name].outdated.push(use) }
+      }
     }
   }
 }
