@@ -163,3 +163,77 @@ test "whatever fails, a finished change's column is never taken for a later one 
       """
   })
 }
+
+// ## Several parts
+
+const cleanup_lines = [
+  "TABLE users id! email! name fax",
+  "VERSION v1 READS users.id,email,name,fax WRITES users.id,email,name,fax",
+  "PROPOSE users RENAME email mail, SPLIT name first! last, DROP fax",
+  "APPROVE users add",
+  "DONE users add",
+  "APPROVE users write_both",
+  "DONE users write_both",
+  "APPROVE users fill",
+  "DONE users fill",
+  "APPROVE users move_reads",
+  "DONE users move_reads",
+  "APPROVE users constraints",
+  "DONE users constraints",
+  "APPROVE users stop_writes",
+  "CONFIRM users stop_writes",
+  "DONE users stop_writes",
+  "APPROVE users remove",
+  "CONFIRM users remove",
+  "DONE users remove",
+]
+
+fn cleanup_before(line: Str) -> [Str] {
+  cleanup_lines[..cleanup_lines.find(line) else panic("{line} isn't in the cleanup")]
+}
+
+test "a warning about several columns is confirmed for all of them after a power failure" {
+  with_server(() => {
+    expect send("before", cleanup_before("CONFIRM users stop_writes").join("\n"))
+      .contains("WAIT stop_writes is one-way. users.email,name,fax will go stale.")
+    power_loss()
+    start([])
+    expect send("after", "CONFIRM users stop_writes")
+      .starts_with("OK stop_writes is approved. Deploy until nothing writes email, name, fax.\n")
+  })
+}
+
+test "whatever fails, all of a change's parts are finished or rolled back, or none is" {
+  set_time_limit(120s)
+  (next, line) = each(
+    ("APPROVE users constraints", "UNDO users move_reads"),
+    ("DONE users remove", "DONE users remove"),
+  )
+  var state = sessions.state_after(cleanup_before(next))
+  queries = ["TABLES users", "CHECKLIST users", "CHECK v1"]
+  if_lost = queries.map(query => sessions.send(edit state, query))
+  sessions.send_all(edit state, [line])
+  if_kept = queries.map(query => sessions.send(edit state, query))
+
+  with_server(() => {
+    expect not send("setup", cleanup_before(next).join("\n")).contains("ERR")
+    reply = simulate(() => send("writer", line))
+    let_saves_finish()
+
+    shown = queries.map(query => send("reader", query))
+    if shown != if_kept { expect shown == if_lost }
+    if reply.starts_with("OK") { expect shown == if_kept }
+    if reply.contains("wasn't recorded") { expect shown == if_lost }
+  })
+}
+
+test "when a part is added just as the first stage is approved, the approval names what's planned" {
+  lines = ["PROPOSE t RENAME a x, RENAME b y", "APPROVE t add"]
+  with_server(() => {
+    expect not send("setup", "TABLE t a b\nPROPOSE t RENAME a x").contains("ERR")
+    replies = simulate(only: [], () => tasks.map_index(2, i => send("client-{i}", lines[i])))
+    work = "Add {if replies[0].starts_with("OK ") { "x, y" } else { "x" }}, allowing NULL."
+    expect replies[1].starts_with("OK add is approved. {work}")
+    expect send("reader", "CHECKLIST t").contains("[>] add: {work}")
+  })
+}

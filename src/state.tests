@@ -137,3 +137,21 @@ test "the last move counts the removal of the old column, and of no other" {
     expect rule_broken_by_swap(was, now) == in_turn
   }
 }
+
+test "the last move can't finish some of a change's parts without the rest" {
+  was = table_after(["TABLE t a b c", "PROPOSE t DROP a, DROP b"] + drop[1..drop.size - 1])
+  expect rule_broken_by_swap(was, table_with("c", [("a", 1), ("b", 1)])) is none
+  for now in [table_with("b c", [("a", 1)]), table_with("c", [("a", 1)])] {
+    expect rule_broken_by_swap(was, now) == in_turn
+  }
+}
+
+test "a move can't add a part, lose one or swap their new columns" {
+  was = table_after(["PROPOSE t SPLIT a c d, RENAME b e"])
+  parts = each("SPLIT a c d", "SPLIT a c d, DROP b", "SPLIT a c e, RENAME b d")
+  expect rule_broken_by_swap(was, table_after(["PROPOSE t {parts}", "APPROVE t add"])) == in_turn
+
+  fewer = table_after(["PROPOSE t SPLIT a c d"])
+  more = table_after(["PROPOSE t SPLIT a c d, DROP b", "APPROVE t add"])
+  expect rule_broken_by_swap(fewer, more) == in_turn
+}
