@@ -181,13 +181,18 @@ pub fn State.cautions(self, name: VersionName) -> List<Text> {
   version = @version(name)
   var lines = List<Text>()
   for row in @tables.all() {
-    table_name = row.key()
-    for column in row.read(table => table.reversible_drops()) {
-      may_end_writes = @versions.all().any(each => each.read(other => {
-        other.status is not :described and other.writes_more_than(version, table_name, column)
-      }))
+    dropped = Set.of(row.read(table => table.reversible_drops()))
+    if dropped.is_empty() { continue }
 
-      if may_end_writes { lines.push(wording.caution(name, table_name, column)) }
+    table_name = row.key()
+    var at_risk = Set<Name>()
+    for each in @versions.all() {
+      if each.read(other => other.status) is :described { continue }
+      at_risk.extend(each.read(other => other.writes_beyond(version, table_name, dropped)))
+    }
+
+    for column in dropped {
+      if at_risk.has(column) { lines.push(wording.caution(name, table_name, column)) }
     }
   }
 
@@ -348,15 +353,7 @@ pub spec fn State.do_all_inserts_write(self, name: Name, column: Name) -> Bool {
 fn State.is_omitted_by_inserts(self, name: Name, column: Name) -> Bool {
   claim result == not @do_all_inserts_write(name, column)
 
-  for row in @versions.all() {
-    if row.read(version => version.running_usage(name)) is some(usage)
-        and usage.inserts()
-        and not usage.inserted.has(column) {
-      return true
-    }
-  }
-
-  false
+  @has_running_usage(name, usage => usage.inserts() and not usage.inserted.has(column))
 }
 
 // The table has running writers, and each of them inserts or updates the column.
@@ -380,15 +377,14 @@ spec fn State.is_each_writer(self, name: Name, column: Name, writing_it: Bool) -
 fn State.has_writer(self, name: Name, column: Name, writing_it: Bool) -> Bool {
   claim result == not @is_each_writer(name, column, not writing_it)
 
-  for row in @versions.all() {
-    if row.read(version => version.running_usage(name)) is some(usage)
-        and usage.is_writer()
-        and usage.writes(column) == writing_it {
-      return true
-    }
-  }
+  @has_running_usage(name, usage => usage.is_writer() and usage.writes(column) == writing_it)
+}
 
-  false
+// This reads the versions in place, since a proposal asks it of each of its old columns.
+fn State.has_running_usage(self, name: Name, test: fn(Usage) -> Bool) -> Bool {
+  @versions.all().any(row => row.read(version => {
+    version.status is :running and version.usages.get(name) is some(usage) and test(usage)
+  }))
 }
 
 // Keeps an edit only if it suits the running versions, and returns the edited table.

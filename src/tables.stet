@@ -346,15 +346,15 @@ fn Table.is_released(self, name: Name) -> Bool {
 fn Change.columns_at_fault(self, fault: Fault, usage: Usage) -> List<Name> {
   match fault {
     :writes_early if not @checklist.has_begun(:write_both) =>
-      @targets.keys().filter(name => usage.writes(name))
+      @targets.filter((name, _) => usage.writes(name)).keys()
     :reads_early if not @checklist.has_begun(:move_reads) =>
-      @targets.keys().filter(name => usage.reads.has(name))
+      @targets.filter((name, _) => usage.reads.has(name)).keys()
     :skips_new if @checklist.is_done(:write_both) => @new_left_behind(usage)
     :skips_old if not @checklist.has_begun(:stop_writes) => @old_left_behind(usage)
     :reads_old if @checklist.is_done(:move_reads) =>
-      @sources.keys().filter(name => usage.reads.has(name))
+      @sources.filter((name, _) => usage.reads.has(name)).keys()
     :writes_old if @checklist.is_done(:stop_writes) =>
-      @sources.keys().filter(name => usage.writes(name))
+      @sources.filter((name, _) => usage.writes(name)).keys()
     else => []
   }
 }

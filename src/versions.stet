@@ -135,11 +135,29 @@ pub fn Version.generation_of(self, mention: Mention) -> Generation? {
   usage.columns(mention.access).get(mention.column)
 }
 
-// Whether the version inserts or updates the column where `other` doesn't.
-pub fn Version.writes_more_than(self, other: Version, table_name: Name, column: Name) -> Bool {
-  [Access.writes, :updates].any(access => {
-    mention = Mention { access, table_name, column, is_removed: false }
-    @has(mention) and not other.has(mention)
+// Those of the columns that the version inserts or updates where `other` doesn't.
+pub fn Version.writes_beyond(
+  self,
+  other: Version,
+  table_name: Name,
+  columns: Set<Name>,
+) -> List<Name> {
+  usage = @usages.get(table_name) else return []
+  [Access.writes, :updates].flat_map(access => {
+    // This is asked of every version for every table, so it goes through the shorter list.
+    written = usage.columns(access)
+    in_both = if written.size < columns.size {
+      written.keys().filter(column => columns.has(column))
+    } else {
+      columns.keys().filter(column => written.has(column))
+    }
+
+    in_both.filter(column => not other.has(Mention {
+      access,
+      table_name,
+      column,
+      is_removed: false,
+    }))
   })
 }
 
