@@ -13,5 +13,6 @@ pub fn refused(refusal: Refusal) -> Text {
 pub fn format(status: Str, details: [Text]) -> Text {
   var text = "{status}\n"
   for line in details { text.add("  {line}\n") }
-  text + "\n"
+  text.add("\n")
+  text
 }

@@ -20,7 +20,8 @@ pub const options: listener.Options = listener.Options {
   shutdown_timeout: 4s,
   files_per_connection: 0,
   memory_per_connection: 2 * max_line_size,
-  limits: tasks.Limits { cpu: :per_slice(10s), memory: 64 << 20 },
+  // The longest reply is 470 MB, with a caution for each of 1,599 drops in each of 1,000 tables.
+  limits: tasks.Limits { cpu: :per_slice(10s), memory: 2 << 30 },
 }
 
 pub fn handle_connection(edit connection: listener.Connection) {

@@ -152,12 +152,13 @@ def check_many_wide_tables(console):
         send(console, line)
 
 
-try:
-    console = check_kill(start())
-    check_web_page(console)
-    check_largest(console)
-    stop()
-    check_many_wide_tables(start("wide"))
-    stop()
-finally:
-    server.kill()
+if __name__ == "__main__":
+    try:
+        console = check_kill(start())
+        check_web_page(console)
+        check_largest(console)
+        stop()
+        check_many_wide_tables(start("wide"))
+        stop()
+    finally:
+        server.kill()
