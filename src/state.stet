@@ -329,16 +329,31 @@ pub fn State.propose(edit self, name: Name, parts: [Part]) -> Table {
       }
   }
 
+  claim if succeeds and @tables.row(name)?.change is some(change) {
+    every part in parts {
+      if part is :drop(column) { change.drops(column) }
+    }
+  }
+
   sources = Set.of(parts.map(part => part.source()))
   omitted = sources.filter(column => @is_omitted_by_inserts(name, column))
   always_written = sources.filter(column => {
     @has_writer(name, column, writing_it: true) and not @has_writer(name, column, writing_it: false)
   })
 
+  prove every column in sources {
+    omitted.has(column) == not @do_all_inserts_write(name, column)
+  }
+
+  prove every column in sources {
+    always_written.has(column) == @do_all_writers_write(name, column)
+  }
+
   @edit_table(name, draft => draft.propose(parts, omitted, always_written))
 }
 
 pub spec fn State.do_all_inserts_write(self, name: Name, column: Name) -> Bool {
+  opaque
   every version_name: VersionName {
     if @versions.row(version_name) is some(version)
         and version.status is :running
@@ -363,6 +378,7 @@ pub spec fn State.do_all_writers_write(self, name: Name, column: Name) -> Bool {
 }
 
 spec fn State.is_each_writer(self, name: Name, column: Name, writing_it: Bool) -> Bool {
+  opaque
   every version_name: VersionName {
     if @versions.row(version_name) is some(version)
         and version.status is :running

@@ -121,22 +121,48 @@ pub fn Table.propose(edit self, parts: [Part], omitted: Set<Name>, always_writte
     @change is some(change) and is_plan_for(parts, @columns, change)
   }
 
+  claim if succeeds and @change is some(change) {
+    every part in parts {
+      if part is :drop(column) { change.drops(column) }
+    }
+  }
+
+  claim if succeeds and @change is some(change) {
+    every name, source in change.sources {
+      is_optional = @columns.get(name) == :optional
+      source.inserts_must_write == (change.drops(name) and is_optional and not omitted.has(name))
+        and source.writers_must_write == (change.drops(name) and always_written.has(name))
+    }
+  }
+
   claim identical(@columns, old @columns) and identical(@generations, old @generations)
 
   @check_untouched()
   var sources = Map<Name, Source>(), targets = Map<Name, Target>()
-  for part in parts {
+  for at, part in parts {
+    invariant every done in parts[..at] { has_part(sources, targets, done, @columns) }
+    invariant every name, _ in sources {
+      @columns.has(name) and any done in parts[..at] { done.source() == name }
+    }
+
+    invariant every name, target in targets {
+      not @columns.has(name) and sources.has(target.source)
+    }
+
+    invariant every name, rules in sources {
+      is_dropped = every _, target in targets { target.source != name }
+      rules.inserts_must_write
+          == (is_dropped and @columns.get(name) == :optional and not omitted.has(name))
+        and rules.writers_must_write == (is_dropped and always_written.has(name))
+    }
+
     source = part.source()
     if sources.has(source) {
       panic("the parser refuses an old column that's listed twice")
     }
 
     new_columns = part.targets(@presence(source))
-    for name, presence in new_columns {
-      if targets.has(name) { panic("the parser refuses a new column that's listed twice") }
-      if @columns.has(name) { fail Refusal(:state, "there's already a column {name}") }
-      targets[name] = Target { source, presence }
-    }
+    @add_targets(edit targets, source, new_columns)
 
     is_drop = new_columns.is_empty()
     sources[source] = Source {
@@ -156,6 +182,26 @@ pub fn Table.propose(edit self, parts: [Part], omitted: Set<Name>, always_writte
     or targets.any((_, target) => target.presence is :required)
   checklist = Checklist(not targets.is_empty(), moves_constraints)
   @change = Change { sources, targets, checklist }
+}
+
+fn Table.add_targets(self, edit targets: Map<Name, Target>, source: Name, new_columns: Columns) {
+  claim if succeeds {
+    every name: Name {
+      if new_columns.get(name) is some(presence) {
+        targets.get(name) == Target { source, presence }
+          and not (old targets).has(name)
+          and not @columns.has(name)
+      } else {
+        targets.get(name) == (old targets).get(name)
+      }
+    }
+  }
+
+  for name, presence in new_columns {
+    if targets.has(name) { panic("the parser refuses a new column that's listed twice") }
+    if @columns.has(name) { fail Refusal(:state, "there's already a column {name}") }
+    targets[name] = Target { source, presence }
+  }
 }
 
 // The change has all the parts that were proposed and nothing else, and has a stage for each NOT
@@ -227,6 +273,16 @@ pub fn Table.make(edit self, move: Move, stage: Stage) -> Bool {
     }
   }
 
+  // Only the last move counts a removal, and it counts every part's.
+  claim every name: Name {
+    is_removed = result
+      and move is :done
+      and stage is :remove
+      and old @change is some(was)
+      and was.sources.has(name)
+    @generation(name) == (old self).generation(name) + if is_removed { 1 } else { 0 }
+  }
+
   claim result == (old @change is some(was) and transitions.is_in_turn(was.checklist, move, stage))
   claim if result { transitions.is_move(old self, self, move, stage) }
   claim if old @change is some(was) and was.checklist.backward_move() == (move, stage) { result }
@@ -262,6 +318,11 @@ pub fn Table.after_change(self) -> Table {
 
 // The columns that are being dropped, for as long as a rollback may need their values.
 pub fn Table.reversible_drops(self) -> List<Name> {
+  claim every name: Name {
+    result.has(name)
+      == (@change is some(open) and open.checklist.can_roll_back() and open.drops(name))
+  }
+
   change = @change else return []
   if not change.checklist.can_roll_back() { return [] }
 
@@ -273,6 +334,9 @@ pub fn Table.reversible_drops(self) -> List<Name> {
 
 // Whether a version that uses the table in this way can run.
 pub fn Table.fits(self, usage: Usage) -> Bool {
+  claim never panics
+  claim terminates
+
   Fault.all.all(fault => @columns_at_fault(fault, usage).is_empty())
 }
 
@@ -386,5 +450,16 @@ fn Change.new_left_behind(self, usage: Usage) -> List<Name> {
 
 // The old column of each new one that's among `columns`.
 fn Change.sources_of(self, columns: Uses) -> Set<Name> {
-  Set.of(columns.filter_map((name, _) => @targets.get(name)?.source))
+  claim every source: Name { result.has(source) == writes_new(self, columns, source) }
+
+  var found = Set<Name>()
+  for name, _ in columns {
+    invariant every done, target in @targets {
+      if columns.has(done) and not _rest.has(done) { found.has(target.source) }
+    }
+
+    if @targets.get(name) is some(target) { found.add(target.source) }
+  }
+
+  found
 }

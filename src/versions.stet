@@ -56,6 +56,11 @@ pub fn Usage.is_writer(self) -> Bool { @inserts() or not @updated.is_empty() }
 pub fn Usage.writes(self, column: Name) -> Bool { @inserted.has(column) or @updated.has(column) }
 
 pub fn Usage.written(self) -> List<Name> {
+  claim every column in result { @writes(column) }
+  claim every column: Name {
+    if @writes(column) { result.has(column) }
+  }
+
   @inserted.keys() + @updated.keys().filter(column => not @inserted.has(column))
 }
 
