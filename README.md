@@ -1,6 +1,6 @@
 # Safe Table Change Rehearsal
 
-A TCP console for renaming, splitting or dropping a column while old and new versions of an
+A TCP console for renaming, splitting or dropping columns while old and new versions of an
 application run side by side. You describe your tables and versions, and propose a change. It says
 what would break, expands the change into safe stages, and keeps their checklist, with how far you
 can still roll back.
@@ -97,7 +97,7 @@ OK split users.name into first, last
 | `VERSION v2 FROM v1 READS -users.name users.first` | Describes one by how it differs. `-` takes a column out of that one list. |
 | `CHECK v2` | Says whether a version could run now, and if not, why. |
 | `START v2`, `STOP v1` | Send `START` before you deploy a version, and `STOP` once its last instance has gone. |
-| `PROPOSE users RENAME name full_name`, `… SPLIT name first! last`, `… DROP name` | Rehearses a change, and opens its checklist. Each table can have one. |
+| `PROPOSE users RENAME name full_name`, `… SPLIT name first! last`, `… DROP name` | Rehearses a change, and opens its checklist. Each table can have one, with several parts if you separate them by commas. |
 | `CHECKLIST users` | Shows the stages, who is in their way, and how far you can roll back. `[x]` is done, `[>]` is under way and `[<]` is being undone, with the work and the versions that hold up its `UNDONE`. |
 | `APPROVE users add`, `DONE users add` | Approve a stage, do its work, and then record it as done. |
 | `CONFIRM users stop_writes` | For a one-way stage, `APPROVE` only warns. This gives the go-ahead. |
@@ -145,8 +145,46 @@ they stand now, so **its absence doesn't mean that the column is up to date.**
 - It can stay stale after the warning has gone. Starting a writer again ends the warning, but doesn't
   mend the rows that were written in the meantime.
 
+## Several columns in one checklist
+A change may have any number of *parts*. They share its deploys and its two confirmations.
+
+```
+> TABLE users id! email! name fax
+OK users has 4 columns
+
+> PROPOSE users RENAME email mail, SPLIT name first! last, DROP fax
+OK rename users.email to mail; split users.name into first, last; drop users.fax
+  Done in one step, it would break no running version.
+  [ ] add: Add mail, first, last, allowing NULL.
+  [ ] write_both: Deploy until every writer writes mail as well as email. Deploy until every writer writes first, last as well as name.
+  [ ] fill: Fill mail from email in every row, even one that has a value. Then give mail any default, index or key that email has. Fill first, last from name in every row, even one that has a value. Then give first, last any default, index or key that they need.
+  [ ] move_reads: Deploy until every reader reads mail in place of email. Deploy until every reader reads first, last in place of name. Deploy until nothing reads fax, but go on writing it.
+  [ ] constraints: Make mail, first NOT NULL. Allow NULL in email.
+  [ ] stop_writes (one-way): Deploy until nothing writes email, name, fax.
+  [ ] remove (one-way): Remove email, name, fax.
+  Next: APPROVE users add
+  Rollback: nothing to undo
+```
+
+Each part is checked against the table as it stands, so a new column can't take a name that another
+part removes. No two parts may have the same old column, or the same new one.
+
+The change has each stage that any part has, and every move is for all of them. **A part can't join or
+leave once a stage has begun.** To alter the parts, roll all the way back and propose again.
+
+Each part asks of a version what it would ask alone, at that point of the checklist.
+- During a deploy, a version may be ahead in one part and behind in another. `DONE` and `UNDONE` wait
+  for every part.
+- Once `write_both` is done, an insert has to write every part's new columns. An update has to keep in
+  step only the parts whose old or new columns it writes.
+- Each dropped column has its own rule on who must write it, and its own caution. From `add` on, the
+  Rollback line names all that may be stale, as in `, but logins.ip,agent may be stale`.
+
+A one-way stage's warning names every old column. The last `DONE` removes them all, and puts the new
+columns at the end of the table, in the proposal's order.
+
 ## When a name is used again
-When a change finishes, every read, insert and update of its removed column, in every version then
+When a change finishes, every read, insert and update of its removed columns, in every version then
 described, becomes *outdated*. A version with an outdated use can't start, however the name comes
 back, even if the column was only renamed away and back. Once the name is back, even as a proposed
 column, the problem is `o1 reads orders.price, which was removed after it was described`.
@@ -160,19 +198,21 @@ version is taken to mean whichever column has the name.
 
 ## What's proved
 These are about the versions and stages as you describe them, and take the store's word for its rows.
+What they say of an old column and its new ones holds for each part of a change.
 
 **What's saved.** The store also checks these at each save.
 - No command saves a state in which a running version doesn't fit a table that it uses.
 - A running version is never altered or forgotten. It can only stop.
 - Once a change has begun, its table changes only by one move that's in turn. No command wipes,
-  replaces or alters it, or skips a stage. Its last move leaves the new columns with the `!` that was
-  planned, takes away the old one, and leaves the rest as they were.
+  replaces or alters it, adds or takes away a part, or skips a stage. Its last move leaves every new
+  column with the `!` that was planned, takes away every old one, and leaves the rest as they were.
 
 **Commands.**
 - A line is taken for a move only if it spells out that move, table and stage, and the command that
   runs is the one that was parsed. It's reported as carried out only after the store has taken it.
 - A command changes no table or version but the one that it names. A move is the one that was
-  typed, a plan is for the change that was proposed, and only `START` and `STOP` alter what's running.
+  typed, a plan has just the parts that were proposed, and only `START` and `STOP` alter what's
+  running.
 - A move ends rollback only if it confirms `stop_writes`. Each one-way stage begins only by its own
   confirmation, after its own warning, and a stage is done only after it's approved.
 - Adding one read, insert or update to a version's description, or taking one away, alters no other.
@@ -190,7 +230,8 @@ These are about the versions and stages as you describe them, and take the store
 - doesn't use the old column once its removal is confirmed, or a new column before it's added or
   while a rollback removes it.
 - doesn't read a new column until the fill is done. From when the fill begins until the change ends,
-  its inserts write every new column, and so do its updates if they write any of the change's.
+  its inserts write every new column. Its updates write all of a part's new columns if they write any
+  of that part's, old or new.
 - writes every required column when it inserts. It may leave out a required old one only after
   rollback has ended.
 - keeps the old column up while rollback is open: its inserts write that if they write a new one, and
@@ -207,22 +248,29 @@ These are about the versions and stages as you describe them, and take the store
   version can hold up only the `DONE` or `UNDONE` of a deploy, and never an `UNDO`.
 
 ## What's only tested
-- Parsing all but a move, so also which columns a `TABLE`, `VERSION` or `PROPOSE` line names.
+- Parsing all but a move, so also which columns a `TABLE`, `VERSION` or `PROPOSE` line names, and
+  the refusal of one that's listed twice.
+- That parts and their columns keep the proposal's order, and that a change leaves the table a column.
 - That a version's description is put together from all of its line, and from what `FROM` copies.
-- Every reply's words. That includes each stage's instruction, the lists of what would break, and
-  what `CHECK` says.
+- Every reply's words. That includes each stage's instruction, the lists of what would break, what
+  `CHECK` says, and that a one-way stage's warning names every old column.
+- That a version's problems and cautions are those that each part would give alone. A test compares
+  them for random parts and versions, forward and back through the checklist.
 - The lines that say when a stopped version can start again. A test makes each move and tries
-  `START`, for every version of a small table at each point of a drop, a rename and a split.
+  `START`, for every version of a small table at each point of a drop, a rename, a split,
+  and a drop with a rename.
 - The cautions in a drop. A test has each kind of version replace each other kind.
 - That every reply with a Rollback line has the warning just when it should.
 - That `CHECK`, `VERSION` and the checklists agree with `START` about an outdated use, for each way
   that a name can go and come back.
-- That a fair command other than `START` is accepted, and in good time at the largest sizes.
+- That a fair command other than `START` is accepted, and in good time at the largest sizes. The
+  very largest are in slow/many_changes.py, which is run by hand.
 - That no version ever reads a stale value. Two tests type random commands against a pretend
   database. One goes deep into a single change, and the other uses every command that changes
   anything, on two tables.
-- That what's recorded survives crashes and races, and what the history holds. That history is never
-  rewritten is checked at each save.
+- That what's recorded survives crashes and races, for all of a change's parts or none, and what the
+  history holds. That history is never rewritten is checked at each save.
+- That a change which an earlier release saved carries on.
 
 ## The code
 `checklist` has the order of the stages, `tables` has what each asks of a version, and `guarantees`
