@@ -1,7 +1,9 @@
 # Notes
 
 ## Open questions
-None.
+- Should `ADD` and `TABLE` write a large count alike? The ticket for `ADD` says that it answers as
+  `TABLE` does, but its case has `w has 1600 columns`, where `TABLE` says `1,600`. `ADD` follows the
+  case, and `TABLE` keeps its comma.
 
 ## Rules that must always hold
 Each of these holds for every part of a change, whatever its other parts are.
@@ -13,7 +15,8 @@ Each of these holds for every part of a change, whatever its other parts are.
    one gap, here and in rule 3, is a drop whose writes I end early, despite any caution.
 5. I'm never told that a version may start if it would break, or would undo a stage's work.
 6. A stage that the console said it recorded is still recorded after a crash.
-7. A change under way moves only as I tell it to, and ends with the columns that I proposed.
+7. A change under way moves only as I tell it to, and ends with the columns that I proposed, along
+   with any that I've added since.
 8. A version counts as running, just as I described it, until I stop it.
 9. I'm never told that a version may start if it uses a column that a change removed after that use
    was described, also after a crash.
@@ -23,6 +26,9 @@ Each of these holds for every part of a change, whatever its other parts are.
     column.
 12. A change's parts move together, also after a crash: I never get some of them finished or rolled
     back without the rest.
+13. A column that I've added is still there after the open change is finished, rolled back or
+    withdrawn, and after a crash.
+14. An `ADD` adds all of its columns or none.
 
 ## Other rules
 - A part's "every writer" is any running version that inserts rows into the table, or that writes the
@@ -41,8 +47,14 @@ Each of these holds for every part of a change, whatever its other parts are.
 - A proposal with several faults is refused for its syntax first, then for a name that's listed twice,
   then for the first part that doesn't suit the table, and last for leaving no column or too many.
 - `PROPOSE` replaces an earlier proposal that has no stage begun, unless it's refused.
-- Adding an unrelated column has no stages. Describe the table again, which is refused if that would
-  break a running version, or while the table has a change.
+- Describing a table again is refused if that would break a running version, or while the table has
+  a change.
+- For `ADD`'s refusals, a table already has its change's new columns from the `PROPOSE` on, though
+  `TABLES` doesn't show them. Their names are taken, since a rollback removes them, and they count
+  toward the limit.
+- An `ADD` is refused for a bad name or a `!` before a repeat, wherever they are in the line.
+- A version that writes only an added column is a writer like any other, so a drop may require it to
+  write the dropped column too.
 - Each `READS`, `WRITES` or `UPDATES` needs columns of its own.
 - A version may name tables and columns that don't exist yet, but can't start until they do.
 - A version that's described after a removal, while the name is unknown, means the next column to
@@ -64,7 +76,7 @@ Each of these holds for every part of a change, whatever its other parts are.
 - `APPROVE` on a stage that's being undone turns it forward again.
 - A stopped version's line in a checklist names the first move that lets it start: going back, then
   `WITHDRAW`, and only then going forward. Running versions may have to stop on the way. "Can't start
-  again" means at no point of this change, though describing the table again may let it.
+  again" means at no point of this change, though `ADD` or `TABLE` may let it.
 - History is kept for good, even for a forgotten table. It doesn't record warnings, starts or stops.
 - A problem names up to 20 columns, and counts the rest. A one-way stage's warning and the Rollback
   line name all of theirs.
