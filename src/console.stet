@@ -122,6 +122,10 @@ pub fn run(edit state: State, command: Command, now: Moment) -> Text {
       state.describe_table(name, columns)
       reply.ok("{name} has {columns.size.with_noun("column", "columns")}")
     }
+    :add_columns(name, added) => {
+      table = state.edit_table(name, draft => draft.add_columns(added))
+      reply.ok("{name} has {table.columns.size} columns")  // It had at least one already.
+    }
     :describe_version(name, base, mentions) => {
       state.describe_version(name, base, mentions)
       reply.ok("{name} is described, and {readiness(state, name)}", remarks(state, name))

@@ -19,6 +19,7 @@ pub type Query =
 
 pub type Command =
   | describe_table(Name, Columns)
+  | add_columns(Name, Set<Name>)
   | describe_version(name: VersionName, base: VersionName?, mentions: List<Mention>)
   | start(VersionName)
   | stop(VersionName)
@@ -38,6 +39,7 @@ pub fn Syntax.usage(self) -> Text { "{@keyword} {@arguments}".trim_end() }
 
 pub const syntaxes: List<Syntax> = [
   Syntax("TABLE", "table column[!] ...", "describe a table; ! marks a required column"),
+  Syntax("ADD", "table column ...", "record new optional columns, even during a change"),
   Syntax("TABLES", "[table]", "list the tables, or show one"),
   Syntax(
     "VERSION",
@@ -81,6 +83,7 @@ pub fn parse(line: [u8]) -> Request {
   match (keyword[..], words[1..]) {
     ("TABLE", [name, _, ..]) =>
       :command(:describe_table(parse_name(name), parse_columns(words[2..])))
+    ("ADD", [name, _, ..]) => :command(:add_columns(parse_name(name), parse_names(words[2..])))
     ("TABLES", []) => :query(:list_tables)
     ("TABLES", [name]) => :query(:show_table(parse_name(name)))
     ("VERSION", [name, _, _, ..]) => :command(parse_version(name, words[2..]))
@@ -121,6 +124,15 @@ fn listed_twice(name: Name) -> Refusal { Refusal(:syntax, "{name} is listed twic
 fn parse_name(word: Str) -> Name {
   Name.of(word)
     else fail Refusal(:syntax, "a table's or column's name is 1 to 64 letters, digits or _")
+}
+
+fn parse_names(words: [Str]) -> Set<Name> {
+  var listed = Set<Name>()
+  for name in words.map(word => parse_name(word)) {
+    if not listed.add(name) { fail listed_twice(name) }
+  }
+
+  listed
 }
 
 fn parse_columns(words: [Str]) -> Columns {

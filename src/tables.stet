@@ -86,7 +86,7 @@ pub spec fn Change.drops(self, column: Name) -> Bool {
 // The generation of each name that a finished change has removed. Any other name's is 0.
 pub type Generations = Map<Name, Generation>
 
-// `columns` stays as it was before the change, until that's finished.
+// A change leaves `columns` alone until it's finished.
 pub type Table {
   pub readonly columns: Columns,
   pub readonly change: Change? = none,
@@ -104,6 +104,19 @@ pub fn Table.new(take columns: Columns, take generations: Generations) -> Table 
 }
 
 pub fn Table.generation(self, name: Name) -> Generation { @generations.get(name) else 0 }
+
+// Adds optional columns after the others. A change's new columns keep their names and their room,
+// or its rollback would remove a column that was added here, and its end could leave too many.
+pub fn Table.add_columns(edit self, added: Set<Name>) {
+  for name in added {
+    if @knows(name) { fail name_taken(name) }
+  }
+
+  check_width(@columns.size + (@change?.targets.size else 0) + added.size)
+  for name in added { @columns[name] = :optional }
+}
+
+fn name_taken(name: Name) -> Refusal { Refusal(:state, "there's already a column {name}") }
 
 // ## Changes
 
@@ -199,7 +212,7 @@ fn Table.add_targets(self, edit targets: Map<Name, Target>, source: Name, new_co
 
   for name, presence in new_columns {
     if targets.has(name) { panic("the parser refuses a new column that's listed twice") }
-    if @columns.has(name) { fail Refusal(:state, "there's already a column {name}") }
+    if @columns.has(name) { fail name_taken(name) }
     targets[name] = Target { source, presence }
   }
 }

@@ -54,6 +54,7 @@ pub fn is_allowed(before: Table?, after: Table?) -> Bool {
   earlier = before else return false
   later = after else return false
   is_replanned(earlier, later)
+    or is_widened(earlier, later)
     or Move.all.any(move => Stage.all.any(stage => is_move(earlier, later, move, stage)))
 }
 
@@ -69,6 +70,17 @@ fn has_same_columns(before: Table, after: Table) -> Bool {
 fn has_no_stage_begun(table: Table) -> Bool {
   change = table.change else return true
   change.checklist.is_untouched()
+}
+
+// At any stage, a table may gain optional columns that its change has no plan for.
+fn is_widened(before: Table, after: Table) -> Bool {
+  change = before.change else return false
+  after.change == before.change
+    and after.generations == before.generations
+    and before.columns.all((name, presence) => after.columns.get(name) == presence)
+    and after.columns.all((name, presence) => {
+      before.columns.has(name) or (presence is :optional and not change.targets.has(name))
+    })
 }
 
 // Whether the move was in turn, and nothing else has happened to the table.
