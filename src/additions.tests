@@ -1,5 +1,7 @@
 // ADD records optional columns at once, whether or not the table has a change.
-import ./sessions { do_stages, send, send_all, state_after, status }
+import ./sessions {
+  back_label, do_stages, finish, hint, next_label, send, send_all, state_after, status,
+}
 import ./state { State }
 
 test "added columns come last, aren't in the history, and can be changed like any others" {
@@ -65,6 +67,56 @@ test "added columns outlast a rollback and a WITHDRAW" {
   expect send(edit state, "ADD t r") == "OK t has 5 columns"
   send_all(edit state, ["UNDONE t add", "WITHDRAW t"])
   expect send(edit state, "TABLES t") == "OK t id! a p q r"
+}
+
+// Adds a column partway through the change, and then takes that to each end that it can reach.
+fn check_adding_midway(state: State) {
+  var draft = copy state
+  queries = ["CHECKLIST t", "HISTORY t"]
+  shown = queries.map(query => send(edit draft, query))
+  for taken in ["a", "b", "c", "x", "y", "z"] {
+    expect send(edit draft, "ADD t p {taken}") == "ERR state: there's already a column {taken}"
+  }
+
+  expect send(edit draft, "ADD t q p") == "OK t has 6 columns"
+  expect queries.map(query => send(edit draft, query)) == shown
+
+  var finished = copy draft
+  finish(edit finished, "t")
+  expect send(edit finished, "TABLES t") == "OK t id! q p x! y! z"
+
+  if shown[0].contains("Rollback: ended") { return }
+  while hint(edit draft, "t", back_label) is some(line) { send_all(edit draft, [line]) }
+  send_all(edit draft, ["WITHDRAW t"])
+  expect send(edit draft, "TABLES t") == "OK t id! a! b c q p"
+}
+
+test "at each point of a change, forward or back, an added column is there to stay" {
+  var state = state_after(["TABLE t id! a! b c", "PROPOSE t RENAME a x, SPLIT b y! z, DROP c"])
+  while hint(edit state, "t", next_label) is some(line) {
+    check_adding_midway(state)
+    if hint(edit state, "t", back_label) is some(undo) {
+      var undoing = copy state
+      send_all(edit undoing, [undo])
+      check_adding_midway(undoing)
+    }
+
+    send_all(edit state, [line])
+  }
+}
+
+test "a drop holds the writer of an added column to the same rule as any other" {
+  var state = state_after([
+    "TABLE t id! fax",
+    "VERSION v1 WRITES t.id,fax",
+    "START v1",
+    "PROPOSE t DROP fax",
+    "ADD t bio",
+  ])
+  expect send(edit state, "VERSION v2 FROM v1 UPDATES t.bio")
+    == "OK v2 is described, and can run now"
+  expect send(edit state, "VERSION v3 UPDATES t.bio")
+    .ends_with("v3 would let t.fax go stale, which needs stop_writes to be confirmed")
 }
 
 test "HELP shows ADD" {

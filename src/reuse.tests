@@ -124,6 +124,8 @@ const returns = [
   "PROPOSE t RENAME y x",
   "PROPOSE t SPLIT y x w",
   "TABLE t id x y; PROPOSE t DROP x",
+  "ADD t x",
+  "PROPOSE t DROP y; ADD t x",
 ]
 
 // CHECK, VERSION, START and each table's checklist all have to say that `early` can't start.

@@ -111,6 +111,17 @@ test "a move can't alter the plan or the columns" {
   expect rule_broken_by_swap(was, now) == in_turn
 }
 
+test "a table with a change may gain optional columns, if nothing else happens to it" {
+  was = table_after(drop[..2])
+  expect rule_broken_by_swap(was, table_after(drop[..2] + ["ADD t c"])) is none
+
+  for columns in ["a! b c!", "a b c", "b c"] {
+    expect rule_broken_by_swap(was, table_after(["TABLE t {columns}"] + drop[..2])) == in_turn
+  }
+
+  expect rule_broken_by_swap(was, table_after(drop[..3] + ["ADD t c"])) == in_turn
+}
+
 fn table_with(columns: Str, removals: [(Name, Generation)]) -> Table {
   Table(table_after(["TABLE t {columns}"]).columns, Map.of_pairs(removals))
 }

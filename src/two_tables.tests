@@ -96,6 +96,18 @@ fn World.describe_table(edit self, table: Str) {
   }
 }
 
+fn World.add_columns(edit self, table: Str) {
+  columns = List.filled_by(1 + @rng.below(2), _ => @any_column())
+  added = Set.of(columns)
+  is_fair = added.size == columns.size
+    and @databases.get(table) is some(database)
+    and not database.existing.has_any(added)
+    and not (database.plan is some(plan) and added.has_any(Set.of(columns_in(plan.parts))))
+  if @attempt("ADD {table} {listed(columns, Set()).join(" ")}", is_fair) {
+    @databases[table].existing.add_all(added)
+  }
+}
+
 fn World.forget_table(edit self, table: Str) {
   is_fair = @databases.has(table) and not @has_plan(table) and @running_apps(table).is_empty()
   if @attempt("FORGET TABLE {table}", is_fair) { @databases.swap_remove(table) }
@@ -300,7 +312,7 @@ fn World.forget_version(edit self, name: Str) {
 fn World.take_step(edit self) {
   table = table_names[@rng.below(table_names.size)]
   name = version_names[@rng.below(version_names.size)]
-  match @rng.below(32) {
+  match @rng.below(34) {
     0..=9 => if not @follow_hint(table, next_label) { @propose(table) }
     10..=11 => _ = @follow_hint(table, back_label)
     12 => @make_any_move(table)
@@ -319,6 +331,7 @@ fn World.take_step(edit self) {
     24 => @start(name)
     25 => @forget_version(name)
     26 => if @has_plan(table) { check_ways_back(@state, table, @stopped_users(table)) }
+    27..=28 => @add_columns(table)
     else => @stop(name)
   }
 }
