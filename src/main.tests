@@ -237,3 +237,46 @@ test "when a part is added just as the first stage is approved, the approval nam
     expect send("reader", "CHECKLIST t").contains("[>] add: {work}")
   })
 }
+
+// ## Added columns
+
+test "an added column and a waiting warning both survive a power failure" {
+  with_server(() => {
+    rename_through("APPROVE users stop_writes")
+    expect send("before", "ADD users bio") == "OK users has 4 columns"
+    power_loss()
+    start([])
+    expect send("after", "CONFIRM users stop_writes").starts_with("OK ")
+    expect send("after", "TABLES users") == "OK users id! name! email bio"
+  })
+}
+
+test "whatever fails, an ADD adds all of its columns or none, and the checklist stays" {
+  set_time_limit(120s)
+  with_server(() => {
+    rename_through("APPROVE users add")
+    checklist = send("setup", "CHECKLIST users")
+    reply = simulate(() => send("writer", "ADD users avatar bio"))
+    let_saves_finish()
+
+    shown = send("reader", "TABLES users")
+    is_kept = shown == "OK users id! name! email avatar bio"
+    if not is_kept { expect shown == "OK users id! name! email" }
+    if reply.starts_with("OK") { expect is_kept }
+    if reply.contains("wasn't recorded") { expect not is_kept }
+    expect send("reader", "CHECKLIST users") == checklist
+  })
+}
+
+test "when an ADD races another command for a name, just one of them gets it" {
+  (rival, if_rival_wins) = each(("ADD t q x", "OK t a q x"), ("PROPOSE t RENAME a x", "OK t a"))
+  lines = ["ADD t p x", rival]
+  with_server(() => {
+    expect send("setup", "TABLE t a") == "OK t has 1 column"
+    replies = simulate(only: [], () => tasks.map_index(2, i => send("client-{i}", lines[i])))
+    expect replies.count(reply => reply.starts_with("OK ")) == 1
+    expect replies.has("ERR state: there's already a column x")
+    expect send("reader", "TABLES t")
+      == if replies[0].starts_with("OK ") { "OK t a p x" } else { if_rival_wins }
+  })
+}

@@ -44,10 +44,12 @@ def send(console, line, expected="OK"):
 def check_kill(console):
     for line in ["TABLE users id! name", "PROPOSE users DROP name", "APPROVE users move_reads"]:
         send(console, line)
+    send(console, "ADD users bio")
     server.kill()
     server.wait()
     console = start()
     assert "[>] move_reads" in send(console, "CHECKLIST users")
+    assert send(console, "TABLES users") == "OK users id! name bio\n"
     return console
 
 
@@ -94,6 +96,12 @@ def check_largest(console):
     for move in ["APPROVE {} add", "DONE {} add", "APPROVE {} write_both"]:
         send(console, move.format(table))
     send(console, f"DONE {table} write_both", "ERR breaks")
+
+    # The most columns that an ADD can add, under a change or not, and a line that's full of names.
+    send(console, f"PROPOSE {wide[2]} DROP {columns[0]}")
+    for name, added in [(wide[2], columns[1000:]), ("small1", columns[1:])]:
+        assert send(console, f"ADD {name} {' '.join(added)}") == f"OK {name} has 1600 columns\n"
+    send(console, f"ADD small2 {' '.join(f'{i:x}' for i in range(27000))}", "ERR limit")
 
     for version in versions:
         send(console, f"STOP {version}")
@@ -143,7 +151,7 @@ def check_many_wide_tables(console):
         for line in [
             *(f"{move} t0 add" for move in ["APPROVE", "DONE", "UNDO", "UNDONE"]),
             *["CHECKLIST t0", "WITHDRAW t0", f"PROPOSE t0 RENAME {columns[0]} renamed"],
-            *[f"TABLE t1 {' '.join(columns)}", "TABLES", "TABLES t1", "HISTORY t0"],
+            *[f"TABLE t1 {' '.join(columns)}", "ADD t1 more", "TABLES", "TABLES t1", "HISTORY t0"],
             *["CHECK v0", "VERSIONS", "VERSIONS v0"],
             *(f"{verb} v{i}" for i in range(200)),
         ]:
