@@ -8,13 +8,8 @@ spec fn is_table_after(command: Command, name: Name, before: Table?, after: Tabl
       and after is some(now)
       and now.change is none
       and now.columns == columns
-    :add_columns(named, added) if named == name => before is some(was)
-      and after is some(now)
-      and identical(now.change, was.change)
-      and every column: Name {
-        now.columns.get(column)
-          == if added.has(column) { :optional } else { was.columns.get(column) }
-      }
+    :add_columns(named, added) if named == name =>
+      before is some(was) and after is some(now) and tables.is_addition(was, now, added)
     :forget_table(named) if named == name => before?.change is none and after is none
     :propose(named, parts) if named == name => before is some(was)
       and after is some(now)

@@ -117,6 +117,67 @@ pub proof fn old_columns_are_kept_up(
   }
 }
 
+// **Added columns.** The open change has no plan for an added column, so no stage or rollback is to
+// remove it.
+pub proof fn added_columns_stand_apart(
+  before: Table,
+  after: Table,
+  added: Set<Name>,
+  column: Name,
+) {
+  require is_addition(before, after, added), has_old_columns(before)
+  claim if added.has(column) or stands_apart(before, column) { stands_apart(after, column) }
+}
+
+// And it stays so through every move, forward or back, and a WITHDRAW.
+pub proof fn other_columns_outlast_a_change(
+  before: Table,
+  after: Table,
+  move: Move,
+  stage: Stage,
+  column: Name,
+) {
+  require stands_apart(before, column)
+  claim if transitions.is_move(before, after, move, stage) { stands_apart(after, column) }
+  claim if transitions.is_replanned(before, after) and after.change is none {
+    stands_apart(after, column)
+  }
+}
+
+// The table has the column, and it's neither an old nor a new one of any change.
+spec fn stands_apart(table: Table, column: Name) -> Bool {
+  table.columns.has(column)
+    and if table.change is some(change) {
+      not change.sources.has(column) and not change.targets.has(column)
+    }
+}
+
+// A table has its change's old columns, from the proposal until the change ends.
+pub proof fn old_columns_stay_listed(
+  before: Table,
+  after: Table,
+  parts: [Part],
+  added: Set<Name>,
+  move: Move,
+  stage: Stage,
+) {
+  claim if after.change is some(change)
+      and is_plan_for(parts, before.columns, change)
+      and transitions.is_replanned(before, after) {
+    has_old_columns(after)
+  }
+
+  claim if has_old_columns(before)
+      and (is_addition(before, after, added) or transitions.is_move(before, after, move, stage)) {
+    has_old_columns(after)
+  }
+}
+
+spec fn has_old_columns(table: Table) -> Bool {
+  change = table.change else return true
+  every name, _ in change.sources { table.columns.has(name) }
+}
+
 // ## What's let through
 // A console that refused everything would keep all of the above.
 
@@ -231,6 +292,15 @@ pub proof fn only_deploys_wait_for_versions(
   prove every column: Name {
     after.generation(column) == before.generation(column) or not uses(usage, column)
   }
+
+  sound_versions_fit(before, usage)
+  sound_versions_fit(after, usage)
+}
+
+// Nor does a running version ever hold up an ADD.
+pub proof fn additions_break_nothing(before: Table, after: Table, added: Set<Name>, usage: Usage) {
+  require is_addition(before, after, added), before.fits(usage)
+  claim after.fits(usage)
 
   sound_versions_fit(before, usage)
   sound_versions_fit(after, usage)

@@ -108,12 +108,32 @@ pub fn Table.generation(self, name: Name) -> Generation { @generations.get(name)
 // Adds optional columns after the others. A change's new columns keep their names and their room,
 // or its rollback would remove a column that was added here, and its end could leave too many.
 pub fn Table.add_columns(edit self, added: Set<Name>) {
+  claim succeeds == (old self).has_room_for(added)
+  claim if succeeds { is_addition(old self, self, added) } else { identical(self, old self) }
+
   for name in added {
     if @knows(name) { fail name_taken(name) }
   }
 
   check_width(@columns.size + (@change?.targets.size else 0) + added.size)
   for name in added { @columns[name] = :optional }
+}
+
+// None of the names is taken, and they're within the limit. A change's new columns count for both.
+spec fn Table.has_room_for(self, added: Set<Name>) -> Bool {
+  planned = @change?.targets else Map()
+  every name in added { not @columns.has(name) and not planned.has(name) }
+    and @columns.size + planned.size + added.size <= 1_600
+}
+
+// The table had room for the columns and has gained them, and nothing else has happened to it.
+pub spec fn is_addition(before: Table, after: Table, added: Set<Name>) -> Bool {
+  before.has_room_for(added)
+    and identical(after.change, before.change)
+    and identical(after.generations, before.generations)
+    and every name: Name {
+      after.columns.get(name) == if added.has(name) { :optional } else { before.columns.get(name) }
+    }
 }
 
 fn name_taken(name: Name) -> Refusal { Refusal(:state, "there's already a column {name}") }
