@@ -93,6 +93,7 @@ OK split users.name into first, last
 | Command | What it does |
 |-|-|
 | `TABLE users id! name` | Describes a table, or corrects its description. `!` marks a required column: NOT NULL, with no default. |
+| `ADD users avatar bio` | Records that you've added optional columns. Unlike `TABLE`, it works during a change too. |
 | `VERSION v1 READS users.id,name WRITES users.id UPDATES orders.total` | Describes a version. `WRITES` lists the columns of the rows that it inserts, and `UPDATES` those that it changes in existing rows. If it has both in a table, each has to keep a change's columns in step by itself. |
 | `VERSION v2 FROM v1 READS -users.name users.first` | Describes one by how it differs. `-` takes a column out of that one list. |
 | `CHECK v2` | Says whether a version could run now, and if not, why. |
@@ -183,6 +184,28 @@ Each part asks of a version what it would ask alone, at that point of the checkl
 A one-way stage's warning names every old column. The last `DONE` removes them all, and puts the new
 columns at the end of the table, in the proposal's order.
 
+## Adding a column
+A plain new column needs no checklist, and doesn't have to wait for one.
+
+```
+> TABLE users id! name
+OK users has 2 columns
+
+> ADD users avatar bio
+OK users has 4 columns
+
+> TABLES users
+OK users id! name avatar bio
+```
+
+Versions may read and write the columns at once, even those that were described earlier, unless their
+use is outdated (see below). An open change stays where it was, and `HISTORY` records nothing.
+
+An `ADD` adds all of its columns or none. It's refused for its syntax first (a `!` or a repeat
+included), then for an unknown table, then for the first name that's taken, and last for going over
+1,600 columns. **An open change's new columns are taken, and count toward that limit,** though `TABLES`
+doesn't show them yet.
+
 ## When a name is used again
 When a change finishes, every read, insert and update of its removed columns, in every version then
 described, becomes *outdated*. A version with an outdated use can't start, however the name comes
@@ -203,9 +226,10 @@ What they say of an old column and its new ones holds for each part of a change.
 **What's saved.** The store also checks these at each save.
 - No command saves a state in which a running version doesn't fit a table that it uses.
 - A running version is never altered or forgotten. It can only stop.
-- Once a change has begun, its table changes only by one move that's in turn. No command wipes,
-  replaces or alters it, adds or takes away a part, or skips a stage. Its last move leaves every new
-  column with the `!` that was planned, takes away every old one, and leaves the rest as they were.
+- Once a change has begun, its table changes only by one move that's in turn, or by gaining optional
+  columns. No command wipes, replaces or alters the change, adds or takes away a part, or skips a
+  stage. Its last move leaves every new column with the `!` that was planned, takes away every old
+  one, and leaves the rest as they were.
 
 **Commands.**
 - A line is taken for a move only if it spells out that move, table and stage, and the command that
@@ -216,6 +240,14 @@ What they say of an old column and its new ones holds for each part of a change.
 - A move ends rollback only if it confirms `stop_writes`. Each one-way stage begins only by its own
   confirmation, after its own warning, and a stage is done only after it's approved.
 - Adding one read, insert or update to a version's description, or taking one away, alters no other.
+
+**Added columns.**
+- An `ADD` that's accepted adds all of its columns, as optional ones. It alters no other column, and
+  leaves the change and its checklist as they were.
+- A table takes the columns just when no name is taken and they're within the limit. A version that
+  fitted the table still does.
+- An added column is neither an old nor a new column of the open change. It's still there after each
+  of that change's moves, forward or back, and after a `WITHDRAW`.
 
 **Outdated uses and stale columns.**
 - A use becomes outdated just when a change that removes its column finishes. It stays so through
@@ -248,8 +280,9 @@ What they say of an old column and its new ones holds for each part of a change.
   version can hold up only the `DONE` or `UNDONE` of a deploy, and never an `UNDO`.
 
 ## What's only tested
-- Parsing all but a move, so also which columns a `TABLE`, `VERSION` or `PROPOSE` line names, and
-  the refusal of one that's listed twice.
+- Parsing all but a move, so also which columns a `TABLE`, `ADD`, `VERSION` or `PROPOSE` line names,
+  and the refusal of one that's listed twice.
+- The order of added columns and of `ADD`'s refusals, and that a crash keeps all of an `ADD` or none.
 - That parts and their columns keep the proposal's order, and that a change leaves the table a column.
 - That a version's description is put together from all of its line, and from what `FROM` copies.
 - Every reply's words. That includes each stage's instruction, the lists of what would break, what
