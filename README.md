@@ -220,16 +220,20 @@ rolling a change back, or a change that finished before the console had this rul
 version is taken to mean whichever column has the name.
 
 ## What's proved
-These are about the versions and stages as you describe them, and take the store's word for its rows.
-What they say of an old column and its new ones holds for each part of a change.
+A version *fits* a table if it can run against it at the current stage. "A version that fits", below,
+says what that rules out. Each rule holds for every part of a change.
 
-**What's saved.** The store also checks these at each save.
-- No command saves a state in which a running version doesn't fit a table that it uses.
+The proofs are about what the console records and refuses, given what you tell it. They assume that
+the store gives back what was saved. What a reply says, a warning included, is only tested.
+
+**What's saved.** These are checked at each save. The first rests on that check, and the commands are
+proved never to break the other two.
+- Every running version fits every table that it uses.
 - A running version is never altered or forgotten. It can only stop.
-- Once a change has begun, its table changes only by one move that's in turn, or by gaining optional
-  columns. No command wipes, replaces or alters the change, adds or takes away a part, or skips a
-  stage. Its last move leaves every new column with the `!` that was planned, takes away every old
-  one, and leaves the rest as they were.
+- Once a change has begun, its table changes only by gaining optional columns, or by one *move* that's
+  in turn: an `APPROVE`, `CONFIRM`, `DONE`, `UNDO` or `UNDONE`. No command wipes the change, alters its
+  parts or skips a stage. Its last move leaves every new column with the `!` that was planned, takes
+  away every old one, and leaves the rest as they were.
 
 **Commands.**
 - A line is taken for a move only if it spells out that move, table and stage, and the command that
@@ -238,14 +242,13 @@ What they say of an old column and its new ones holds for each part of a change.
   typed, a plan has just the parts that were proposed, and only `START` and `STOP` alter what's
   running.
 - A move ends rollback only if it confirms `stop_writes`. Each one-way stage begins only by its own
-  confirmation, after its own warning, and a stage is done only after it's approved.
+  `CONFIRM`, after its own `APPROVE`, and a stage is done only after it's approved.
 - Adding one read, insert or update to a version's description, or taking one away, alters no other.
 
 **Added columns.**
 - An `ADD` that's accepted adds all of its columns, as optional ones. It alters no other column, and
   leaves the change and its checklist as they were.
-- A table takes the columns just when no name is taken and they're within the limit. A version that
-  fitted the table still does.
+- A version that fitted the table still does.
 - An added column is neither an old nor a new column of the open change. It's still there after each
   of that change's moves, forward or back, and after a `WITHDRAW`.
 
@@ -254,9 +257,8 @@ What they say of an old column and its new ones holds for each part of a change.
   every command, and so does its copy by `FROM`, until a `VERSION` line names it in the same list, or
   the version is described afresh or forgotten.
 - A version with an outdated use doesn't fit, and `START` refuses it.
-- A column is judged possibly stale just when its drop can be rolled back, and only stopped versions
-  insert it or only stopped versions update it, leaving out outdated uses. Putting that on the
-  Rollback line is only tested.
+- While a drop can be rolled back, its column counts as "may be stale" just when only stopped versions
+  insert it, or only stopped versions update it. Outdated uses don't count.
 
 **A version that fits**
 - doesn't use the old column once its removal is confirmed, or a new column before it's added or
@@ -266,16 +268,22 @@ What they say of an old column and its new ones holds for each part of a change.
   of that part's, old or new.
 - writes every required column when it inserts. It may leave out a required old one only after
   rollback has ended.
-- keeps the old column up while rollback is open: its inserts write that if they write a new one, and
-  so do its updates. In a drop, its inserts write the column if every running version's did when the
-  drop was proposed. And if the table's running writers all wrote the column then, it does too, or
-  else writes nothing there. **Other ways to stop writing a dropped column get only a caution or a
-  warning** (see above).
+- writes the old column in any insert or update that writes one of its new ones, while rollback is
+  open.
+- goes on writing a column that's being dropped, while rollback is open, in two cases. If every running
+  version's inserts wrote the column at the `PROPOSE`, its inserts do. If the table had running writers
+  then, and they all wrote the column, it inserts or updates the column, or writes nothing in the table.
 
-**What's let through.**
+**It isn't proved that a column that's being dropped stays up to date.** Other ways to stop writing it
+are allowed, with at most a caution or a warning. There may be neither if its last writer has been
+forgotten or described again.
+
+**What's let through.** It's proved that the rules allow these. That the server then carries out the
+command is only tested.
 - A version fits just when it uses only columns that exist, has no outdated use, inserts the required
-  columns and keeps to the stages above. `START` is accepted just when it isn't running and fits
+  columns and keeps to the stages and rules above. It may start just when it isn't running and fits
   every table.
+- A table can take an `ADD`'s columns just when no name is taken and they're within the limit.
 - While rollback is open, a change that has begun always has a move back toward the start. A running
   version can hold up only the `DONE` or `UNDONE` of a deploy, and never an `UNDO`.
 
@@ -296,8 +304,8 @@ What they say of an old column and its new ones holds for each part of a change.
 - That every reply with a Rollback line has the warning just when it should.
 - That `CHECK`, `VERSION` and the checklists agree with `START` about an outdated use, for each way
   that a name can go and come back.
-- That a fair command other than `START` is accepted, and in good time at the largest sizes. The
-  very largest are in slow/many_changes.py, which is run by hand.
+- That a fair command is accepted, and in good time at the largest sizes. The very largest are in
+  slow/many_changes.py, which is run by hand.
 - That no version ever reads a stale value. Two tests type random commands against a pretend
   database. One goes deep into a single change, and the other uses every command that changes
   anything, on two tables.
