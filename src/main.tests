@@ -164,6 +164,27 @@ test "whatever fails, a finished change's column is never taken for a later one 
   })
 }
 
+test "whatever fails, a rolled-back column is never taken for one that's made from another" {
+  set_time_limit(120s)
+  with_server(() => {
+    rename_through("APPROVE users add")
+    expect send("setup", "UNDO users add").starts_with("OK ")
+    reply = simulate(() => send("writer", "UNDONE users add"))
+    let_saves_finish()
+    if not reply.starts_with("OK") { _ = send("retry", "UNDONE users add") }
+
+    power_loss()
+    start([])
+    expect send("before", "PROPOSE users RENAME email full_name").starts_with("OK ")
+    power_loss()
+    start([])
+    expect send("after", "START v2") == """
+      ERR breaks: v2 can't start now
+        v2 writes users.full_name, which was removed after it was described
+      """
+  })
+}
+
 // ## Several parts
 
 const cleanup_lines = [

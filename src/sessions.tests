@@ -113,3 +113,8 @@ pub fn do_stages(edit state: State, table: Str, stages: [Str]) {
     send_all(edit state, ["DONE {table} {stage}"])
   }
 }
+
+// Makes every backward move that's left in the table's change.
+pub fn roll_back(edit state: State, table: Str) {
+  while hint(edit state, table, back_label) is some(line) { send_all(edit state, [line]) }
+}
