@@ -1,5 +1,6 @@
 // A rolled-back change's new names may be tried again, but the versions from then still mean
 // columns that are made from its old ones.
+import random
 import ./sessions { do_stages, finish, roll_back, send, send_all, state_after }
 import ./state { State }
 
@@ -87,4 +88,128 @@ test "a refused PROPOSE or ADD outdates nothing, and nor does TABLE" {
 
   send_all(edit state, ["TABLE p name title label"])
   expect send(edit state, "START v2") == "OK v2 is running"
+}
+
+// ## Every way for a name to come and go
+
+const versions = ["v1", "v2", "v3"]
+
+// What a version's use of t.x was written for.
+type Meaning = any_column | made_from(Int) | gone
+
+data Use { version: Text, access: Text }
+
+// Unlike the console, this gives each old column a number of its own, and marks each use.
+type World {
+  rng: random.Rng,
+  state: State,
+  numbers: Map<Text, Int> = Map.of_pairs([("a", 0), ("b", 1)]),
+  planned_from: Text? = none,
+  has_x: Bool = false,
+  meanings: Map<Use, Meaning> = Map(),
+}
+
+fn World.pick(edit self, choices: [Str]) -> Text { choices[@rng.below(choices.size)] }
+
+fn World.accepts(edit self, line: Str) -> Bool { send(edit @state, line).starts_with("OK ") }
+
+// A column x comes about, which is made from the numbered old column or from none.
+fn World.make_x(edit self, source: Int?) {
+  for use, meaning in copy @meanings {
+    if meaning is :made_from(tied) and source != tied { @meanings[use] = :gone }
+  }
+}
+
+fn World.propose_x(edit self) {
+  source = @pick(["a", "b"])
+  if @accepts("PROPOSE t {@pick(["RENAME {source} x", "SPLIT {source} y x"])}") {
+    @planned_from = source
+    @make_x(@numbers[source])
+  }
+}
+
+fn World.begin_and_roll_back(edit self) {
+  source = @planned_from else return
+  send_all(edit @state, ["APPROVE t add"])
+  roll_back(edit @state, "t")
+  for use, meaning in copy @meanings {
+    if meaning is :any_column { @meanings[use] = :made_from(@numbers[source]) }
+  }
+}
+
+// Finishes the open change, and then puts another column under the name that it removed.
+fn World.finish_removing(edit self, column: Text) {
+  finish(edit @state, "t")
+  @planned_from = none
+  if column == "x" {
+    for use in @meanings.keys() { @meanings[use] = :gone }
+  } else {
+    @numbers[column] = @numbers["a"] + @numbers["b"] + 1
+  }
+
+  @describe_table()
+}
+
+fn World.describe_table(edit self) {
+  has_x = @rng.below(4) == 0
+  if @accepts("TABLE t a b {if has_x { "x" } else { "" }}") { @has_x = has_x }
+}
+
+fn World.describe_version(edit self) {
+  (version, base) = (@pick(versions), @pick(versions))
+  access = @pick(["READS", "WRITES", "UPDATES"])
+  is_copy = @rng.below(3) > 0
+  if not @accepts("VERSION {version} {if is_copy { "FROM {base}" } else { "" }} {access} t.x") {
+    return
+  }
+
+  copied = @meanings.filter((use, _) => is_copy and use.version == base)
+  @meanings.retain((use, _) => use.version != version)
+  for use, meaning in copied { @meanings[Use { ..use, version }] = meaning }
+  @meanings[Use { version, access }] = :any_column
+}
+
+fn World.take_step(edit self) {
+  match @rng.below(16) {
+    0..=2 => @describe_version()
+    3..=5 => @propose_x()
+    6..=8 => @begin_and_roll_back()
+    9..=10 => if @accepts("WITHDRAW t") { @planned_from = none }
+    11 => if @accepts("ADD t x") {
+      @has_x = true
+      @make_x(none)
+    }
+    12 => if @planned_from is some(source) { @finish_removing(source) }
+    13 => {
+      column = @pick(["a", "b", "x"])
+      if @accepts("PROPOSE t DROP {column}") { @finish_removing(column) }
+    }
+    else => {
+      if @rng.below(2) == 0 { _ = @accepts("FORGET TABLE t") }
+      @describe_table()
+    }
+  }
+}
+
+fn World.check(edit self, version: Str) {
+  gone = @meanings.filter((use, meaning) => use.version == version and meaning is :gone).keys()
+  is_named = @has_x or @planned_from is not none
+  problems = send(edit @state, "CHECK {version}")
+  expect problems.contains("reads t.x, which was removed")
+    == (is_named and gone.any(use => use.access == "READS"))
+  expect problems.contains("writes t.x, which was removed")
+    == (is_named and gone.any(use => use.access != "READS"))
+  if not gone.is_empty() {
+    expect send(edit @state, "START {version}").starts_with("ERR breaks")
+  }
+}
+
+test "a use is outdated just when its name has meant a column that it wasn't written for" (
+  seed: u64,
+) {
+  var world = World { rng: random.new(seed), state: state_after(["TABLE t a b"]) }
+  for _ in 0..100 {
+    world.take_step()
+    for version in versions { world.check(version) }
+  }
 }

@@ -14,7 +14,8 @@ type Status = described | running | stopped
 data Version {
   status: Status = :described,
   apps: Map<Text, App> = Map(),
-  outdated: List<Use> = [],  // A change has removed the columns that these were written for.
+  outdated: List<Use> = [],         // A change has removed the columns that these were written for.
+  ties: Map<Use, Column?> = Map(),  // A rollback tied these to an old column, or one that has gone.
 }
 
 data Use { access: Text, table: Text, column: Column }
@@ -105,6 +106,7 @@ fn World.add_columns(edit self, table: Str) {
     and not (database.plan is some(plan) and added.has_any(Set.of(columns_in(plan.parts))))
   if @attempt("ADD {table} {listed(columns, Set()).join(" ")}", is_fair) {
     @databases[table].existing.add_all(added)
+    for column in columns { @make_column(table, column, none) }
   }
 }
 
@@ -149,6 +151,21 @@ fn World.propose(edit self, table: Str) {
   if @attempt("PROPOSE {table} {words.join(", ")}", is_fair) {
     database.propose(parts, required, @running_apps(table))
     @databases[table] = database
+    for part in parts {
+      for column in part.new_columns { @make_column(table, column, part.old_column) }
+    }
+  }
+}
+
+// A column is to be made from an old one, or from none, so it's no use to what's tied to another.
+fn World.make_column(edit self, table: Str, column: Column, source: Column?) {
+  for name in @versions.keys() {
+    for access in accesses {
+      use = Use { access, table, column }
+      if @versions[name].ties.get(use) is some(tied) and (source is none or tied != source) {
+        @versions[name].outdated.push(use)
+      }
+    }
   }
 }
 
@@ -195,6 +212,7 @@ fn World.make_move(edit self, line: Str) -> Text {
   reply = @send(line)
   if not reply.starts_with("ERR") and line.words().list() is [move, table, stage] {
     if move == "DONE" and stage == "remove" { @outdate_uses(table) }
+    if move == "UNDONE" and stage == "add" { @tie_uses(table) }
     @databases[table].obey(move, stage, reply)
   }
 
@@ -208,6 +226,27 @@ fn World.outdate_uses(edit self, table: Str) {
       for column in columns {
         use = Use { access, table, column }
         if @versions[name].has(use) { @versions[name].outdated.push(use) }
+      }
+    }
+
+    for use, tied in copy @versions[name].ties {
+      if use.table == table and tied is some(source) and columns.has(source) {
+        @versions[name].ties[use] = none
+      }
+    }
+  }
+}
+
+fn World.tie_uses(edit self, table: Str) {
+  parts = @databases[table].plan?.parts else panic("a change is being rolled back")
+  for name in @versions.keys() {
+    for part in parts {
+      for use in accesses.flat_map(access => part.new_columns.map(column => Use {
+        access,
+        table,
+        column,
+      })) {
+        if @versions[name].has(use) { @versions[name].ties[use] = part.old_column }
       }
     }
   }
@@ -264,7 +303,8 @@ fn World.derive_version(edit self, name: Str, table: Str) {
   mention = "{access} {table}.id {if is_removed { "-" } else { "" }}{table}.{column.name}"
   if @attempt("VERSION {name} FROM {base} {mention}", not @is_running(name)) {
     outdated = @versions[base].outdated.filter(use => use != Use { access, table, column })
-    @versions[name] = Version { apps, outdated }
+    ties = @versions[base].ties.filter((use, _) => use != Use { access, table, column })
+    @versions[name] = Version { apps, outdated, ties }
   }
 }
 
