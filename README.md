@@ -215,9 +215,18 @@ column, the problem is `o1 reads orders.price, which was removed after it was de
 `FROM` copies an outdated use as outdated. A `VERSION` line that itself names the use, in the same
 list, means today's column, and `-` takes the use away as usual.
 
-**Only a finished change outdates a use.** Correcting or forgetting a table doesn't, and nor does
-rolling a change back, or a change that finished before the console had this rule. After those, a
-version is taken to mean whichever column has the name.
+When `UNDONE add` removes a change's new columns, every use of them, in every version then described,
+is *tied* to the old column that its column came from. You can try again from that old column. But the
+use becomes outdated, for good, once a `PROPOSE` would make the name from a different one, or `ADD`
+adds it. If a finished change has removed the old column, a later one of its name is a different one.
+`FROM` copies a tie, and a `VERSION` line that names the use, in the same list, ends it.
+
+**Nothing else outdates a use.** In these cases, a version is taken to mean whichever column has the
+name:
+- `TABLE` and `FORGET TABLE` outdate nothing, even if `TABLE` brings back the name of a tied use.
+- A proposal that never began ties nothing.
+- A change that finished before the console had the first rule outdates nothing, and a rollback that
+  was recorded before it had the second ties nothing.
 
 ## What's proved
 A version *fits* a table if it can run against it at the current stage. "A version that fits", below,
@@ -315,6 +324,7 @@ command is only tested.
 
 ## The code
 `checklist` has the order of the stages, `tables` has what each asks of a version, and `guarantees`
-has what follows from that. `state` is what's saved, and `transitions` is how that may change. `talk`
-handles a connection, `protocol` parses its lines, `console` carries them out as `commands` specifies,
-and `plans` and `wording` put the results into words.
+has what follows from that. `lineage` tells apart the columns that have had one name. `state` is
+what's saved, and `transitions` is how that may change. `talk` handles a connection, `protocol` parses
+its lines, `console` carries them out as `commands` specifies, and `plans` and `wording` put the
+results into words.

@@ -35,7 +35,7 @@ pub proof fn no_use_predates_a_removal(table: Table, usage: Usage, column: Name)
 }
 
 spec fn predates_removal(table: Table, usage: Usage, column: Name) -> Bool {
-  removals = table.generations.get(column) else 0
+  removals = table.generations.get(column)?.outdated_before else 0
   (usage.reads.get(column) is some(reading) and reading < removals)
     or (usage.inserted.get(column) is some(inserted) and inserted < removals)
     or (usage.updated.get(column) is some(updated) and updated < removals)
@@ -290,7 +290,7 @@ pub proof fn only_deploys_wait_for_versions(
   }
 
   prove every column: Name {
-    after.generation(column) == before.generation(column) or not uses(usage, column)
+    after.outdated_before(column) == before.outdated_before(column) or not uses(usage, column)
   }
 
   sound_versions_fit(before, usage)

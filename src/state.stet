@@ -1,12 +1,13 @@
 // What the console has recorded, and the rules that every change to it has to follow.
 import server/saved_state
 import server/store
+import ./lineage { Generation, Lineage }
 import ./names { Name, VersionName }
 import ./problems { Fault }
 import ./refusal { Refusal }
 import ./tables { Columns, Generations, Part, Table }
 import ./transitions
-import ./versions { Access, Generation, Mention, Status, Usage, Version }
+import ./versions { Access, Mention, Status, Usage, Version }
 import ./wording
 
 const max_tables = 1_000
@@ -20,7 +21,7 @@ pub type State {
   pub readonly tables: store.Table<Name, Table> = store.Table(),
   pub readonly versions: store.Table<VersionName, Version> = store.Table(),
   history: store.Table<(Name, Int), Entry> = store.Table(),  // Each table's entries count from 1.
-  // What's kept of a forgotten table, so that its outdated uses stay so if it's described again.
+  // What's kept of a forgotten table, so that its outdated and tied uses stay so if it comes back.
   forgotten: store.Table<Name, Generations> = store.Table(),
 }
 
@@ -96,7 +97,7 @@ pub spec fn State.generation_of(self, name: VersionName, use: Mention) -> Genera
 pub spec fn State.is_outdated(self, name: VersionName, use: Mention) -> Bool {
   opaque
   @generation_of(name, use) is some(described)
-    and described < @generation(use.table_name, use.column)
+    and described < @lineage(use.table_name, use.column).outdated_before
 }
 
 // No use was described for a generation that's still to come.
@@ -207,7 +208,7 @@ pub fn State.stale_columns(self, name: Name, table: Table) -> List<Name> {
 
   table.reversible_drops().filter(column => [Access.writes, :updates].any(access => {
     use = Mention { access, table_name: name, column, is_removed: false }
-    generation = table.generation(column)
+    generation = table.outdated_before(column)
     @has_user(:stopped, use, generation) and not @has_user(:running, use, generation)
   }))
 }
@@ -235,7 +236,7 @@ spec fn State.has_current_use(self, status: Status, use: Mention) -> Bool {
 
 // Whether a version with that status has the use, and not as one from before that generation.
 fn State.has_user(self, status: Status, use: Mention, generation: Generation) -> Bool {
-  claim if generation == @generation(use.table_name, use.column) {
+  claim if generation == @lineage(use.table_name, use.column).outdated_before {
     result == @has_current_use(status, use)
   }
 
@@ -283,11 +284,15 @@ pub fn State.forget_table(edit self, name: Name) {
   @check_nothing_breaks(name)
 }
 
-// The generation that a column's name is in, whether or not its table is described.
+// The lineage of a column's name, whether or not its table is described.
+pub fn State.lineage(self, name: Name, column: Name) -> Lineage {
+  @tables.read(name, table => table.lineage(column))
+    else @forgotten.read(name, generations => generations.get(column) else Lineage.untied(0))
+    else Lineage.untied(0)
+}
+
 pub fn State.generation(self, name: Name, column: Name) -> Generation {
-  @tables.read(name, table => table.generation(column))
-    else @forgotten.read(name, generations => generations.get(column) else 0)
-    else 0
+  @lineage(name, column).generation
 }
 
 // The table's change will remove the column.
@@ -296,7 +301,7 @@ pub spec fn State.is_old_column(self, name: Name, column: Name) -> Bool {
 }
 
 spec fn State.has_generations_of(self, other: State) -> Bool {
-  every name: Name, column: Name { @generation(name, column) == other.generation(name, column) }
+  every name: Name, column: Name { @lineage(name, column) == other.lineage(name, column) }
 }
 
 fn State.check_no_change(self, name: Name) {

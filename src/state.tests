@@ -27,7 +27,9 @@ test "a table can't be saved without a column that a running version uses" {
 
 test "a column that a running version uses can't be saved as another of the same name" {
   columns = table_after(["TABLE t a"]).columns
-  expect not is_allowed(state => state.tables.put("t", Table(columns, Map.of_pairs([("a", 1)]))))
+  expect not is_allowed(state => state.tables.put("t", Table(columns, Map.of_pairs([
+    ("a", Lineage.untied(1)),
+  ]))))
 }
 
 test "a version that doesn't fit can't be saved as running" {
@@ -123,7 +125,10 @@ test "a table with a change may gain optional columns, if nothing else happens t
 }
 
 fn table_with(columns: Str, removals: [(Name, Generation)]) -> Table {
-  Table(table_after(["TABLE t {columns}"]).columns, Map.of_pairs(removals))
+  Table(
+    table_after(["TABLE t {columns}"]).columns,
+    Map.of(removals, ((name, count)) => (name, Lineage.untied(count))),
+  )
 }
 
 test "the last move leaves just the columns that were planned" {
@@ -155,6 +160,16 @@ test "the last move can't finish some of a change's parts without the rest" {
   for now in [table_with("b c", [("a", 1)]), table_with("c", [("a", 1)])] {
     expect rule_broken_by_swap(was, now) == in_turn
   }
+}
+
+test "a rollback can't be saved without its ties, and they can't be lost later" {
+  begun = ["PROPOSE t RENAME a x", "APPROVE t add", "UNDO t add"]
+  expect rule_broken_by_swap(table_after(begun), table_after(begun[..1])) == in_turn
+
+  tied = begun[..] + ["UNDONE t add", "PROPOSE t DROP b"]
+  line = each("PROPOSE t RENAME a x", "PROPOSE t RENAME b x", "ADD t x", "APPROVE t move_reads")
+  expect rule_broken_by_swap(table_after(tied), table_after(tied + [line])) is none
+  expect rule_broken_by_swap(table_after(tied), table_after(["PROPOSE t DROP b", line])) == in_turn
 }
 
 test "a move can't add a part, lose one or swap their new columns" {

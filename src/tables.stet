@@ -3,11 +3,12 @@ part guarantees
 
 import server/store
 import ./checklist { Checklist, Move, Stage }
+import ./lineage { Generation, Lineage }
 import ./names { Name }
 import ./problems { Fault, Problem }
 import ./refusal { Refusal }
 import ./transitions
-import ./versions { Access, Generation, Usage, Uses }
+import ./versions { Access, Usage, Uses }
 
 pub const max_columns = 1_600
 
@@ -83,8 +84,8 @@ pub spec fn Change.drops(self, column: Name) -> Bool {
   @sources.has(column) and every _, target in @targets { target.source != column }
 }
 
-// The generation of each name that a finished change has removed. Any other name's is 0.
-pub type Generations = Map<Name, Generation>
+// The lineage of each name that a change has removed. Any other name is in generation 0.
+pub type Generations = Map<Name, Lineage>
 
 // A change leaves `columns` alone until it's finished.
 pub type Table {
@@ -103,7 +104,12 @@ pub fn Table.new(take columns: Columns, take generations: Generations) -> Table 
   Table { columns, generations }
 }
 
-pub fn Table.generation(self, name: Name) -> Generation { @generations.get(name) else 0 }
+pub fn Table.lineage(self, name: Name) -> Lineage { @generations.get(name) else Lineage.untied(0) }
+
+// A use of the name is outdated if it was described in an earlier generation than this.
+pub fn Table.outdated_before(self, name: Name) -> Generation {
+  @generations.get(name)?.outdated_before else 0
+}
 
 // Adds optional columns after the others. A change's new columns keep their names and their room,
 // or its rollback would remove a column that was added here, and its end could leave too many.
@@ -116,7 +122,10 @@ pub fn Table.add_columns(edit self, added: Set<Name>) {
   }
 
   check_width(@columns.size + (@change?.targets.size else 0) + added.size)
-  for name in added { @columns[name] = :optional }
+  for name in added {
+    @columns[name] = :optional
+    if edit @generations.get(name) is some(past) { past = past.after_reuse(none) }
+  }
 }
 
 // None of the names is taken, and they're within the limit. A change's new columns count for both.
@@ -130,7 +139,10 @@ spec fn Table.has_room_for(self, added: Set<Name>) -> Bool {
 pub spec fn is_addition(before: Table, after: Table, added: Set<Name>) -> Bool {
   before.has_room_for(added)
     and identical(after.change, before.change)
-    and identical(after.generations, before.generations)
+    and every name: Name {
+      past = before.lineage(name)
+      after.lineage(name) == if added.has(name) { Lineage.untied(past.generation) } else { past }
+    }
     and every name: Name {
       after.columns.get(name) == if added.has(name) { :optional } else { before.columns.get(name) }
     }
@@ -168,7 +180,7 @@ pub fn Table.propose(edit self, parts: [Part], omitted: Set<Name>, always_writte
     }
   }
 
-  claim identical(@columns, old @columns) and identical(@generations, old @generations)
+  claim identical(@columns, old @columns)
 
   @check_untouched()
   var sources = Map<Name, Source>(), targets = Map<Name, Target>()
@@ -214,6 +226,10 @@ pub fn Table.propose(edit self, parts: [Part], omitted: Set<Name>, always_writte
   moves_constraints = sources.any((name, _) => @columns.get(name) == :required)
     or targets.any((_, target) => target.presence is :required)
   checklist = Checklist(not targets.is_empty(), moves_constraints)
+  for name, target in targets {
+    if edit @generations.get(name) is some(past) { past = past.after_reuse(target.source) }
+  }
+
   @change = Change { sources, targets, checklist }
 }
 
@@ -306,15 +322,21 @@ pub fn Table.make(edit self, move: Move, stage: Stage) -> Bool {
     }
   }
 
-  // Only the last move counts a removal, and it counts every part's.
-  claim every name: Name {
-    is_removed = result
-      and move is :done
-      and stage is :remove
-      and old @change is some(was)
-      and was.sources.has(name)
-    @generation(name) == (old self).generation(name) + if is_removed { 1 } else { 0 }
+  // Only the last move, forward or back, counts a removal, and it counts every part's.
+  claim if result and old @change is some(was) {
+    every name: Name {
+      transitions.is_lineage_after_move(
+        was,
+        move,
+        stage,
+        name,
+        (old self).lineage(name),
+        @lineage(name),
+      )
+    }
   }
+
+  claim if not result { identical(@generations, old @generations) }
 
   claim result == (old @change is some(was) and transitions.is_in_turn(was.checklist, move, stage))
   claim if result { transitions.is_move(old self, self, move, stage) }
@@ -322,7 +344,15 @@ pub fn Table.make(edit self, move: Move, stage: Stage) -> Bool {
 
   edit change = @change else return false
   if not change.checklist.make(move, stage) { return false }
-  if change.checklist.phase is :finished { self = @after_change() }
+  if change.checklist.phase is :finished {
+    self = @after_change()
+  } else if move is :undone and stage is :add {
+    for name, target in change.targets {
+      edit past = @generations.get_or_insert(name, Lineage.untied(0))
+      past = past.after_rollback(target.source)
+    }
+  }
+
   true
 }
 
@@ -337,7 +367,14 @@ pub fn Table.after_change(self) -> Table {
 
   claim if @change is some(change) {
     every name: Name {
-      result.generation(name) == @generation(name) + if change.sources.has(name) { 1 } else { 0 }
+      transitions.is_lineage_after_move(
+        change,
+        :done,
+        :remove,
+        name,
+        @lineage(name),
+        result.lineage(name),
+      )
     }
   }
 
@@ -345,7 +382,13 @@ pub fn Table.after_change(self) -> Table {
   var columns = @columns.filter((name, _) => not change.sources.has(name))
   for name, target in change.targets { columns[name] = target.presence }
   var generations = copy @generations
-  for name, _ in change.sources { generations[name] = @generation(name) + 1 }
+  for name, past in @generations {
+    if past.source is some(source) and change.sources.has(source) {
+      generations[name] = past.without_source()
+    }
+  }
+
+  for name, _ in change.sources { generations[name] = @lineage(name).after_removal() }
   Table(columns, generations)
 }
 
@@ -424,7 +467,7 @@ fn Table.outdated(self, uses: Uses) -> Uses {
 // Whether a use from that generation is of a column that was removed, and whose name now belongs to
 // another. Until it does, the use's column is simply missing.
 fn Table.is_outdated(self, name: Name, generation: Generation) -> Bool {
-  generation < @generation(name) and @knows(name)
+  generation < @outdated_before(name) and @knows(name)
 }
 
 fn Table.required_but_not_in(self, inserted: Uses) -> List<Name> {

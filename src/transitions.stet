@@ -2,6 +2,7 @@
 // State.rules), and the commands are proved to keep to them. This is written apart from the code
 // that makes the moves, so that one slip can't change both.
 import ./checklist { Checklist, Move, Phase, Stage }
+import ./lineage { Lineage }
 import ./names { Name }
 import ./tables { Change, Columns, Presence, Table }
 import ./versions { Version }
@@ -60,11 +61,15 @@ pub fn is_allowed(before: Table?, after: Table?) -> Bool {
 
 // A change may be proposed, replaced or withdrawn only while no stage has begun.
 pub fn is_replanned(before: Table, after: Table) -> Bool {
-  has_no_stage_begun(before) and has_no_stage_begun(after) and has_same_columns(before, after)
-}
-
-fn has_same_columns(before: Table, after: Table) -> Bool {
-  after.columns == before.columns and after.generations == before.generations
+  has_no_stage_begun(before)
+    and has_no_stage_begun(after)
+    and after.columns == before.columns
+    and names_with_a_past(before, after).all(name => {
+      past = before.lineage(name)
+      is_from_another =
+        after.change?.targets.get(name) is some(target) and target.source != past.source
+      is_lineage_after_reuse(is_from_another, past, after.lineage(name))
+    })
 }
 
 fn has_no_stage_begun(table: Table) -> Bool {
@@ -76,7 +81,10 @@ fn has_no_stage_begun(table: Table) -> Bool {
 fn is_widened(before: Table, after: Table) -> Bool {
   change = before.change else return false
   after.change == before.change
-    and after.generations == before.generations
+    and names_with_a_past(before, after).all(name => {
+      is_added = after.columns.has(name) and not before.columns.has(name)
+      is_lineage_after_reuse(is_added, before.lineage(name), after.lineage(name))
+    })
     and before.columns.all((name, presence) => after.columns.get(name) == presence)
     and after.columns.all((name, presence) => {
       before.columns.has(name) or (presence is :optional and not change.targets.has(name))
@@ -88,16 +96,16 @@ pub fn is_move(before: Table, after: Table, move: Move, stage: Stage) -> Bool {
   was = before.change else return false
   if not is_in_turn(was.checklist, move, stage) { return false }
 
+  if not counts_removals(before, was, move, stage, after) { return false }
+
   if move is :done and stage is :remove {
-    return after.change is none
-      and is_outcome(before.columns, was, after.columns)
-      and counts_removals(before, was, after)
+    return after.change is none and is_outcome(before.columns, was, after.columns)
   }
 
   now = after.change else return false
   is_just_after(now.checklist, move, stage)
     and is_same_plan(was, now)
-    and has_same_columns(before, after)
+    and after.columns == before.columns
 }
 
 pub fn is_same_plan(was: Change, now: Change) -> Bool {
@@ -112,18 +120,57 @@ fn is_outcome(before: Columns, change: Change, after: Columns) -> Bool {
     and after.all((name, _) => after.get(name) == outcome(before, change, name))
 }
 
-// Each removed name goes on to its next generation, and no other does.
-fn counts_removals(before: Table, change: Change, after: Table) -> Bool {
-  (change.sources.keys() + before.generations.keys() + after.generations.keys()).all(name => {
-    after.generation(name) == before.generation(name) + if change.sources.has(name) { 1 } else { 0 }
-  })
-}
-
 // What a finished change leaves under a name: a new column as it was proposed, nothing in place of
 // an old one, and any other as it was.
 pub fn outcome(before: Columns, change: Change, name: Name) -> Presence? {
   if change.targets.get(name) is some(target) { return target.presence }
   if change.sources.has(name) { none } else { before.get(name) }
+}
+
+// ## A name
+
+fn names_with_a_past(before: Table, after: Table) -> List<Name> {
+  before.generations.keys() + after.generations.keys()
+}
+
+// A name that comes to mean another column has its tied uses outdated, and any other stays as it
+// is.
+pub fn is_lineage_after_reuse(is_another: Bool, was: Lineage, now: Lineage) -> Bool {
+  if is_another { is_untied(now, was.generation) } else { now == was }
+}
+
+fn counts_removals(before: Table, change: Change, move: Move, stage: Stage, after: Table) -> Bool {
+  (change.sources.keys() + change.targets.keys() + names_with_a_past(before, after)).all(name => {
+    is_lineage_after_move(change, move, stage, name, before.lineage(name), after.lineage(name))
+  })
+}
+
+// The last move outdates the uses of the old columns, and the last move back ties those of the new
+// ones. Each removed name goes on to its next generation, and no other does.
+pub fn is_lineage_after_move(
+  change: Change,
+  move: Move,
+  stage: Stage,
+  name: Name,
+  was: Lineage,
+  now: Lineage,
+) -> Bool {
+  match (move, stage) {
+    (:done, :remove) if change.sources.has(name) => is_untied(now, was.generation + 1)
+    (:done, :remove) if was.source is some(source) and change.sources.has(source) => now.generation
+        == was.generation
+      and now.outdated_before == was.outdated_before
+      and now.source is none
+    (:undone, :add) if change.targets.get(name) is some(target) => now.generation
+        == was.generation + 1
+      and now.outdated_before == was.outdated_before
+      and now.source == target.source
+    else => now == was
+  }
+}
+
+fn is_untied(past: Lineage, generation: Int) -> Bool {
+  past.generation == generation and past.outdated_before == generation and past.source is none
 }
 
 // ## A version

@@ -1,10 +1,7 @@
 // A version of the application, and what it reads and writes.
 import server/store
+import ./lineage { Generation }
 import ./names { Name }
-
-// Tells apart the columns that have had one name in a table. It's how many times a finished change
-// has removed that name, so a use is outdated once its name has gone on to a later generation.
-pub type Generation = Int
 
 // Columns, each with its name's generation when the use was described.
 pub type Uses = Map<Name, Generation>
