@@ -211,12 +211,37 @@ fn World.make_any_move(edit self, table: Str) {
 fn World.make_move(edit self, line: Str) -> Text {
   reply = @send(line)
   if not reply.starts_with("ERR") and line.words().list() is [move, table, stage] {
+    if reply.starts_with("WAIT") { @check_warning(table, stage, reply) }
     if move == "DONE" and stage == "remove" { @outdate_uses(table) }
     if move == "UNDONE" and stage == "add" { @tie_uses(table) }
     @databases[table].obey(move, stage, reply)
   }
 
   reply
+}
+
+// Any version that has never been recorded as running might be, so the warning names each of those
+// that the stage would harm, and no other.
+fn World.check_warning(self, table: Str, stage: Str, reply: Str) {
+  old_columns = @databases[table].plan?.old_columns() else panic("a warning is about a change")
+  harmed = accesses.filter(access => access == "READS" or stage == "remove")
+  var expected = List<Text>()
+  for name in @versions.keys().sorted() {
+    version = @versions[name]
+    used = old_columns.filter(column => harmed.any(access => {
+      use = Use { access, table, column }
+      version.has(use) and not version.outdated.has(use)
+    }))
+
+    if version.status is :described and not used.is_empty() {
+      columns = "{table}.{used.map(column => column.name).join(",")}"
+      expected.push(
+        "  {name} uses {columns}, but isn't recorded as running. If it is running, don't confirm."
+      )
+    }
+  }
+
+  expect reply.cut_text("\n  Next: ").0.lines()[1..].map(line => "{line}") == expected
 }
 
 fn World.outdate_uses(edit self, table: Str) {
