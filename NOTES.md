@@ -80,8 +80,8 @@ Each of these holds for every part of a change, whatever its other parts are.
   `WITHDRAW`, and only then going forward. Running versions may have to stop on the way. "Can't start
   again" means at no point of this change, though `ADD` or `TABLE` may let it.
 - History is kept for good, even for a forgotten table. It doesn't record warnings, starts or stops.
-- A problem names up to 20 columns, and counts the rest. A one-way stage's warning and the Rollback
-  line name all of theirs.
+- A problem names up to 20 columns, and counts the rest, and so does a warning's line about a version.
+  Those lines are in order of name. A warning's first line and the Rollback line name every column.
 - Titles, instructions, warnings, cautions and a stage's problems list columns in the proposal's
   order. Columns that wouldn't exist, or are outdated, are in the order of the version's description.
 - The limits are 1,000 tables, 1,600 columns in a table (with every part's new ones), 200 versions,

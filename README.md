@@ -134,12 +134,22 @@ again. That may be an `UNDO`, a `WITHDRAW`, or a move forward if no rollback wou
 them off. That's only a reminder: **the console can't check defaults, indexes or keys,** since all that
 it knows of a column is its name and its `!`.
 
+To correct a running version's description you have to stop it, and `START` may then refuse it. So a
+one-way stage's warning has a line for each version that `VERSIONS` shows as `described`, and that reads
+an old column. For `remove`, inserts and updates count too. Outdated uses (see below) don't.
+
+    app uses d.note, but isn't recorded as running. If it is running, don't confirm.
+
+The line refuses nothing, and **the console can't know what's deployed.** It names a version that you
+never deployed too. It doesn't name one that's `stopped` or forgotten, even if that's still running, or
+one that you describe after the warning, unless you `APPROVE` again.
+
 In a drop, go on writing the column until `stop_writes` is confirmed. Where the console can't tell
 whether a version would end those writes, `VERSION`, `CHECK` and `START` add a line of caution.
 
 Whenever a drop's Rollback line says "all the way", it ends with `, but docs.note may be stale` if a
 stopped version has the column in `WRITES` and no running one does, or the same for `UPDATES`.
-Outdated uses (see below) don't count. The warning refuses nothing, and goes only by the versions as
+Outdated uses don't count. The warning refuses nothing, and goes only by the versions as
 they stand now, so **its absence doesn't mean that the column is up to date.**
 - A stale column can go unnoticed. One running version may still write it while another's rows leave
   it out, or its last writer may have been forgotten or described again.

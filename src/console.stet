@@ -188,7 +188,8 @@ fn make(edit state: State, name: Name, move: Move, stage: Stage, now: Moment) ->
     else return reply.ok("the change is finished: {name} {wording.columns(table.columns)}")
   choices = plans.choices(state, name, table)
   if is_warning {
-    return reply.wait("{stage.name} is one-way. {plans.warning(name, change, stage)}", choices)
+    details = plans.unrecorded_uses(state, name, table, stage) + choices
+    return reply.wait("{stage.name} is one-way. {plans.warning(name, change, stage)}", details)
   }
 
   match move {

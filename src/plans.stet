@@ -174,6 +174,19 @@ pub fn warning(name: Name, change: Change, stage: Stage) -> Text {
   "{columns} will go stale. No stage can be undone after that, and no version that reads {them} can start."
 }
 
+// A version that's only described may be a running one whose description was corrected.
+pub fn unrecorded_uses(state: State, name: Name, table: Table, stage: Stage) -> List<Text> {
+  var lines = List<Text>()
+  for row in state.versions.all() {
+    if row.read(version => version.status) is not :described { continue }
+    usage = row.read(version => version.usages.get(name)) else continue
+    columns = table.columns_at_stake(usage, stage)
+    if not columns.is_empty() { lines.push(wording.unrecorded_use(row.key(), name, columns)) }
+  }
+
+  lines
+}
+
 // What the user has to do in a stage.
 pub fn instruction(table: Table, change: Change, stage: Stage) -> Text {
   match stage {

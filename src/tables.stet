@@ -429,14 +429,27 @@ fn Table.columns_to_blame(self, fault: Fault, usage: Usage) -> List<Name> {
   is_ill_timed = fault is :writes_early | :reads_early | :skips_old | :reads_old | :writes_old
   if columns.is_empty() or not is_ill_timed { return columns }
 
+  // Without its outdated uses, a version may seem to skip a column that it does write.
+  still_at_fault = Set.of(@columns_at_fault(fault, @without_outdated(usage)))
+  columns.filter(name => still_at_fault.has(name))
+}
+
+fn Table.without_outdated(self, usage: Usage) -> Usage {
   var current = copy usage
   for access in Access.all {
     current.columns(access).retain((name, generation) => not @is_outdated(name, generation))
   }
 
-  // Without its outdated uses, a version may seem to skip a column that it does write.
-  still_at_fault = Set.of(@columns_at_fault(fault, current))
-  columns.filter(name => still_at_fault.has(name))
+  current
+}
+
+// The old columns that a version would miss after a one-way stage. Writing a stale one does no
+// harm.
+pub fn Table.columns_at_stake(self, usage: Usage, stage: Stage) -> List<Name> {
+  change = @change else return []
+  current = @without_outdated(usage)
+  change.sources.keys()
+    .filter(name => current.reads.has(name) or (stage is :remove and current.writes(name)))
 }
 
 fn Table.columns_at_fault(self, fault: Fault, usage: Usage) -> List<Name> {

@@ -42,6 +42,10 @@ pub fn caution(version: VersionName, table_name: Name, column: Name) -> Text {
   "{version} writes less of {table_name}.{column} than a version that has run. If it replaces that one, confirm stop_writes first."
 }
 
+pub fn unrecorded_use(version: VersionName, table_name: Name, names: [Name]) -> Text {
+  "{version} uses {some_columns(table_name, names)}, but isn't recorded as running. If it is running, don't confirm."
+}
+
 fn complaint(fault: Fault, subject: Str) -> Text {
   match fault {
     :reads_missing => "reads {subject}, which wouldn't exist"
