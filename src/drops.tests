@@ -235,3 +235,49 @@ test "cautions and the Rollback line name every dropped column in the proposal's
   expect send(edit state, "VERSION reader READS t.c0")
     == "OK reader is described, and can run now{cautions}"
 }
+
+// ## A writer that's described again or forgotten
+
+// app was the only writer of docs.note, and has stopped in the middle of its drop.
+fn without_writer() -> State {
+  state_after([
+    "TABLE docs id! body note",
+    "VERSION app UPDATES docs.body,note",
+    "VERSION job UPDATES docs.body",
+    "START app",
+    "START job",
+    "PROPOSE docs DROP note",
+    "APPROVE docs move_reads",
+    "STOP app",
+  ])
+}
+
+test "a version that takes its forerunner's name gets the same caution as any other" {
+  var state = without_writer()
+  expect send(edit state, "VERSION app UPDATES docs.body")
+    == "OK app is described, and can run now{caution("app", "docs.note")}"
+  expect send(edit state, "CHECK app") == "OK app can run now{caution("app", "docs.note")}"
+  expect send(edit state, "START app") == "OK app is running{caution("app", "docs.note")}"
+
+  send_all(edit state, ["STOP app", "FORGET VERSION app"])
+  expect send(edit state, "VERSION v2 UPDATES docs.body")
+    == "OK v2 is described, and can run now{caution("v2", "docs.note")}"
+  expect send(edit state, "VERSION v3 UPDATES docs.body,note")
+    == "OK v3 is described, and can run now"
+  expect rollback(edit state, "DONE docs move_reads")
+    == "all the way, starting with UNDO docs move_reads"
+
+  send_all(edit state, ["APPROVE docs stop_writes", "CONFIRM docs stop_writes"])
+  expect send(edit state, "CHECK v2") == "OK v2 can run now"
+}
+
+test "a forgotten writer counts through a rollback, until the proposal is withdrawn or replaced" {
+  var state = without_writer()
+  send_all(edit state, ["FORGET VERSION app", "UNDO docs move_reads", "UNDONE docs move_reads"])
+  expect send(edit state, "PROPOSE docs DROP nope").starts_with("ERR missing")
+  expect send(edit state, "CHECK job") == "OK job can run now{caution("job", "docs.note")}"
+
+  if each(false, true) { send_all(edit state, ["WITHDRAW docs"]) }
+  send_all(edit state, ["PROPOSE docs DROP note"])
+  expect send(edit state, "CHECK job") == "OK job can run now"
+}

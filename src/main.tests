@@ -185,6 +185,31 @@ test "whatever fails, a rolled-back column is never taken for one that's made fr
   })
 }
 
+test "whatever fails, describing a writer again or forgetting it leaves another's caution" {
+  set_time_limit(120s)
+  line = each("VERSION app UPDATES docs.body", "FORGET VERSION app")
+  setup = [
+    "TABLE docs id! body note",
+    "VERSION app UPDATES docs.body,note",
+    "VERSION v2 UPDATES docs.body",
+    "START app",
+    "STOP app",
+    "PROPOSE docs DROP note",
+  ]
+  with_server(() => {
+    expect not send("setup", setup.join("\n")).contains("ERR")
+    _ = simulate(() => send("writer", line))
+    let_saves_finish()
+
+    power_loss()
+    start([])
+    expect send("reader", "CHECK v2") == """
+      OK v2 can run now
+        v2 writes less of docs.note than a version that has run. If it replaces that one, confirm stop_writes first.
+      """
+  })
+}
+
 // ## Several parts
 
 const cleanup_lines = [
