@@ -36,6 +36,8 @@ type World {
   state: State = State(),
   databases: Map<Text, Database> = Map(),
   versions: Map<Text, Version> = Map(),
+  // For each table, the descriptions that had run at its last PROPOSE, and those that have since.
+  runs: Map<Text, List<Version>> = Map(),
 }
 
 fn World.send(edit self, line: Str) -> Text {
@@ -151,6 +153,7 @@ fn World.propose(edit self, table: Str) {
   if @attempt("PROPOSE {table} {words.join(", ")}", is_fair) {
     database.propose(parts, required, @running_apps(table))
     @databases[table] = database
+    @runs[table] = @versions.values().filter(each => each.status is not :described)
     for part in parts {
       for column in part.new_columns { @make_column(table, column, part.old_column) }
     }
@@ -344,8 +347,13 @@ fn World.is_running(self, name: Str) -> Bool { @versions.get(name)?.status == :r
 
 // Returns whether CHECK says that the version can run.
 fn World.check_version(edit self, name: Str) -> Bool {
-  can_run = @send("CHECK {name}").starts_with("OK {name} can run now")
+  reply = @send("CHECK {name}")
+  can_run = reply.starts_with("OK {name} can run now")
   version = @versions.get(name) else return can_run
+  if can_run {
+    expect reply == "OK {name} can run now{@cautions(name, version)}"
+  }
+
   if not version.outdated.is_empty() {
     expect not can_run
   } else if not version.apps.any((table, _) => @has_plan(table)) {
@@ -357,9 +365,33 @@ fn World.check_version(edit self, name: Str) -> Bool {
   can_run
 }
 
+// Whatever has become of a description that ran, a version that writes less than it is cautioned.
+fn World.cautions(self, name: Str, version: Version) -> Text {
+  var lines = ""
+  for table in table_names {
+    database = @databases.get(table) else continue
+    plan = database.plan else continue
+    for part in plan.parts.filter(part => part.new_columns.is_empty() and database.can_go_back()) {
+      writes_less = ["WRITES", "UPDATES"].any(access => {
+        use = Use { access, table, column: part.old_column }
+        @runs[table].any(run => run.has(use)) and not version.has(use)
+      })
+
+      if writes_less {
+        lines.add(
+          "\n  {name} writes less of {table}.{part.old_column.name} than a version that has run. If it replaces that one, confirm stop_writes first."
+        )
+      }
+    }
+  }
+
+  lines
+}
+
 fn World.start(edit self, name: Str) {
   if @attempt("START {name}", @check_version(name) and not @is_running(name)) {
     @versions[name].status = :running
+    for table in @runs.keys() { @runs[table].push(@versions[name]) }
   }
 }
 
