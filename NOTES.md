@@ -31,6 +31,8 @@ Each of these holds for every part of a change, whatever its other parts are.
 14. An `ADD` adds all of its columns or none.
 15. I'm never told that a version may start if a use that's tied to one old column would now mean a
     column made from another, or one that `ADD` added, also after a crash.
+16. While a drop can be rolled back, describing one version again or forgetting it never takes a
+    caution away from another, also after a crash.
 
 ## Other rules
 - A part's "every writer" is any running version that inserts rows into the table, or that writes the

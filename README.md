@@ -145,7 +145,10 @@ never deployed too. It doesn't name one that's `stopped` or forgotten, even if t
 one that you describe after the warning, unless you `APPROVE` again.
 
 In a drop, go on writing the column until `stop_writes` is confirmed. Where the console can't tell
-whether a version would end those writes, `VERSION`, `CHECK` and `START` add a line of caution.
+whether a version would end those writes, `VERSION`, `CHECK` and `START` add a line of caution. From
+the `PROPOSE` on, describing a version again or forgetting it takes away no caution. A version that had
+run still counts, as it was then described, until the proposal is withdrawn or replaced, or
+`stop_writes` is confirmed.
 
 Whenever a drop's Rollback line says "all the way", it ends with `, but docs.note may be stale` if a
 stopped version has the column in `WRITES` and no running one does, or the same for `UPDATES`.
@@ -294,8 +297,8 @@ proved never to break the other two.
   then, and they all wrote the column, it inserts or updates the column, or writes nothing in the table.
 
 **It isn't proved that a column that's being dropped stays up to date.** Other ways to stop writing it
-are allowed, with at most a caution or a warning. There may be neither if its last writer has been
-forgotten or described again.
+are allowed, with at most a caution or a warning. There may be neither if its last writer was
+forgotten or described again before the `PROPOSE`.
 
 **What's let through.** It's proved that the rules allow these. That the server then carries out the
 command is only tested.

@@ -23,6 +23,10 @@ pub type State {
   history: store.Table<(Name, Int), Entry> = store.Table(),  // Each table's entries count from 1.
   // What's kept of a forgotten table, so that its outdated and tied uses stay so if it comes back.
   forgotten: store.Table<Name, Generations> = store.Table(),
+  // How each table's dropped columns were written by versions that had run, and have since been
+  // described again or forgotten. If this were in the change, one VERSION could rewrite every
+  // table.
+  past_writes: store.Table<(Name, Name), Set<Access>> = store.Table(),
 }
 
 pub State is store.Tables
@@ -192,6 +196,15 @@ pub fn State.cautions(self, name: VersionName) -> List<Text> {
       at_risk.extend(each.read(other => other.writes_beyond(version, table_name, dropped)))
     }
 
+    for past in @past_writes.all().under(table_name) {
+      column = past.key().1
+      writes_less = past.read(accesses => accesses.any(access => {
+        not version.has(Mention { access, table_name, column, is_removed: false })
+      }))
+
+      if writes_less { at_risk.add(column) }
+    }
+
     for column in dropped {
       if at_risk.has(column) { lines.push(wording.caution(name, table_name, column)) }
     }
@@ -354,6 +367,7 @@ pub fn State.propose(edit self, name: Name, parts: [Part]) -> Table {
     always_written.has(column) == @do_all_writers_write(name, column)
   }
 
+  _ = @past_writes.remove_range(:under(name))
   @edit_table(name, draft => draft.propose(parts, omitted, always_written))
 }
 
@@ -414,6 +428,7 @@ pub fn State.edit_table(edit self, name: Name, make_edit: fn(edit Table) fails R
   make_edit(edit table)
   @tables.put(name, table)
   @check_nothing_breaks(name)
+  if table.reversible_drops().is_empty() { _ = @past_writes.remove_range(:under(name)) }
   table
 }
 
@@ -473,13 +488,33 @@ pub fn State.describe_version(
     fail Refusal(:limit, "a version can have {max_mentions} reads and writes")
   }
 
+  @keep_past_writes(name)
   @versions.put(name, version)
 }
 
 pub fn State.forget_version(edit self, name: VersionName) {
   _ = @version(name)
   @check_not_running(name)
+  @keep_past_writes(name)
   @versions.remove(name)
+}
+
+// The version's description is about to go, but if it has run, the open drops still go by it.
+fn State.keep_past_writes(edit self, name: VersionName) {
+  version = @versions.get(name) else return
+  if version.status is :described { return }
+
+  for table_name, usage in version.usages {
+    dropped = @tables.read(table_name, table => table.reversible_drops()) else continue
+    for column in dropped {
+      if not usage.writes(column) { continue }
+
+      var accesses = @past_writes.get((table_name, column)) else Set()
+      if usage.inserted.has(column) { accesses.add(:writes) }
+      if usage.updated.has(column) { accesses.add(:updates) }
+      @past_writes.put((table_name, column), accesses)
+    }
+  }
 }
 
 pub fn State.start(edit self, name: VersionName) {
