@@ -1,6 +1,6 @@
 // A removed column's name may be used again, but the versions from before don't mean the new
 // column.
-import ./sessions { finish, hint, next_label, send, send_all, state_after }
+import ./sessions { do_stages, finish, hint, next_label, send, send_all, state_after }
 import ./state { State }
 
 // o1 has stopped, and its column has been renamed away.
@@ -98,6 +98,28 @@ test "one part's problem doesn't get an outdated use blamed in another" {
     OK v can't run now{outdated("v writes t.a")}
       v would let t.b go stale, which needs stop_writes to be confirmed
     """
+}
+
+test "an outdated update isn't blamed for a new column, but an insert is still held to it" {
+  var state = state_after([
+    "TABLE t id a",
+    "VERSION o UPDATES t.a",
+    "VERSION i WRITES t.a",
+    "PROPOSE t DROP a",
+  ])
+  finish(edit state, "t")
+  send_all(edit state, ["ADD t a", "PROPOSE t RENAME a x"])
+  do_stages(edit state, "t", ["add", "write_both"])
+  expect send(edit state, "CHECK o") == "OK o can't run now{outdated("o writes t.a")}"
+  expect send(edit state, "CHECK i")
+    == "OK i can't run now{outdated("i writes t.a")}\n  i writes rows without maintaining t.x"
+}
+
+test "an outdated update isn't blamed for a drop while its name is still unknown" {
+  var state = state_after(["TABLE t id a b", "VERSION o UPDATES t.a", "PROPOSE t DROP a"])
+  finish(edit state, "t")
+  send_all(edit state, ["VERSION w UPDATES t.b", "START w", "PROPOSE t DROP b"])
+  expect send(edit state, "CHECK o") == "OK o can't run now\n  o writes t.a, which wouldn't exist"
 }
 
 test "correcting a table, forgetting it or rolling a change back outdates nothing" {
