@@ -1,5 +1,6 @@
 // A removed column's name may be used again, but the versions from before don't mean the new
 // column.
+import random
 import ./sessions { do_stages, finish, hint, next_label, send, send_all, state_after }
 import ./state { State }
 
@@ -181,5 +182,72 @@ test "nothing says that a version may start, from when a change removes a column
   while hint(edit state, "t", next_label) is some(line) {
     send_all(edit state, [line])
     check_shut_out(state)
+  }
+}
+
+// ## What an outdated use is blamed for
+
+// CHECK's problems with the uses, as a line for each column. Those that are an outdated use's own
+// are left out.
+fn other_problems(state: State, line: Str) -> List<Text> {
+  var draft = copy state
+  send(edit draft, "VERSION v {line}")
+    .lines()[1..]
+    .filter(
+      problem => not ["was removed", "wouldn't exist", "writes less"].any(
+        own => problem.contains(own)
+      )
+    )
+    .flat_map(problem => {
+      (before, rest) = problem.cut_text(" t.")
+      (columns, after) = (rest else panic("a problem names its columns")).cut(' ')
+      columns.trim_suffix(",").split(',').map(column => "{before} {column} {after else ""}")
+    })
+}
+
+// She mends an outdated use by naming it again or by taking it away. A problem is only worth her
+// while if it's still there however she does that, and an inserter is held to what any insert is.
+fn check_blame(state: State, outdated: [Text], current: [Text]) {
+  blamed = other_problems(state, "FROM early READS t.id {current.join(" ")}")
+  var mendings: List<Text> = ["READS t.id {current.join(" ")}"]
+  for use in outdated { mendings += mendings.map(line => "{line} {use}") }
+
+  outcomes = mendings.map(line => (line, other_problems(state, line)))
+  is_inserter = mendings.any(line => line.contains("WRITES"))
+  lasting = outcomes[outcomes.size - 1].1.filter(problem => {
+    holds_inserts =
+      is_inserter and (problem.contains("maintaining") or problem.contains("required"))
+    outcomes.all(
+      ((line, problems)) => problems.has(problem) or (holds_inserts and not line.contains("WRITES"))
+    )
+  })
+
+  expect (outdated, current, blamed) == (outdated, current, lasting)
+}
+
+fn draw_uses(edit rng: random.Rng, count: Size) -> List<Text> {
+  (accesses, columns) = (["READS", "WRITES", "UPDATES"], ["a", "b", "x", "y", "gone"])
+  List.filled_by(count, _ => "{accesses[rng.below(3)]} t.{columns[rng.below(5)]}")
+}
+
+test "at each point of a change, an outdated use gets only its own problem" (seed: u64) {
+  var rng = random.new(seed)
+  outdated = draw_uses(edit rng, 1 + rng.below(3))
+  var state = state_after([
+    "TABLE t id a b x y gone",
+    "VERSION early {outdated.join(" ")}",
+    "PROPOSE t DROP a, DROP b, DROP x, DROP y, DROP gone",
+  ])
+  finish(edit state, "t")
+  send_all(edit state, [
+    "TABLE t id a{["", "!"][rng.below(2)]} b",
+    "VERSION writer {["READS", "WRITES", "UPDATES"][rng.below(3)]} t.a,b",
+    "START writer",
+    "PROPOSE t SPLIT a x y, DROP b",
+    "STOP writer",
+  ])
+  while hint(edit state, "t", next_label) is some(line) {
+    check_blame(state, outdated, draw_uses(edit rng, rng.below(3)))
+    send_all(edit state, [line])
   }
 }
