@@ -63,8 +63,9 @@ Each of these holds for every part of a change, whatever its other parts are.
 - A version may name tables and columns that don't exist yet, but can't start until they do.
 - A version that's described after a removal, while the name is unknown, means the next column to
   have that name.
-- An outdated use isn't also blamed for coming too early or too late for a stage. `VERSIONS` shows it
-  like any other.
+- An outdated use gets only its own problem, at every stage, even while its name is unknown. A version
+  that inserts rows is still held to the new columns and the required ones. `VERSIONS` shows an
+  outdated use like any other.
 - A running version can't be described again or forgotten. Describing a stopped one again takes it
   off the list of versions to go back to, until it has run again.
 - A version inserts rows in a table for as long as it has a column in `WRITES` there. If `UPDATES`

@@ -413,7 +413,7 @@ pub fn Table.fits(self, usage: Usage) -> Bool {
   claim never panics
   claim terminates
 
-  Fault.all.all(fault => @columns_at_fault(fault, usage).is_empty())
+  Fault.all.all(fault => @columns_at_fault(fault, usage, usage).is_empty())
 }
 
 // Why it can't.
@@ -423,21 +423,16 @@ pub fn Table.problems(self, usage: Usage, faults: [Fault] = Fault.all) -> List<P
     .filter(problem => not problem.columns.is_empty())
 }
 
-// No stage would mend an outdated use, so it isn't also blamed for coming too early or too late.
+// No stage would mend an outdated use, so none blames a version for it.
 fn Table.columns_to_blame(self, fault: Fault, usage: Usage) -> List<Name> {
-  columns = @columns_at_fault(fault, usage)
-  is_ill_timed = fault is :writes_early | :reads_early | :skips_old | :reads_old | :writes_old
-  if columns.is_empty() or not is_ill_timed { return columns }
-
-  // Without its outdated uses, a version may seem to skip a column that it does write.
-  still_at_fault = Set.of(@columns_at_fault(fault, @without_outdated(usage)))
-  columns.filter(name => still_at_fault.has(name))
+  if @columns_at_fault(fault, usage, usage).is_empty() { return [] }
+  @columns_at_fault(fault, usage, @without_outdated(usage))
 }
 
 fn Table.without_outdated(self, usage: Usage) -> Usage {
   var current = copy usage
   for access in Access.all {
-    current.columns(access).retain((name, generation) => not @is_outdated(name, generation))
+    current.columns(access).retain((name, generation) => generation >= @outdated_before(name))
   }
 
   current
@@ -452,7 +447,9 @@ pub fn Table.columns_at_stake(self, usage: Usage, stage: Stage) -> List<Name> {
     .filter(name => current.reads.has(name) or (stage is :remove and current.writes(name)))
 }
 
-fn Table.columns_at_fault(self, fault: Fault, usage: Usage) -> List<Name> {
+// The stages hold only the uses in `counted` against the version. Any other still counts as writing
+// a column that those call for, and as inserting rows that need the new columns.
+fn Table.columns_at_fault(self, fault: Fault, usage: Usage, counted: Usage) -> List<Name> {
   match fault {
     :reads_missing => usage.reads.keys().filter(name => not @knows(name))
     :writes_missing => usage.written().filter(name => not @knows(name))
@@ -463,7 +460,7 @@ fn Table.columns_at_fault(self, fault: Fault, usage: Usage) -> List<Name> {
     :omits_required => []
     :writes_early | :reads_early | :skips_old | :skips_new | :reads_old | :writes_old => {
       change = @change else return []
-      change.columns_at_fault(fault, usage)
+      change.columns_at_fault(fault, usage, counted)
     }
   }
 }
@@ -473,14 +470,10 @@ fn Table.knows(self, name: Name) -> Bool {
   @columns.has(name) or (@change is some(change) and change.targets.has(name))
 }
 
+// The outdated uses whose name now belongs to another column. Until it does, theirs is simply
+// missing.
 fn Table.outdated(self, uses: Uses) -> Uses {
-  uses.filter((name, generation) => @is_outdated(name, generation))
-}
-
-// Whether a use from that generation is of a column that was removed, and whose name now belongs to
-// another. Until it does, the use's column is simply missing.
-fn Table.is_outdated(self, name: Name, generation: Generation) -> Bool {
-  generation < @outdated_before(name) and @knows(name)
+  uses.filter((name, generation) => generation < @outdated_before(name) and @knows(name))
 }
 
 fn Table.required_but_not_in(self, inserted: Uses) -> List<Name> {
@@ -496,40 +489,40 @@ fn Table.is_released(self, name: Name) -> Bool {
 
 // Approving a stage lets its new kind of version start, and finishing it shuts the old kind out. In
 // between, they run side by side.
-fn Change.columns_at_fault(self, fault: Fault, usage: Usage) -> List<Name> {
+fn Change.columns_at_fault(self, fault: Fault, usage: Usage, counted: Usage) -> List<Name> {
   match fault {
     :writes_early if not @checklist.has_begun(:write_both) =>
-      @targets.filter((name, _) => usage.writes(name)).keys()
+      @targets.filter((name, _) => counted.writes(name)).keys()
     :reads_early if not @checklist.has_begun(:move_reads) =>
-      @targets.filter((name, _) => usage.reads.has(name)).keys()
-    :skips_new if @checklist.is_done(:write_both) => @new_left_behind(usage)
-    :skips_old if not @checklist.has_begun(:stop_writes) => @old_left_behind(usage)
+      @targets.filter((name, _) => counted.reads.has(name)).keys()
+    :skips_new if @checklist.is_done(:write_both) => @new_left_behind(usage, counted)
+    :skips_old if not @checklist.has_begun(:stop_writes) => @old_left_behind(usage, counted)
     :reads_old if @checklist.is_done(:move_reads) =>
-      @sources.filter((name, _) => usage.reads.has(name)).keys()
+      @sources.filter((name, _) => counted.reads.has(name)).keys()
     :writes_old if @checklist.is_done(:stop_writes) =>
-      @sources.filter((name, _) => usage.writes(name)).keys()
+      @sources.filter((name, _) => counted.writes(name)).keys()
     else => []
   }
 }
 
 // A version's inserts and its updates each have to keep a part's copies in step.
-fn Change.old_left_behind(self, usage: Usage) -> List<Name> {
-  (inserts_new, updates_new) = (@sources_of(usage.inserted), @sources_of(usage.updated))
+fn Change.old_left_behind(self, usage: Usage, counted: Usage) -> List<Name> {
+  (inserts_new, updates_new) = (@sources_of(counted.inserted), @sources_of(counted.updated))
   left_behind = @sources.filter((name, source) => {
-    inserts_should = inserts_new.has(name) or (usage.inserts() and source.inserts_must_write)
+    inserts_should = inserts_new.has(name) or (counted.inserts() and source.inserts_must_write)
     (inserts_should and not usage.inserted.has(name))
       or (updates_new.has(name) and not usage.updated.has(name))
-      or (source.writers_must_write and usage.is_writer() and not usage.writes(name))
+      or (source.writers_must_write and counted.is_writer() and not usage.writes(name))
   })
 
   left_behind.keys()
 }
 
 // An insert counts even if it leaves the old column out, since a default may fill that in.
-fn Change.new_left_behind(self, usage: Usage) -> List<Name> {
-  updates_new = @sources_of(usage.updated)
+fn Change.new_left_behind(self, usage: Usage, counted: Usage) -> List<Name> {
+  updates_new = @sources_of(counted.updated)
   left_behind = @targets.filter((name, target) => {
-    updates_should = usage.updated.has(target.source) or updates_new.has(target.source)
+    updates_should = counted.updated.has(target.source) or updates_new.has(target.source)
     (usage.inserts() and not usage.inserted.has(name))
       or (updates_should and not usage.updated.has(name))
   })
