@@ -195,6 +195,23 @@ test "a problem names 20 columns, and counts the rest" {
     .ends_with(",c18,c19 and 3 more, which wouldn't exist")
 }
 
+test "taking a column away leaves the rest in their order" {
+  columns = ["p", "s", "q", "r"]
+  taken = each(columns)
+  (access, verb) = each(("READS", "reads"), ("WRITES", "writes"), ("UPDATES", "writes"))
+  var state = state_after(["VERSION v1 {access} t.{columns.join(",")}"])
+  rest = columns.filter(column => column != taken).join(",")
+  expect send(edit state, "VERSION v2 FROM v1 {access} -t.{taken}")
+    == "OK v2 is described, and can't run now\n  v2 {verb} t.{rest}, which wouldn't exist"
+}
+
+test "taking a table's last column away leaves the other tables in their order" {
+  var state = state_after(["VERSION v1 READS p.a s.a q.a r.a"])
+  problems = send(edit state, "VERSION v2 FROM v1 READS -p.a").lines()[1..].join("\n")
+  expect problems
+    == ["s", "q", "r"].map(name => "  v2 reads {name}.a, which wouldn't exist").join("\n")
+}
+
 // ## History
 
 test "history keeps each move after the change is finished, but no warning or refusal" {

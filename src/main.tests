@@ -48,6 +48,17 @@ test "what was confirmed survives a power failure, and what couldn't be saved is
   })
 }
 
+test "a description keeps its order through a power failure" {
+  with_server(() => {
+    problem = "\n  v2 reads t.s,q,r, which wouldn't exist"
+    expect send("before", "VERSION v1 READS t.p,s,q,r\nVERSION v2 FROM v1 READS -t.p")
+      .ends_with(problem)
+    power_loss()
+    start([])
+    expect send("after", "CHECK v2") == "OK v2 can't run now{problem}"
+  })
+}
+
 test "a line that's too long is refused" {
   with_server(() => {
     expect send("a", "TABLE t {"x".repeat(128 << 10)}") == "ERR limit: a line can have 131072 bytes"
