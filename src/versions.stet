@@ -117,12 +117,12 @@ pub fn Version.apply(edit self, mention: Mention, generation: Generation) {
   edit usage = @usages.get_or_insert(mention.table_name, Usage {})
   edit columns = usage.columns(mention.access)
   if mention.is_removed {
-    columns.swap_remove(mention.column)
+    columns.retain((name, _) => name != mention.column)
   } else {
     columns[mention.column] = generation
   }
 
-  if usage.mention_count() == 0 { @usages.swap_remove(mention.table_name) }
+  if usage.mention_count() == 0 { @usages.retain((name, _) => name != mention.table_name) }
 }
 
 // Whether the version already reads or writes the column, as the mention says.
