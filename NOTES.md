@@ -1,9 +1,7 @@
 # Notes
 
 ## Open questions
-- Should `ADD` and `TABLE` write a large count alike? The ticket for `ADD` says that it answers as
-  `TABLE` does, but its case has `w has 1600 columns`, where `TABLE` says `1,600`. `ADD` follows the
-  case, and `TABLE` keeps its comma.
+None.
 
 ## Rules that must always hold
 Each of these holds for every part of a change, whatever its other parts are.

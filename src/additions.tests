@@ -149,7 +149,7 @@ test "an ADD is refused for its first fault, and adds nothing" {
 test "a table can be filled up to the limit" {
   var state = state_after(["TABLE w {numbered_columns(1_598)}"])
   expect send(edit state, "ADD w p q r") == too_many
-  expect send(edit state, "ADD w p q") == "OK w has 1600 columns"
+  expect send(edit state, "ADD w p q") == "OK w has 1,600 columns"
   expect send(edit state, "ADD w r c1") == "ERR state: there's already a column c1"
 }
 
@@ -167,7 +167,7 @@ test "a change's new columns keep their names and their room until it's withdraw
   var state = state_after(["TABLE w {numbered_columns(1_597)}", "PROPOSE w SPLIT c1 x y"])
   expect send(edit state, "ADD w p y c1") == "ERR state: there's already a column y"
   expect send(edit state, "ADD w p q") == too_many
-  expect send(edit state, "ADD w p") == "OK w has 1598 columns"
+  expect send(edit state, "ADD w p") == "OK w has 1,598 columns"
   send_all(edit state, ["WITHDRAW w"])
-  expect send(edit state, "ADD w y x") == "OK w has 1600 columns"
+  expect send(edit state, "ADD w y x") == "OK w has 1,600 columns"
 }

@@ -120,11 +120,11 @@ pub fn run(edit state: State, command: Command, now: Moment) -> Text {
   match command {
     :describe_table(name, columns) => {
       state.describe_table(name, columns)
-      reply.ok("{name} has {columns.size.with_noun("column", "columns")}")
+      show_width(name, columns.size)
     }
     :add_columns(name, added) => {
       table = state.edit_table(name, draft => draft.add_columns(added))
-      reply.ok("{name} has {table.columns.size} columns")  // It had at least one already.
+      show_width(name, table.columns.size)
     }
     :describe_version(name, base, mentions) => {
       state.describe_version(name, base, mentions)
@@ -158,6 +158,10 @@ pub fn run(edit state: State, command: Command, now: Moment) -> Text {
       reply.ok("{name} has no change now")
     }
   }
+}
+
+fn show_width(name: Name, count: Int) -> Text {
+  reply.ok("{name} has {count.with_noun("column", "columns")}")
 }
 
 fn show_checklist(state: State, name: Name, table: Table, take preface: List<Text>) -> Text {

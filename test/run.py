@@ -100,7 +100,7 @@ def check_largest(console):
     # The most columns that an ADD can add, under a change or not, and a line that's full of names.
     send(console, f"PROPOSE {wide[2]} DROP {columns[0]}")
     for name, added in [(wide[2], columns[1000:]), ("small1", columns[1:])]:
-        assert send(console, f"ADD {name} {' '.join(added)}") == f"OK {name} has 1600 columns\n"
+        assert send(console, f"ADD {name} {' '.join(added)}") == f"OK {name} has 1,600 columns\n"
     send(console, f"ADD small2 {' '.join(f'{i:x}' for i in range(27000))}", "ERR limit")
 
     for version in versions:
