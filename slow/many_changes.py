@@ -33,6 +33,11 @@ def check_most_cautions(console):
     for line in [description, f"CHECK {reader}", f"START {reader}"]:
         assert send(console, line).count("writes less of") == 1000 * 1599
 
+    # The cautions outlast every version that they came from.
+    for version in VERSIONS[: len(range(0, 1000, 6))]:
+        send(console, f"FORGET VERSION {version}")
+    assert send(console, f"CHECK {reader}").count("writes less of") == 1000 * 1599
+
 
 def check_most_renames(console):
     """200 stopped versions, each of which has ten uses in every table."""
