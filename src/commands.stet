@@ -45,11 +45,58 @@ spec fn is_version_after(
   }
 }
 
-// A use becomes outdated just when a change that removes its column finishes. It stays so, and so
-// does a copy by FROM, until a VERSION line names it or the version is replaced or forgotten.
+// Only a PROPOSE, an ADD or a move alters what a name has meant, and only in its own table.
+spec fn has_lineages_after(command: Command, before: State, after: State) -> Bool {
+  every name: Name, column: Name {
+    (was, now) = (before.lineage(name, column), after.lineage(name, column))
+    match command {
+      :propose(named, _) if named == name => {
+        is_another = after.source_of(name, column) is some(source) and was.source != source
+        transitions.is_lineage_after_reuse(is_another, was, now)
+      }
+      :add_columns(named, added) if named == name =>
+        transitions.is_lineage_after_reuse(added.has(column), was, now)
+      :make(named, move, stage) if named == name => before.tables.row(name)?.change is some(change)
+        and transitions.is_lineage_after_move(change, move, stage, column, was, now)
+      else => now == was
+    }
+  }
+}
+
+// A use keeps the generation that it was described in, and so does a copy by FROM.
+spec fn has_uses_after(command: Command, before: State, after: State) -> Bool {
+  every name: VersionName, use: Mention {
+    now = after.generation_of(name, use)
+    match command {
+      :describe_version(named, base, mentions) if named == name => if mentions.any(
+        mention => mention.is_about(use)
+      ) {
+        now is none or now == before.generation(use.table_name, use.column)
+      } else {
+        now == if base is some(earlier) { before.generation_of(earlier, use) } else { none }
+      }
+      :forget_version(named) if named == name => now is none
+      else => now == before.generation_of(name, use)
+    }
+  }
+}
+
+proof fn uses_keep_their_meaning(command: Command, before: State, after: State) {
+  require has_lineages_after(command, before, after), has_uses_after(command, before, after)
+  require before.has_no_future_use()
+  claim after.has_no_future_use()
+  claim every name: VersionName, use: Mention {
+    after.is_outdated(name, use) == is_outdated_after(command, before, after, name, use)
+  }
+}
+
+// A use becomes outdated just when a change that removes its column finishes, or when it's tied and
+// its name is given to a column from elsewhere. It stays so, and so does a copy by FROM, until a
+// VERSION line names it or the version is replaced or forgotten.
 spec fn is_outdated_after(
   command: Command,
   before: State,
+  after: State,
   name: VersionName,
   use: Mention,
 ) -> Bool {
@@ -57,6 +104,10 @@ spec fn is_outdated_after(
     :make(table_name, :done, :remove)
       if table_name == use.table_name and before.is_old_column(table_name, use.column) =>
         before.generation_of(name, use) is not none
+    :propose(table_name, _) if table_name == use.table_name and before.is_tied(name, use) =>
+      after.source_of(table_name, use.column) is some(source) and before.tied_to(use) != source
+    :add_columns(table_name, added) if table_name == use.table_name and before.is_tied(name, use) =>
+      added.has(use.column)
     :describe_version(named, base, mentions) if named == name => base is some(earlier)
       and before.is_outdated(earlier, use)
       and not mentions.any(mention => mention.is_about(use))

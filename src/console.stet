@@ -71,23 +71,19 @@ pub fn run(edit state: State, command: Command, now: Moment) -> Text {
     }
   }
 
-  // Only a finished change moves a name on to its next generation, and nothing moves it back.
-  claim if succeeds {
-    every name: Name, column: Name {
-      is_removed = command is :make(named, :done, :remove)
-        and named == name
-        and (old state).is_old_column(name, column)
-      state.generation(name, column)
-        == (old state).generation(name, column) + if is_removed { 1 } else { 0 }
-    }
-  }
+  claim if succeeds { has_lineages_after(command, old state, state) }
+  claim if succeeds { has_uses_after(command, old state, state) }
 
-  claim if succeeds and (old state).has_no_future_use() { state.has_no_future_use() }
+  claim if succeeds and (old state).has_no_future_use() { state.has_no_future_use() } by {
+    uses_keep_their_meaning(command, old state, state)
+  }
 
   claim if succeeds and (old state).has_no_future_use() {
     every name: VersionName, use: Mention {
-      state.is_outdated(name, use) == is_outdated_after(command, old state, name, use)
+      state.is_outdated(name, use) == is_outdated_after(command, old state, state, name, use)
     }
+  } by {
+    uses_keep_their_meaning(command, old state, state)
   }
 
   claim if succeeds and command is :start(name) {
@@ -174,6 +170,17 @@ fn show_checklist(state: State, name: Name, table: Table, take preface: List<Tex
 }
 
 fn make(edit state: State, name: Name, move: Move, stage: Stage, now: Moment) -> Text {
+  claim if succeeds {
+    (old state).tables.row(name) is some(was)
+      and state.tables.row(name) is some(moved)
+      and transitions.is_move(was, moved, move, stage)
+      and state.tables.differs_only_at((old state).tables, name)
+  }
+
+  claim if succeeds {
+    has_lineages_after(:make(name, move, stage), old state, state)
+  }
+
   choices_before = plans.choices(state, name, state.table(name))
   table = state.edit_table(name, draft => {
     if not draft.make(move, stage) {

@@ -104,6 +104,19 @@ pub spec fn State.is_outdated(self, name: VersionName, use: Mention) -> Bool {
     and described < @lineage(use.table_name, use.column).outdated_before
 }
 
+// The version has that use, which a rollback has tied to an old column, and it isn't outdated.
+pub spec fn State.is_tied(self, name: VersionName, use: Mention) -> Bool {
+  opaque
+  past = @lineage(use.table_name, use.column)
+  @generation_of(name, use) is some(described)
+    and past.outdated_before <= described < past.generation
+}
+
+// The old column that such a use is tied to, unless a change has removed that since.
+pub spec fn State.tied_to(self, use: Mention) -> Name? {
+  @lineage(use.table_name, use.column).source
+}
+
 // No use was described for a generation that's still to come.
 pub spec fn State.has_no_future_use(self) -> Bool {
   opaque
@@ -313,6 +326,11 @@ pub spec fn State.is_old_column(self, name: Name, column: Name) -> Bool {
   @tables.row(name)?.change is some(change) and change.sources.has(column)
 }
 
+// The old column that the table's change makes the column from, if it's one of the new ones.
+pub spec fn State.source_of(self, name: Name, column: Name) -> Name? {
+  @tables.row(name)?.change?.targets.get(column)?.source
+}
+
 spec fn State.has_generations_of(self, other: State) -> Bool {
   every name: Name, column: Name { @lineage(name, column) == other.lineage(name, column) }
 }
@@ -325,6 +343,25 @@ fn State.check_no_change(self, name: Name) {
 
 // Returns the table with its new change.
 pub fn State.propose(edit self, name: Name, parts: [Part]) -> Table {
+  claim if succeeds {
+    (old self).tables.row(name) is some(was)
+      and @tables.row(name) is some(now)
+      and transitions.is_replanned(was, now)
+      and now.change is some(change)
+      and tables.is_plan_for(parts, was.columns, change)
+      and @tables.differs_only_at(old @tables, name)
+  }
+
+  // Just the ties to other old columns are outdated.
+  claim if succeeds {
+    every table_name: Name, column: Name {
+      past = (old self).lineage(table_name, column)
+      is_another =
+        table_name == name and @source_of(name, column) is some(source) and past.source != source
+      transitions.is_lineage_after_reuse(is_another, past, @lineage(table_name, column))
+    }
+  }
+
   // In the drop of an optional column, inserts are held to writing it just if they all did so far.
   claim if succeeds {
     @tables.row(name) is some(table)
@@ -445,6 +482,12 @@ pub fn State.describe_version(
   base: VersionName?,
   mentions: [Mention],
 ) {
+  claim if succeeds {
+    (old self).versions.row(name)?.status != :running
+      and @versions.row(name)?.status == :described
+      and @versions.differs_only_at(old @versions, name)
+  }
+
   // The uses that the line names mean today's columns, and the others what they meant in the base.
   claim if succeeds {
     every use: Mention {

@@ -98,6 +98,17 @@ pub type Table {
     change.targets.all((_, target) => change.sources.has(target.source))
   }
 
+  // No use is tied to one old column while its name is to be made from another.
+  claim if @change is some(change) {
+    change.targets.all((name, target) => {
+      if @generations.get(name) is some(past) and past.outdated_before < past.generation {
+        past.source == target.source
+      } else {
+        true
+      }
+    })
+  }
+
 pub Table is store.Row
 
 pub fn Table.new(take columns: Columns, take generations: Generations) -> Table {
@@ -116,6 +127,7 @@ pub fn Table.outdated_before(self, name: Name) -> Generation {
 pub fn Table.add_columns(edit self, added: Set<Name>) {
   claim succeeds == (old self).has_room_for(added)
   claim if succeeds { is_addition(old self, self, added) } else { identical(self, old self) }
+  claim if succeeds { transitions.is_allowed(old self, self) }
 
   for name in added {
     if @knows(name) { fail name_taken(name) }
@@ -181,6 +193,14 @@ pub fn Table.propose(edit self, parts: [Part], omitted: Set<Name>, always_writte
   }
 
   claim identical(@columns, old @columns)
+  claim if succeeds { transitions.is_replanned(old self, self) }
+  claim if succeeds and @change is some(change) {
+    every name: Name {
+      past = (old self).lineage(name)
+      is_another = change.targets.get(name) is some(target) and target.source != past.source
+      transitions.is_lineage_after_reuse(is_another, past, @lineage(name))
+    }
+  }
 
   @check_untouched()
   var sources = Map<Name, Source>(), targets = Map<Name, Target>()
@@ -226,11 +246,25 @@ pub fn Table.propose(edit self, parts: [Part], omitted: Set<Name>, always_writte
   moves_constraints = sources.any((name, _) => @columns.get(name) == :required)
     or targets.any((_, target) => target.presence is :required)
   checklist = Checklist(not targets.is_empty(), moves_constraints)
-  for name, target in targets {
-    if edit @generations.get(name) is some(past) { past = past.after_reuse(target.source) }
+  outdate_other_ties(edit @generations, targets)
+  @change = Change { sources, targets, checklist }
+}
+
+// Outdates each use of a new column's name that's tied to some other old column.
+fn outdate_other_ties(edit generations: Generations, targets: Map<Name, Target>) {
+  claim every name: Name {
+    if (old generations).get(name) is some(was) {
+      is_another = targets.get(name) is some(target) and target.source != was.source
+      generations.get(name) is some(now)
+        and transitions.is_lineage_after_reuse(is_another, was, now)
+    } else {
+      not generations.has(name)
+    }
   }
 
-  @change = Change { sources, targets, checklist }
+  for name, target in targets {
+    if edit generations.get(name) is some(past) { past = past.after_reuse(target.source) }
+  }
 }
 
 fn Table.add_targets(self, edit targets: Map<Name, Target>, source: Name, new_columns: Columns) {
@@ -381,15 +415,33 @@ pub fn Table.after_change(self) -> Table {
   change = @change else return self
   var columns = @columns.filter((name, _) => not change.sources.has(name))
   for name, target in change.targets { columns[name] = target.presence }
-  var generations = copy @generations
-  for name, past in @generations {
-    if past.source is some(source) and change.sources.has(source) {
-      generations[name] = past.without_source()
+  names = @generations.keys() + change.sources.keys()
+  var generations = Map<Name, Lineage>()
+  for at, name in names {
+    invariant every each_name: Name {
+      if generations.get(each_name) is some(past) {
+        transitions.is_lineage_after_move(
+          change,
+          :done,
+          :remove,
+          each_name,
+          @lineage(each_name),
+          past,
+        )
+      } else {
+        not names[..at].has(each_name)
+      }
     }
+
+    generations[name] = change.lineage_once_finished(name, @lineage(name))
   }
 
-  for name, _ in change.sources { generations[name] = @lineage(name).after_removal() }
   Table(columns, generations)
+}
+
+fn Change.lineage_once_finished(self, name: Name, past: Lineage) -> Lineage {
+  if @sources.has(name) { return past.after_removal() }
+  if past.source is some(source) and @sources.has(source) { past.without_source() } else { past }
 }
 
 // The columns that are being dropped, for as long as a rollback may need their values.

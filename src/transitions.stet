@@ -133,10 +133,9 @@ fn names_with_a_past(before: Table, after: Table) -> List<Name> {
   before.generations.keys() + after.generations.keys()
 }
 
-// A name that comes to mean another column has its tied uses outdated, and any other stays as it
-// is.
+// A name that comes to mean another column has its tied uses outdated. Any other stays as it is.
 pub fn is_lineage_after_reuse(is_another: Bool, was: Lineage, now: Lineage) -> Bool {
-  if is_another { is_untied(now, was.generation) } else { now == was }
+  if is_another { now.generation == was.generation and is_untied(now) } else { now == was }
 }
 
 fn counts_removals(before: Table, change: Change, move: Move, stage: Stage, after: Table) -> Bool {
@@ -155,22 +154,20 @@ pub fn is_lineage_after_move(
   was: Lineage,
   now: Lineage,
 ) -> Bool {
+  moves_on = was.generation.checked_add(1) == now.generation
+  outdates_nothing = now.outdated_before == was.outdated_before
   match (move, stage) {
-    (:done, :remove) if change.sources.has(name) => is_untied(now, was.generation + 1)
-    (:done, :remove) if was.source is some(source) and change.sources.has(source) => now.generation
-        == was.generation
-      and now.outdated_before == was.outdated_before
-      and now.source is none
-    (:undone, :add) if change.targets.get(name) is some(target) => now.generation
-        == was.generation + 1
-      and now.outdated_before == was.outdated_before
-      and now.source == target.source
+    (:done, :remove) if change.sources.has(name) => moves_on and is_untied(now)
+    (:done, :remove) if was.source is some(source) and change.sources.has(source) =>
+      now.generation == was.generation and outdates_nothing and now.source is none
+    (:undone, :add) if change.targets.get(name) is some(target) =>
+      moves_on and outdates_nothing and now.source == target.source
     else => now == was
   }
 }
 
-fn is_untied(past: Lineage, generation: Int) -> Bool {
-  past.generation == generation and past.outdated_before == generation and past.source is none
+fn is_untied(past: Lineage) -> Bool {
+  past.outdated_before == past.generation and past.source is none
 }
 
 // ## A version
