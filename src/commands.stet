@@ -115,3 +115,43 @@ spec fn is_outdated_after(
     else => before.is_outdated(name, use)
   }
 }
+
+proof fn ties_last(command: Command, before: State, after: State) {
+  require has_lineages_after(command, before, after), has_uses_after(command, before, after)
+  require before.has_no_future_use()
+  claim every name: VersionName, use: Mention { is_tie_after(command, before, after, name, use) }
+}
+
+// A use is tied just when a rollback removes its column, and to the old column that that came from.
+// It stays tied to that, and so does a copy by FROM, until it's outdated, a VERSION line names it
+// or the version is replaced or forgotten.
+spec fn is_tie_after(
+  command: Command,
+  before: State,
+  after: State,
+  name: VersionName,
+  use: Mention,
+) -> Bool {
+  source = before.source_of(use.table_name, use.column)
+  is_rolled_back = command is :make(table_name, :undone, :add)
+    and table_name == use.table_name
+    and source is not none
+  has_tie = match command {
+    :describe_version(named, base, mentions) if named == name => base is some(earlier)
+      and before.is_tied(earlier, use)
+      and not mentions.any(mention => mention.is_about(use))
+    :forget_version(named) if named == name => false
+    else =>
+      before.is_tied(name, use) or (is_rolled_back and before.generation_of(name, use) is not none)
+  }
+
+  loses_source = command is :make(table_name, :done, :remove)
+    and table_name == use.table_name
+    and before.tied_to(use) is some(tied)
+    and before.is_old_column(table_name, tied)
+  after.is_tied(name, use) == (has_tie and not after.is_outdated(name, use))
+    and if after.is_tied(name, use) {
+      after.tied_to(use)
+        == if is_rolled_back { source } else if loses_source { none } else { before.tied_to(use) }
+    }
+}

@@ -71,6 +71,7 @@ pub fn run(edit state: State, command: Command, now: Moment) -> Text {
     }
   }
 
+  claim if succeeds and (old state).is_safe() { state.is_safe() }
   claim if succeeds { has_lineages_after(command, old state, state) }
   claim if succeeds { has_uses_after(command, old state, state) }
 
@@ -84,6 +85,12 @@ pub fn run(edit state: State, command: Command, now: Moment) -> Text {
     }
   } by {
     uses_keep_their_meaning(command, old state, state)
+  }
+
+  claim if succeeds and (old state).has_no_future_use() {
+    every name: VersionName, use: Mention { is_tie_after(command, old state, state, name, use) }
+  } by {
+    ties_last(command, old state, state)
   }
 
   claim if succeeds and command is :start(name) {

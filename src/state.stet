@@ -17,6 +17,9 @@ const max_mentions = 10_000
 // One line of a table's history.
 pub data Entry { at: Moment, event: Text }
 
+// The ways in which a column was written.
+data Writes { inserted: Bool = false, updated: Bool = false }
+
 pub type State {
   pub readonly tables: store.Table<Name, Table> = store.Table(),
   pub readonly versions: store.Table<VersionName, Version> = store.Table(),
@@ -26,7 +29,7 @@ pub type State {
   // How each table's dropped columns were written by versions that had run, and have since been
   // described again or forgotten. If this were in the change, one VERSION could rewrite every
   // table.
-  past_writes: store.Table<(Name, Name), Set<Access>> = store.Table(),
+  past_writes: store.Table<(Name, Name), Writes> = store.Table(),
 }
 
 pub State is store.Tables
@@ -75,7 +78,7 @@ pub State is saved_state.Stored {
 fn State.table_or_empty(self, name: Name) -> Table { @tables.get(name) else Table(Map(), Map()) }
 
 // Every running version fits every table that it uses. guarantees.stet says what follows from that.
-spec fn State.is_safe(self) -> Bool {
+pub spec fn State.is_safe(self) -> Bool {
   every name: Name { @is_table_safe(name) }
 }
 
@@ -144,6 +147,14 @@ pub proof fn outdated_versions_cannot_run(
   }
 }
 
+// However a change's name came about, no use that's tied to another old column can mean it.
+pub proof fn tied_uses_keep_their_source(state: State, name: VersionName, use: Mention) {
+  claim if state.is_tied(name, use)
+      and state.source_of(use.table_name, use.column) is some(source) {
+    state.tied_to(use) == source
+  }
+}
+
 fn State.suits_running(self, name: Name) -> Bool {
   claim result == @is_table_safe(name)
 
@@ -203,27 +214,89 @@ pub fn State.cautions(self, name: VersionName) -> List<Text> {
     if dropped.is_empty() { continue }
 
     table_name = row.key()
-    var at_risk = Set<Name>()
-    for each in @versions.all() {
-      if each.read(other => other.status) is :described { continue }
-      at_risk.extend(each.read(other => other.writes_beyond(version, table_name, dropped)))
-    }
-
-    for past in @past_writes.all().under(table_name) {
-      column = past.key().1
-      writes_less = past.read(accesses => accesses.any(access => {
-        not version.has(Mention { access, table_name, column, is_removed: false })
-      }))
-
-      if writes_less { at_risk.add(column) }
-    }
-
+    at_risk = @written_less(version, table_name, dropped)
     for column in dropped {
       if at_risk.has(column) { lines.push(wording.caution(name, table_name, column)) }
     }
   }
 
   lines
+}
+
+// The dropped columns that have been inserted, or updated, where the version doesn't do that.
+fn State.written_less(self, version: Version, name: Name, dropped: Set<Name>) -> Set<Name> {
+  claim every use: Mention {
+    if use.table_name == name
+        and dropped.has(use.column)
+        and use.access is not :reads
+        and @has_been_made(use)
+        and not version.has(use) {
+      result.has(use.column)
+    }
+  }
+
+  var at_risk = Set<Name>()
+  for each in @versions.all() {
+    invariant every key: VersionName, use: Mention {
+      if @versions.row(key) is some(other)
+          and other.status is not :described
+          and not _rest.rows_left().has(key)
+          and use.table_name == name
+          and dropped.has(use.column)
+          and use.access is not :reads
+          and other.has(use)
+          and not version.has(use) {
+        at_risk.has(use.column)
+      }
+    }
+
+    if each.read(other => other.status) is :described { continue }
+    at_risk.extend(each.read(other => other.writes_beyond(version, name, dropped)))
+  }
+
+  at_risk.extend(@once_written_beyond(version, name))
+  at_risk
+}
+
+fn State.once_written_beyond(self, version: Version, name: Name) -> List<Name> {
+  claim every use: Mention {
+    if use.table_name == name and @has_past_write(use) and not version.has(use) {
+      result.has(use.column)
+    }
+  }
+
+  @past_writes.all().under(name).to_list().filter_map((((_, column), past)) => {
+    inserting = Mention { access: :writes, table_name: name, column, is_removed: false }
+    writes_less = (past.inserted and not version.has(inserting))
+      or (past.updated and not version.has(Mention { ..inserting, access: :updates }))
+    if writes_less { some(column) } else { none }
+  })
+}
+
+// A version that has run has the use, or had it before its description went.
+spec fn State.has_been_made(self, use: Mention) -> Bool {
+  @has_past_write(use) or any name: VersionName {
+    @versions.row(name) is some(version) and version.status is not :described and version.has(use)
+  }
+}
+
+spec fn State.has_past_write(self, use: Mention) -> Bool {
+  past = @past_writes.row((use.table_name, use.column)) else return false
+  (use.access is :writes and past.inserted) or (use.access is :updates and past.updated)
+}
+
+// It's an insert or an update of a column that's being dropped, and that a rollback may still need.
+spec fn State.is_dropped_write(self, use: Mention) -> Bool {
+  change = @tables.row(use.table_name)?.change else return false
+  use.access is not :reads and change.drops(use.column) and change.checklist.can_roll_back()
+}
+
+// The cautions have just the same writes to go by.
+spec fn State.has_dropped_writes_of(self, other: State) -> Bool {
+  opaque
+  every use: Mention {
+    if other.is_dropped_write(use) { @has_been_made(use) == other.has_been_made(use) }
+  }
 }
 
 // The columns that are being dropped, and that only stopped versions insert, or only they update.
@@ -488,6 +561,8 @@ pub fn State.describe_version(
       and @versions.differs_only_at(old @versions, name)
   }
 
+  claim if succeeds { @has_dropped_writes_of(old self) }
+
   // The uses that the line names mean today's columns, and the others what they meant in the base.
   claim if succeeds {
     every use: Mention {
@@ -536,6 +611,8 @@ pub fn State.describe_version(
 }
 
 pub fn State.forget_version(edit self, name: VersionName) {
+  claim if succeeds { @has_dropped_writes_of(old self) }
+
   _ = @version(name)
   @check_not_running(name)
   @keep_past_writes(name)
@@ -544,19 +621,52 @@ pub fn State.forget_version(edit self, name: VersionName) {
 
 // The version's description is about to go, but if it has run, the open drops still go by it.
 fn State.keep_past_writes(edit self, name: VersionName) {
+  claim every use: Mention {
+    is_due = @versions.row(name) is some(saved)
+      and saved.status is not :described
+      and @is_dropped_write(use)
+      and saved.has(use)
+    @has_past_write(use) == ((old self).has_past_write(use) or is_due)
+  }
+
   version = @versions.get(name) else return
   if version.status is :described { return }
 
   for table_name, usage in version.usages {
-    dropped = @tables.read(table_name, table => table.reversible_drops()) else continue
-    for column in dropped {
-      if not usage.writes(column) { continue }
-
-      var accesses = @past_writes.get((table_name, column)) else Set()
-      if usage.inserted.has(column) { accesses.add(:writes) }
-      if usage.updated.has(column) { accesses.add(:updates) }
-      @past_writes.put((table_name, column), accesses)
+    invariant every use: Mention {
+      is_due = @is_dropped_write(use) and version.has(use) and not _rest.has(use.table_name)
+      @has_past_write(use) == ((old self).has_past_write(use) or is_due)
     }
+
+    @keep_dropped_writes(table_name, usage)
+  }
+}
+
+fn State.keep_dropped_writes(edit self, name: Name, usage: Usage) {
+  claim every use: Mention {
+    is_due = use.table_name == name
+      and @is_dropped_write(use)
+      and usage.columns(use.access).has(use.column)
+    @has_past_write(use) == ((old self).has_past_write(use) or is_due)
+  }
+
+  dropped = @tables.read(name, table => table.reversible_drops()) else return
+  for at, column in dropped {
+    invariant every use: Mention {
+      is_due = use.table_name == name
+        and use.access is not :reads
+        and dropped[..at].has(use.column)
+        and usage.columns(use.access).has(use.column)
+      @has_past_write(use) == ((old self).has_past_write(use) or is_due)
+    }
+
+    if not usage.writes(column) { continue }
+
+    past = @past_writes.get((name, column)) else Writes {}
+    @past_writes.put((name, column), Writes {
+      inserted: past.inserted or usage.inserted.has(column),
+      updated: past.updated or usage.updated.has(column),
+    })
   }
 }
 

@@ -144,6 +144,16 @@ pub fn Version.writes_beyond(
   table_name: Name,
   columns: Set<Name>,
 ) -> List<Name> {
+  claim every use: Mention {
+    if use.table_name == table_name
+        and columns.has(use.column)
+        and use.access is not :reads
+        and @has(use)
+        and not other.has(use) {
+      result.has(use.column)
+    }
+  }
+
   usage = @usages.get(table_name) else return []
   [Access.writes, :updates].flat_map(access => {
     // This is asked of every version for every table, so it goes through the shorter list.
