@@ -68,13 +68,11 @@ spec fn has_uses_after(command: Command, before: State, after: State) -> Bool {
   every name: VersionName, use: Mention {
     now = after.generation_of(name, use)
     match command {
-      :describe_version(named, base, mentions) if named == name => if mentions.any(
-        mention => mention.is_about(use)
-      ) {
-        now is none or now == before.generation(use.table_name, use.column)
-      } else {
-        now == if base is some(earlier) { before.generation_of(earlier, use) } else { none }
-      }
+      :describe_version(named, _, mentions)
+        if named == name and mentions.any(mention => mention.is_about(use)) =>
+          now is none or now == before.generation(use.table_name, use.column)
+      :describe_version(named, base, _) if named == name => now
+        == if base is some(earlier) { before.generation_of(earlier, use) } else { none }
       :forget_version(named) if named == name => now is none
       else => now == before.generation_of(name, use)
     }

@@ -27,8 +27,7 @@ pub type State {
   // What's kept of a forgotten table, so that its outdated and tied uses stay so if it comes back.
   forgotten: store.Table<Name, Generations> = store.Table(),
   // How each table's dropped columns were written by versions that had run, and have since been
-  // described again or forgotten. If this were in the change, one VERSION could rewrite every
-  // table.
+  // described again or forgotten. It's kept apart so that one VERSION needn't rewrite every table.
   past_writes: store.Table<(Name, Name), Writes> = store.Table(),
 }
 
@@ -147,7 +146,7 @@ pub proof fn outdated_versions_cannot_run(
   }
 }
 
-// However a change's name came about, no use that's tied to another old column can mean it.
+// No use that's tied to one old column can mean a new column that's made from another.
 pub proof fn tied_uses_keep_their_source(state: State, name: VersionName, use: Mention) {
   claim if state.is_tied(name, use)
       and state.source_of(use.table_name, use.column) is some(source) {

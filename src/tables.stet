@@ -490,8 +490,7 @@ fn Table.without_outdated(self, usage: Usage) -> Usage {
   current
 }
 
-// The old columns that a version would miss after a one-way stage. Writing a stale one does no
-// harm.
+// The old columns that a version would miss after a one-way stage. It can still write a stale one.
 pub fn Table.columns_at_stake(self, usage: Usage, stage: Stage) -> List<Name> {
   change = @change else return []
   current = @without_outdated(usage)
@@ -522,8 +521,7 @@ fn Table.knows(self, name: Name) -> Bool {
   @columns.has(name) or (@change is some(change) and change.targets.has(name))
 }
 
-// The outdated uses whose name now belongs to another column. Until it does, theirs is simply
-// missing.
+// The outdated uses whose name belongs to another column. Until it does, theirs is simply missing.
 fn Table.outdated(self, uses: Uses) -> Uses {
   uses.filter((name, generation) => generation < @outdated_before(name) and @knows(name))
 }
