@@ -193,6 +193,7 @@ pub fn Table.propose(edit self, parts: [Part], omitted: Set<Name>, always_writte
   }
 
   claim identical(@columns, old @columns)
+    and (succeeds or identical(@generations, old @generations))
   claim if succeeds { transitions.is_replanned(old self, self) }
   claim if succeeds and @change is some(change) {
     every name: Name {
