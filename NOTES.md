@@ -1,7 +1,9 @@
 # Notes
 
 ## Open questions
-None.
+- Is a column that has taken a removed column's name "a different old column"? Say that
+  `RENAME name label` is rolled back, `name` is dropped, and another `name` is added. The console takes
+  that for a different one, which is the safer reading, so `RENAME name label` outdates the tied uses.
 
 ## Rules that must always hold
 Each of these holds for every part of a change, whatever its other parts are.
@@ -60,7 +62,7 @@ Each of these holds for every part of a change, whatever its other parts are.
 - Each `READS`, `WRITES` or `UPDATES` needs columns of its own.
 - A version may name tables and columns that don't exist yet, but can't start until they do.
 - A version that's described after a removal, while the name is unknown, means the next column to
-  have that name.
+  have that name. One that's described after `UNDONE add` isn't tied, even if the proposal is still open.
 - An outdated use gets only its own problem, at every stage, even while its name is unknown. A version
   that inserts rows is still held to the new columns and the required ones. `VERSIONS` shows an
   outdated use like any other.

@@ -212,7 +212,7 @@ OK users id! name avatar bio
 ```
 
 Versions may read and write the columns at once, even those that were described earlier, unless their
-use is outdated (see below). An open change stays where it was, and `HISTORY` records nothing.
+use is outdated or tied (see below). An open change stays where it was, and `HISTORY` records nothing.
 
 An `ADD` adds all of its columns or none. It's refused for its syntax first (a `!` or a repeat
 included), then for an unknown table, then for the first name that's taken, and last for going over
@@ -274,13 +274,19 @@ proved never to break the other two.
 - An added column is neither an old nor a new column of the open change. It's still there after each
   of that change's moves, forward or back, and after a `WITHDRAW`.
 
-**Outdated uses and stale columns.**
-- A use becomes outdated just when a change that removes its column finishes. It stays so through
-  every command, and so does its copy by `FROM`, until a `VERSION` line names it in the same list, or
-  the version is described afresh or forgotten.
+**Outdated uses, ties and stale columns.**
+- A use becomes outdated just when a change that removes its column finishes, or when it's tied and
+  its name is added by `ADD`, or proposed from another old column. It stays so through every command,
+  and so does its copy by `FROM`, until a `VERSION` line names it in the same list, or the version is
+  described afresh or forgotten.
+- A use that isn't outdated is tied just when `UNDONE add` removes its column. The tie lasts in the same
+  way, or until the use is outdated. No open change makes a tied use's name from another old column.
 - A version with an outdated use doesn't fit, and `START` refuses it.
 - While a drop can be rolled back, its column counts as "may be stale" just when only stopped versions
   insert it, or only stopped versions update it. Outdated uses don't count.
+- While a drop can be rolled back, describing a version again or forgetting it doesn't alter which
+  inserts and updates of the column count as having run. The column is found to be at risk for any
+  version that lacks one of those. That a reply then has the caution is only tested.
 
 **A version that fits**
 - doesn't use the old column once its removal is confirmed, or a new column before it's added or
@@ -316,13 +322,16 @@ command is only tested.
 - That parts and their columns keep the proposal's order, and that a change leaves the table a column.
 - That a version's description is put together from all of its line, and from what `FROM` copies.
 - Every reply's words. That includes each stage's instruction, the lists of what would break, what
-  `CHECK` says, and that a one-way stage's warning names every old column.
+  `CHECK` says, and that a one-way stage's warning names every old column, and each described version
+  that it would harm.
+- That an outdated use gets only its own problem, and that problems keep the description's order.
 - That a version's problems and cautions are those that each part would give alone. A test compares
   them for random parts and versions, forward and back through the checklist.
 - The lines that say when a stopped version can start again. A test makes each move and tries
   `START`, for every version of a small table at each point of a drop, a rename, a split,
   and a drop with a rename.
-- The cautions in a drop. A test has each kind of version replace each other kind.
+- The cautions in a drop, and that they last until the proposal goes or `stop_writes` is confirmed. One
+  test has each kind of version replace each other kind, and another checks them after random commands.
 - That every reply with a Rollback line has the warning just when it should.
 - That `CHECK`, `VERSION` and the checklists agree with `START` about an outdated use, for each way
   that a name can go and come back.
