@@ -184,6 +184,7 @@ fn make(edit state: State, name: Name, move: Move, stage: Stage, now: Moment) ->
       and state.tables.differs_only_at((old state).tables, name)
   }
 
+  claim if succeeds and (old state).is_safe() { state.is_safe() }
   claim if succeeds {
     has_lineages_after(:make(name, move, stage), old state, state)
   }

@@ -415,6 +415,7 @@ fn State.check_no_change(self, name: Name) {
 
 // Returns the table with its new change.
 pub fn State.propose(edit self, name: Name, parts: [Part]) -> Table {
+  claim if succeeds and (old self).is_safe() { @is_safe() }
   claim if succeeds {
     (old self).tables.row(name) is some(was)
       and @tables.row(name) is some(now)
@@ -561,6 +562,7 @@ pub fn State.describe_version(
   }
 
   claim if succeeds { @has_dropped_writes_of(old self) }
+  claim if succeeds and (old self).is_safe() { @is_safe() }
 
   // The uses that the line names mean today's columns, and the others what they meant in the base.
   claim if succeeds {
@@ -611,6 +613,7 @@ pub fn State.describe_version(
 
 pub fn State.forget_version(edit self, name: VersionName) {
   claim if succeeds { @has_dropped_writes_of(old self) }
+  claim if succeeds and (old self).is_safe() { @is_safe() }
 
   _ = @version(name)
   @check_not_running(name)
