@@ -1,4 +1,4 @@
-import ./sessions { renamed_through, send, send_all, state_after, status }
+import ./sessions { do_stages, renamed_through, send, send_all, state_after, status }
 
 test "a finished rename leaves the new column, and makes way for another change" {
   var state = renamed_through("CONFIRM users remove")
@@ -127,6 +127,15 @@ test "a version doesn't maintain a new column by updating it, if its inserts lea
   ])
   expect send(edit state, "DONE users write_both")
     .ends_with("half writes rows without maintaining users.full_name")
+}
+
+test "a version that has its last WRITES column taken away is no longer held to the new columns" {
+  var state = state_after(["TABLE k a", "VERSION k1 WRITES k.a", "PROPOSE k SPLIT a x! y"])
+  do_stages(edit state, "k", ["add", "write_both"])
+  expect send(edit state, "CHECK k1")
+    == "OK k1 can't run now\n  k1 writes rows without maintaining k.x,y"
+  expect send(edit state, "VERSION k2 FROM k1 WRITES -k.a") == "OK k2 is described, and can run now"
+  expect send(edit state, "VERSIONS k2") == "OK k2 described"
 }
 
 test "each table has a checklist of its own" {

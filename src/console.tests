@@ -244,6 +244,12 @@ test "history comes in pages, and outlives its table" {
   expect send(edit state, "HISTORY u") == "ERR missing: there's no table u"
 }
 
+test "history may be asked for up to a number that's before its first entry, or after its last" {
+  var state = state_after(["TABLE t a b", "PROPOSE t DROP a"])
+  expect send(edit state, "HISTORY t 0") == "OK 1 entry"
+  expect send(edit state, "HISTORY t 99") == "OK 1 entry\n  1 {Moment.epoch()} PROPOSE drop t.a"
+}
+
 // ## Any line
 
 const vocabulary =

@@ -1,6 +1,6 @@
 // A drop has no new column to compare the old one with, so these tests compare a version with the
 // one that it replaces.
-import ./sessions { finish, send, send_all, state_after }
+import ./sessions { caution, finish, send, send_all, state_after }
 import ./state { State }
 
 // What a version's inserts, or its updates, write in the table.
@@ -174,10 +174,6 @@ fn check_warning(apps: [(App, Str)]) {
 }
 
 // ## Several drops
-
-fn caution(version: Str, column: Str) -> Text {
-  "\n  {version} writes less of {column} than a version that has run. If it replaces that one, confirm stop_writes first."
-}
 
 test "each dropped column has its own caution, and may be stale from the first stage on" {
   var state = state_after([

@@ -1,7 +1,7 @@
 // These tests run the real main on a simulated network, disk and clock.
 import tasks
 import server/scenarios { power_loss, set_disk_fault, start, wait, write_bytes }
-import ./sessions
+import ./sessions { caution }
 
 with scenarios
 
@@ -32,6 +32,26 @@ test "a line that isn't a command closes the connection, and the lines after it 
     expect reply.bytes() == "ERR unknown: that isn't a command; connect again and try HELP\n\n"
     expect reply.is_closed()
     expect send("a", "TABLES") == "OK 0 tables"
+  })
+}
+
+test "a command with the wrong arguments leaves the connection open" {
+  with_server(() => {
+    expect send("a", "TABLE t a b") == "OK t has 2 columns"
+    expect send("a", "QUIT now") == "ERR syntax: write QUIT"
+    expect send("a", "FORGET COLUMN a") == "ERR syntax: write FORGET TABLE|VERSION name"
+    expect send("a", "TABLES") == "OK 1 table\n  t"
+  })
+}
+
+test "a pasted script runs on after a refusal, and its move is for the proposal that's open" {
+  with_server(() => {
+    expect not send("a", "TABLE u id phone fax\nPROPOSE u DROP phone").contains("ERR")
+    expect send("a", "PROPOSE u DROP faxx\nAPPROVE u move_reads").starts_with("""
+      ERR missing: there's no column faxx
+
+      OK move_reads is approved. Deploy until nothing reads phone, but go on writing it.
+      """)
   })
 }
 
@@ -196,6 +216,36 @@ test "whatever fails, a rolled-back column is never taken for one that's made fr
   })
 }
 
+test "a tie outlasts a second try and a power failure, until ADD brings the name back" {
+  first_try = [
+    "TABLE p name title",
+    "PROPOSE p RENAME name label",
+    "VERSION r READS p.label",
+    "APPROVE p add",
+    "UNDO p add",
+    "UNDONE p add",
+  ]
+  with_server(() => {
+    expect not send("before", first_try.join("\n")).contains("ERR")
+    for stage in ["add", "write_both", "fill", "move_reads", "stop_writes", "remove"] {
+      if send("before", "APPROVE p {stage}").starts_with("WAIT ") {
+        expect send("before", "CONFIRM p {stage}").starts_with("OK ")
+      }
+
+      expect send("before", "DONE p {stage}").starts_with("OK ")
+    }
+
+    power_loss()
+    start([])
+    expect send("after", "START r") == "OK r is running"
+    expect not send("after", "STOP r\nTABLE p title\nADD p label").contains("ERR")
+    expect send("after", "START r") == """
+      ERR breaks: r can't start now
+        r reads p.label, which was removed after it was described
+      """
+  })
+}
+
 test "whatever fails, describing a writer again or forgetting it leaves another's caution" {
   set_time_limit(120s)
   line = each("VERSION app UPDATES docs.body", "FORGET VERSION app")
@@ -214,10 +264,32 @@ test "whatever fails, describing a writer again or forgetting it leaves another'
 
     power_loss()
     start([])
-    expect send("reader", "CHECK v2") == """
-      OK v2 can run now
-        v2 writes less of docs.note than a version that has run. If it replaces that one, confirm stop_writes first.
-      """
+    expect send("reader", "CHECK v2") == "OK v2 can run now{caution("v2", "docs.note")}"
+  })
+}
+
+test "withdrawing a drop ends a forgotten writer's caution for good, but only in its own table" {
+  setup = [
+    "TABLE a id x",
+    "TABLE b id y",
+    "VERSION w UPDATES a.x b.y",
+    "START w",
+    "STOP w",
+    "PROPOSE a DROP x",
+    "PROPOSE b DROP y",
+    "FORGET VERSION w",
+  ]
+  with_server(() => {
+    expect not send("before", setup.join("\n")).contains("ERR")
+    expect send("before", "VERSION r READS a.id")
+      == "OK r is described, and can run now{caution("r", "a.x")}{caution("r", "b.y")}"
+    expect send("before", "WITHDRAW a").starts_with("OK ")
+
+    power_loss()
+    start([])
+    expect send("after", "CHECK r") == "OK r can run now{caution("r", "b.y")}"
+    expect send("after", "PROPOSE a DROP x").starts_with("OK ")
+    expect send("after", "CHECK r") == "OK r can run now{caution("r", "b.y")}"
   })
 }
 

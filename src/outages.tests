@@ -165,3 +165,11 @@ test "a version that a rollback shuts out can start again once its stage is appr
     .ends_with("v3 can start again after APPROVE users move_reads")
   send_all(edit state, ["APPROVE users move_reads", "START v3"])
 }
+
+test "a stopped version that's described again is no longer one to go back to" {
+  var state = state_after(["TABLE t id a", "VERSION v READS t.a", "START v", "STOP v"])
+  expect send(edit state, "PROPOSE t RENAME a x").ends_with("v can start again now")
+  send_all(edit state, ["VERSION v FROM v"])
+  expect send(edit state, "CHECKLIST t").ends_with("Rollback: nothing to undo")
+  expect send(edit state, "VERSIONS") == "OK 1 version\n  v described"
+}

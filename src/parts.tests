@@ -43,9 +43,10 @@ test "a comma may have spaces on either side, or none" {
     == "OK split t.c into y, x; drop t.b; rename t.a to z"
 }
 
+const usage = "syntax: write PROPOSE table RENAME old new | SPLIT old new[!] new[!] ... | DROP old [, RENAME|SPLIT|DROP ...] ..."
+
 test "a refused proposal leaves the earlier one in place" {
   var state = state_after(["TABLE t a b", "PROPOSE t RENAME a x, DROP b"])
-  usage = "syntax: write PROPOSE table RENAME old new | SPLIT old new[!] new[!] ... | DROP old [, RENAME|SPLIT|DROP ...] ..."
   for (parts, refusal) in [
     ("RENAME a x, DROP a", "syntax: a is listed twice"),
     ("RENAME a x, SPLIT b x! y", "syntax: x is listed twice"),
@@ -67,6 +68,21 @@ test "a refused proposal leaves the earlier one in place" {
   title = "rename t.a to x; drop t.b"
   expect status(edit state, "CHECKLIST t") == "OK {title}"
   expect send(edit state, "HISTORY t") == "OK 1 entry\n  1 {Moment.epoch()} PROPOSE {title}"
+}
+
+test "a split's own faults are refused as it's read, and a repeat between parts only afterward" {
+  var state = state_after(["TABLE t a b"])
+  too_many = List.filled_by(1_601, i => "n{i + 1}").join(" ")
+  for (parts, refusal) in [
+    ("SPLIT a x x, BOGUS", "syntax: x is listed twice"),
+    ("BOGUS, SPLIT a x x", usage),
+    ("DROP a, DROP a, BOGUS", usage),
+    ("SPLIT nope {too_many}", "limit: a table can have 1600 columns"),
+  ] {
+    expect send(edit state, "PROPOSE t {parts}") == "ERR {refusal}"
+  }
+
+  expect send(edit state, "HISTORY t") == "OK 0 entries"
 }
 
 test "a part can't join or leave once a stage has begun" {

@@ -52,6 +52,11 @@ pub fn state_after(lines: [Str]) -> State {
 // Returns only the reply's first line.
 pub fn status(edit state: State, line: Str) -> Text { send(edit state, line).cut('\n').0 }
 
+// A line of caution, as it's added to a reply.
+pub fn caution(version: Str, column: Str) -> Text {
+  "\n  {version} writes less of {column} than a version that has run. If it replaces that one, confirm stop_writes first."
+}
+
 pub const next_label = "Next: "
 pub const back_label = "Rollback: all the way, starting with "
 

@@ -35,6 +35,21 @@ test "both warnings name a running version that was corrected, and couldn't star
   expect send(edit state, "CONFIRM d remove").starts_with("OK ")
 }
 
+test "a warning goes by the versions that are described at each APPROVE" {
+  var state = state_after(["TABLE d id! note", "PROPOSE d DROP note"])
+  do_stages(edit state, "d", ["move_reads"])
+  plain = send(edit state, "APPROVE d stop_writes")
+  expect plain.starts_with("WAIT ") and plain.lines()[1] == "  Next: CONFIRM d stop_writes"
+
+  send_all(edit state, ["VERSION late READS d.note"])
+  expect send(edit state, "APPROVE d stop_writes")
+    == plain.replace("\n  Next: ", "{doubt("late", "d.note")}\n  Next: ")
+
+  send_all(edit state, ["FORGET VERSION late"])
+  expect send(edit state, "APPROVE d stop_writes") == plain
+  expect send(edit state, "HISTORY d").starts_with("OK 3 entries\n")
+}
+
 test "its line names 20 columns in the proposal's order, and counts the rest" {
   columns = List.filled_by(23, i => "c{i}")
   dropped = columns.reversed()
