@@ -1,0 +1,116 @@
+// Describes tables, and takes them through their changes.
+part of state
+
+const max_tables = 1_000
+
+pub fn State.table(self, name: Name) -> Table {
+  @tables.get(name) else fail Refusal(:missing, "there's no table {name}")
+}
+
+pub fn State.describe_table(edit self, name: Name, take columns: Columns) {
+  claim if succeeds { @has_generations_of(old self) }
+
+  @check_no_change(name)
+  if not @tables.has(name) and @tables.size() >= max_tables {
+    fail Refusal(:limit, "there's room for {max_tables} tables")
+  }
+
+  generations = @tables.get(name)?.generations else @forgotten.get(name) else Map()
+  @tables.put(name, Table(columns, generations))
+  @forgotten.remove(name)
+  @check_nothing_breaks(name)
+}
+
+pub fn State.forget_table(edit self, name: Name) {
+  claim if succeeds { @has_generations_of(old self) }
+
+  generations = @table(name).generations
+  @check_no_change(name)
+  @forgotten.put(name, generations)
+  @tables.remove(name)
+  @check_nothing_breaks(name)
+}
+
+fn State.check_no_change(self, name: Name) {
+  if @tables.get(name) is some(table) and table.change is not none {
+    fail Refusal(:state, "{name} has a change to finish or WITHDRAW first")
+  }
+}
+
+// Returns the table with its new change.
+pub fn State.propose(edit self, name: Name, parts: [Part]) -> Table {
+  claim if succeeds and (old self).is_safe() { @is_safe() }
+  claim if succeeds {
+    (old self).tables.row(name) is some(was)
+      and @tables.row(name) is some(now)
+      and transitions.is_replanned(was, now)
+      and now.change is some(change)
+      and tables.is_plan_for(parts, was.columns, change)
+      and @tables.differs_only_at(old @tables, name)
+  }
+
+  // Just the ties to other old columns are outdated.
+  claim if succeeds {
+    every table_name: Name, column: Name {
+      past = (old self).lineage(table_name, column)
+      is_another =
+        table_name == name and @source_of(name, column) is some(source) and past.source != source
+      transitions.is_lineage_after_reuse(is_another, past, @lineage(table_name, column))
+    }
+  }
+
+  // In the drop of an optional column, inserts are held to writing it just if they all did so far.
+  claim if succeeds {
+    @tables.row(name) is some(table)
+      and table.change is some(change)
+      and every column, source in change.sources {
+        source.inserts_must_write
+          == (change.drops(column)
+            and table.columns.get(column) == :optional
+            and (old self).do_all_inserts_write(name, column))
+      }
+  }
+
+  // In any drop, the table's writers are held to writing the column just if they all did so far.
+  claim if succeeds {
+    @tables.row(name) is some(table)
+      and table.change is some(change)
+      and every column, source in change.sources {
+        source.writers_must_write
+          == (change.drops(column) and (old self).do_all_writers_write(name, column))
+      }
+  }
+
+  claim if succeeds and @tables.row(name)?.change is some(change) {
+    every part in parts {
+      if part is :drop(column) { change.drops(column) }
+    }
+  }
+
+  sources = Set.of(parts.map(part => part.source()))
+  omitted = sources.filter(column => @is_omitted_by_inserts(name, column))
+  always_written = sources.filter(column => {
+    @has_writer(name, column, writing_it: true) and not @has_writer(name, column, writing_it: false)
+  })
+
+  prove every column in sources {
+    omitted.has(column) == not @do_all_inserts_write(name, column)
+  }
+
+  prove every column in sources {
+    always_written.has(column) == @do_all_writers_write(name, column)
+  }
+
+  _ = @past_writes.remove_range(:under(name))
+  @edit_table(name, draft => draft.propose(parts, omitted, always_written))
+}
+
+// Keeps an edit only if it suits the running versions, and returns the edited table.
+pub fn State.edit_table(edit self, name: Name, make_edit: fn(edit Table) fails Refusal) -> Table {
+  var table = @table(name)
+  make_edit(edit table)
+  @tables.put(name, table)
+  @check_nothing_breaks(name)
+  if table.reversible_drops().is_empty() { _ = @past_writes.remove_range(:under(name)) }
+  table
+}
