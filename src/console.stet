@@ -126,7 +126,7 @@ pub fn run(edit state: State, command: Command, now: Moment) -> Text {
       show_width(name, columns.size)
     }
     :add_columns(name, added) => {
-      table = state.edit_table(name, draft => draft.add_columns(added))
+      table = state.add_columns(name, added)
       show_width(name, table.columns.size)
     }
     :describe_version(name, base, mentions) => {
@@ -156,7 +156,7 @@ pub fn run(edit state: State, command: Command, now: Moment) -> Text {
     }
     :make(name, move, stage) => make(edit state, name, move, stage, now)
     :withdraw(name) => {
-      _ = state.edit_table(name, draft => draft.withdraw())
+      state.withdraw(name)
       state.record(name, now, "WITHDRAW")
       reply.ok("{name} has no change now")
     }
@@ -190,12 +190,10 @@ fn make(edit state: State, name: Name, move: Move, stage: Stage, now: Moment) ->
   }
 
   choices_before = plans.choices(state, name, state.table(name))
-  table = state.edit_table(name, draft => {
-    if not draft.make(move, stage) {
-      message = "{plans.command(move, name, stage)} is out of turn"
-      fail Refusal { code: :state, message, details: choices_before }
-    }
-  })
+  table = state.make(name, move, stage) else {
+    message = "{plans.command(move, name, stage)} is out of turn"
+    fail Refusal { code: :state, message, details: choices_before }
+  }
 
   // An APPROVE that only warns hasn't approved anything.
   is_warning = table.change?.checklist.phase == :warned

@@ -3,6 +3,7 @@ part state/drops, state/fitting, state/history, state/reuse, state/table_edits, 
 
 import server/saved_state
 import server/store
+import ./checklist { Move, Stage }
 import ./lineage { Generation, Lineage }
 import ./names { Name, VersionName }
 import ./problems { Fault }
@@ -18,8 +19,8 @@ pub type State {
   history: store.Table<(Name, Int), Entry> = store.Table(),  // Each table's entries count from 1.
   // What's kept of a forgotten table, so that its outdated and tied uses stay so if it comes back.
   forgotten: store.Table<Name, Generations> = store.Table(),
-  // How each table's dropped columns were written by versions that had run, and have since been
-  // described again or forgotten. It's kept apart so that one VERSION needn't rewrite every table.
+  // By table and dropped column (see state/drops.stet). They're kept apart from `tables`, so that
+  // one VERSION needn't rewrite every table.
   past_writes: store.Table<(Name, Name), Writes> = store.Table(),
 }
 

@@ -1,4 +1,4 @@
-// These tests break each of the store's rules on purpose, which the commands never do.
+// Most of these tests break each of the store's rules on purpose, which the commands never do.
 import ./sessions { broken_rule, renamed_through, send_all, state_after }
 
 fn is_allowed(make_edit: fn(edit State)) -> Bool {
@@ -180,4 +180,26 @@ test "a move can't add a part, lose one or swap their new columns" {
   fewer = table_after(["PROPOSE t SPLIT a c d"])
   more = table_after(["PROPOSE t SPLIT a c d, DROP b", "APPROVE t add"])
   expect rule_broken_by_swap(fewer, more) == in_turn
+}
+
+// ## Past writes
+
+// No reply would show one that was kept for too long after a WITHDRAW or a CONFIRM.
+test "a past write is saved for just as long as its drop can be rolled back" {
+  var state = state_after([
+    "TABLE t a b",
+    "VERSION v UPDATES t.b",
+    "START v",
+    "STOP v",
+    "PROPOSE t DROP b",
+    "FORGET VERSION v",
+    "ADD t c",
+  ])
+  lines = each(["WITHDRAW t"][..], drop[..1], drop[1..5])
+  for line in lines {
+    expect state.past_writes.size() == 1
+    send_all(edit state, [line])
+  }
+
+  expect state.past_writes.size() == 0
 }

@@ -7,11 +7,28 @@ part of state
 
 // ## Who must go on writing
 
-// Whether some running version leaves the column out when it inserts a row.
+// Those of the columns that some running version leaves out when it inserts a row.
+fn State.omitted_by_inserts(self, name: Name, columns: Set<Name>) -> Set<Name> {
+  claim every column in columns {
+    result.has(column) == not @do_all_inserts_write(name, column)
+  }
+
+  columns.filter(column => @is_omitted_by_inserts(name, column))
+}
+
 fn State.is_omitted_by_inserts(self, name: Name, column: Name) -> Bool {
   claim result == not @do_all_inserts_write(name, column)
 
   @has_running_usage(name, usage => usage.inserts() and not usage.inserted.has(column))
+}
+
+// Those of the columns that all the table's running writers write, if it has any.
+fn State.always_written(self, name: Name, columns: Set<Name>) -> Set<Name> {
+  claim every column in columns { result.has(column) == @do_all_writers_write(name, column) }
+
+  columns.filter(column => {
+    @has_writer(name, column, writing_it: true) and not @has_writer(name, column, writing_it: false)
+  })
 }
 
 // Whether some running version that writes the table writes the column, or else doesn't.
@@ -136,7 +153,10 @@ spec fn State.has_been_made(self, use: Mention) -> Bool {
   }
 }
 
-// ## Past writes, which keep a caution when the version behind it goes
+// ## Past writes
+// A caution has to outlast the version that it came from. So when a version that has run is
+// described again or forgotten, its writes of the columns that are being dropped are kept. They
+// last until the proposal is replaced or withdrawn, or stop_writes is confirmed.
 
 // The ways in which a column was written.
 data Writes { inserted: Bool = false, updated: Bool = false }
@@ -191,6 +211,8 @@ fn State.keep_dropped_writes(edit self, name: Name, usage: Usage) {
     })
   }
 }
+
+fn State.forget_past_writes(edit self, name: Name) { _ = @past_writes.remove_range(:under(name)) }
 
 spec fn State.has_past_write(self, use: Mention) -> Bool {
   past = @past_writes.row((use.table_name, use.column)) else return false

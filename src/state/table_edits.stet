@@ -16,9 +16,16 @@ pub fn State.describe_table(edit self, name: Name, take columns: Columns) {
   }
 
   generations = @tables.get(name)?.generations else @forgotten.get(name) else Map()
-  @tables.put(name, Table(columns, generations))
+  @put_table(name, Table(columns, generations))
   @forgotten.remove(name)
-  @check_nothing_breaks(name)
+}
+
+// Returns the widened table.
+pub fn State.add_columns(edit self, name: Name, added: Set<Name>) -> Table {
+  var table = @table(name)
+  table.add_columns(added)
+  @put_table(name, table)
+  table
 }
 
 pub fn State.forget_table(edit self, name: Name) {
@@ -87,30 +94,36 @@ pub fn State.propose(edit self, name: Name, parts: [Part]) -> Table {
     }
   }
 
+  var table = @table(name)
   sources = Set.of(parts.map(part => part.source()))
-  omitted = sources.filter(column => @is_omitted_by_inserts(name, column))
-  always_written = sources.filter(column => {
-    @has_writer(name, column, writing_it: true) and not @has_writer(name, column, writing_it: false)
-  })
+  table.propose(parts, @omitted_by_inserts(name, sources), @always_written(name, sources))
+  @put_table(name, table)
 
-  prove every column in sources {
-    omitted.has(column) == not @do_all_inserts_write(name, column)
-  }
-
-  prove every column in sources {
-    always_written.has(column) == @do_all_writers_write(name, column)
-  }
-
-  _ = @past_writes.remove_range(:under(name))
-  @edit_table(name, draft => draft.propose(parts, omitted, always_written))
+  // Any past writes were kept for the proposal that this one replaces.
+  @forget_past_writes(name)
+  table
 }
 
-// Keeps an edit only if it suits the running versions, and returns the edited table.
-pub fn State.edit_table(edit self, name: Name, make_edit: fn(edit Table) fails Refusal) -> Table {
+pub fn State.withdraw(edit self, name: Name) {
   var table = @table(name)
-  make_edit(edit table)
+  table.withdraw()
+  @put_table(name, table)
+  @forget_past_writes(name)
+}
+
+// Returns the table as the move leaves it, or none if the move is out of turn.
+pub fn State.make(edit self, name: Name, move: Move, stage: Stage) -> Table? {
+  var table = @table(name)
+  if not table.make(move, stage) { return none }
+  @put_table(name, table)
+
+  // That ends rollback, and so a drop's cautions.
+  if move is :confirm and stage is :stop_writes { @forget_past_writes(name) }
+  table
+}
+
+// Fails unless the table suits the running versions.
+fn State.put_table(edit self, name: Name, take table: Table) {
   @tables.put(name, table)
   @check_nothing_breaks(name)
-  if table.reversible_drops().is_empty() { _ = @past_writes.remove_range(:under(name)) }
-  table
 }
