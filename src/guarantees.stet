@@ -194,8 +194,8 @@ pub proof fn sound_versions_fit(table: Table, usage: Usage) {
       fitting_column_is_sound(table, usage, column)
     }
   } else if every column: Name { is_sound(table, usage, column) } {
-    prove every fault: Fault { table.columns_at_fault(fault, usage, usage).is_empty() } by {
-      if table.columns_at_fault(fault, usage, usage).first() is some(column) {
+    prove every fault: Fault { table.columns_at_fault(fault, usage).is_empty() } by {
+      if table.columns_at_fault(fault, usage).first() is some(column) {
         sound_column_has_no_fault(table, usage, column, fault)
       }
     }
@@ -204,7 +204,7 @@ pub proof fn sound_versions_fit(table: Table, usage: Usage) {
 
 proof fn sound_column_has_no_fault(table: Table, usage: Usage, column: Name, fault: Fault) {
   require is_sound(table, usage, column)
-  claim not table.columns_at_fault(fault, usage, usage).has(column) by { cases fault }
+  claim not table.columns_at_fault(fault, usage).has(column) by { cases fault }
 }
 
 proof fn fitting_column_is_sound(table: Table, usage: Usage, column: Name) {

@@ -466,42 +466,25 @@ pub fn Table.fits(self, usage: Usage) -> Bool {
   claim never panics
   claim terminates
 
-  Fault.all.all(fault => @columns_at_fault(fault, usage, usage).is_empty())
+  Fault.all.all(fault => @columns_at_fault(fault, usage).is_empty())
 }
 
 // Why it can't.
 pub fn Table.problems(self, usage: Usage, faults: [Fault] = Fault.all) -> List<Problem> {
   faults
-    .map(fault => Problem { fault, columns: @columns_to_blame(fault, usage) })
+    .map(fault => Problem { fault, columns: @columns_at_fault(fault, usage) })
     .filter(problem => not problem.columns.is_empty())
-}
-
-// No stage would mend an outdated use, so none blames a version for it.
-fn Table.columns_to_blame(self, fault: Fault, usage: Usage) -> List<Name> {
-  if @columns_at_fault(fault, usage, usage).is_empty() { return [] }
-  @columns_at_fault(fault, usage, @without_outdated(usage))
-}
-
-fn Table.without_outdated(self, usage: Usage) -> Usage {
-  var current = copy usage
-  for access in Access.all {
-    current.columns(access).retain((name, generation) => generation >= @outdated_before(name))
-  }
-
-  current
 }
 
 // The old columns that a version would miss after a one-way stage. It can still write a stale one.
 pub fn Table.columns_at_stake(self, usage: Usage, stage: Stage) -> List<Name> {
   change = @change else return []
-  current = @without_outdated(usage)
-  change.sources.keys()
-    .filter(name => current.reads.has(name) or (stage is :remove and current.writes(name)))
+  change.sources.keys().filter(name => {
+    @has_current(usage.reads, name) or (stage is :remove and @has_current_write(usage, name))
+  })
 }
 
-// The stages hold only the uses in `counted` against the version. Any other still counts as writing
-// a column that those call for, and as inserting rows that need the new columns.
-fn Table.columns_at_fault(self, fault: Fault, usage: Usage, counted: Usage) -> List<Name> {
+fn Table.columns_at_fault(self, fault: Fault, usage: Usage) -> List<Name> {
   match fault {
     :reads_missing => usage.reads.keys().filter(name => not @knows(name))
     :writes_missing => usage.written().filter(name => not @knows(name))
@@ -512,7 +495,7 @@ fn Table.columns_at_fault(self, fault: Fault, usage: Usage, counted: Usage) -> L
     :omits_required => []
     :writes_early | :reads_early | :skips_old | :skips_new | :reads_old | :writes_old => {
       change = @change else return []
-      change.columns_at_fault(fault, usage, counted)
+      @columns_out_of_step(change, fault, usage)
     }
   }
 }
@@ -538,61 +521,90 @@ fn Table.is_released(self, name: Name) -> Bool {
   @change is some(change) and change.sources.has(name) and change.checklist.has_begun(:stop_writes)
 }
 
+// ## What the stages ask
+// An outdated use has a fault of its own, which no stage would mend. So only a *current* use can
+// come too early or too late, or oblige the version to write another column. Any write meets such
+// an obligation, even an outdated one, or the same use would be blamed twice.
+
 // Approving a stage lets its new kind of version start, and finishing it shuts the old kind out. In
 // between, they run side by side.
-fn Change.columns_at_fault(self, fault: Fault, usage: Usage, counted: Usage) -> List<Name> {
+fn Table.columns_out_of_step(self, change: Change, fault: Fault, usage: Usage) -> List<Name> {
+  checklist = change.checklist
   match fault {
-    :writes_early if not @checklist.has_begun(:write_both) =>
-      @targets.filter((name, _) => counted.writes(name)).keys()
-    :reads_early if not @checklist.has_begun(:move_reads) =>
-      @targets.filter((name, _) => counted.reads.has(name)).keys()
-    :skips_new if @checklist.is_done(:write_both) => @new_left_behind(usage, counted)
-    :skips_old if not @checklist.has_begun(:stop_writes) => @old_left_behind(usage, counted)
-    :reads_old if @checklist.is_done(:move_reads) =>
-      @sources.filter((name, _) => counted.reads.has(name)).keys()
-    :writes_old if @checklist.is_done(:stop_writes) =>
-      @sources.filter((name, _) => counted.writes(name)).keys()
+    :writes_early if not checklist.has_begun(:write_both) =>
+      change.targets.filter((name, _) => @has_current_write(usage, name)).keys()
+    :reads_early if not checklist.has_begun(:move_reads) =>
+      change.targets.filter((name, _) => @has_current(usage.reads, name)).keys()
+    :skips_new if checklist.is_done(:write_both) => @new_left_behind(change, usage)
+    :skips_old if not checklist.has_begun(:stop_writes) => @old_left_behind(change, usage)
+    :reads_old if checklist.is_done(:move_reads) =>
+      change.sources.filter((name, _) => @has_current(usage.reads, name)).keys()
+    :writes_old if checklist.is_done(:stop_writes) =>
+      change.sources.filter((name, _) => @has_current_write(usage, name)).keys()
     else => []
   }
 }
 
 // A version's inserts and its updates each have to keep a part's copies in step.
-fn Change.old_left_behind(self, usage: Usage, counted: Usage) -> List<Name> {
-  (inserts_new, updates_new) = (@sources_of(counted.inserted), @sources_of(counted.updated))
-  left_behind = @sources.filter((name, source) => {
-    inserts_should = inserts_new.has(name) or (counted.inserts() and source.inserts_must_write)
-    (inserts_should and not usage.inserted.has(name))
-      or (updates_new.has(name) and not usage.updated.has(name))
-      or (source.writers_must_write and counted.is_writer() and not usage.writes(name))
+fn Table.old_left_behind(self, change: Change, usage: Usage) -> List<Name> {
+  inserts_new = @sources_of_current(change, usage.inserted)
+  updates_new = @sources_of_current(change, usage.updated)
+  is_inserter = @has_any_current(usage.inserted)
+  is_writer = is_inserter or @has_any_current(usage.updated)
+  left_behind = change.sources.filter((name, source) => {
+    must_insert = inserts_new.has(name) or (is_inserter and source.inserts_must_write)
+    must_update = updates_new.has(name)
+    must_write = is_writer and source.writers_must_write
+    (must_insert and not usage.inserted.has(name))
+      or (must_update and not usage.updated.has(name))
+      or (must_write and not usage.writes(name))
   })
 
   left_behind.keys()
 }
 
-// An insert counts even if it leaves the old column out, since a default may fill that in.
-fn Change.new_left_behind(self, usage: Usage, counted: Usage) -> List<Name> {
-  updates_new = @sources_of(counted.updated)
-  left_behind = @targets.filter((name, target) => {
-    updates_should = counted.updated.has(target.source) or updates_new.has(target.source)
-    (usage.inserts() and not usage.inserted.has(name))
-      or (updates_should and not usage.updated.has(name))
+fn Table.new_left_behind(self, change: Change, usage: Usage) -> List<Name> {
+  // This is the one obligation that an outdated use brings, since every new row needs the new
+  // columns. That's so even if it leaves the old column out, since a default may fill that in.
+  must_insert = usage.inserts()
+  updates_new = @sources_of_current(change, usage.updated)
+  left_behind = change.targets.filter((name, target) => {
+    must_update = @has_current(usage.updated, target.source) or updates_new.has(target.source)
+    (must_insert and not usage.inserted.has(name)) or (must_update and not usage.updated.has(name))
   })
 
   left_behind.keys()
 }
 
-// The old column of each new one that's among `columns`.
-fn Change.sources_of(self, columns: Uses) -> Set<Name> {
-  claim every source: Name { result.has(source) == writes_new(self, columns, source) }
+// The old column of each new one that has a current use among `uses`.
+fn Table.sources_of_current(self, change: Change, uses: Uses) -> Set<Name> {
+  claim every source: Name {
+    result.has(source)
+      == any name, target in change.targets { target.source == source and @has_current(uses, name) }
+  }
 
   var found = Set<Name>()
-  for name, _ in columns {
-    invariant every done, target in @targets {
-      if columns.has(done) and not _rest.has(done) { found.has(target.source) }
+  for name, _ in uses {
+    invariant every done, target in change.targets {
+      if @has_current(uses, done) and not _rest.has(done) { found.has(target.source) }
     }
 
-    if @targets.get(name) is some(target) { found.add(target.source) }
+    if change.targets.get(name) is some(target) and @has_current(uses, name) {
+      found.add(target.source)
+    }
   }
 
   found
+}
+
+fn Table.has_current(self, uses: Uses, name: Name) -> Bool {
+  uses.get(name) is some(described) and described >= @outdated_before(name)
+}
+
+fn Table.has_current_write(self, usage: Usage, name: Name) -> Bool {
+  @has_current(usage.inserted, name) or @has_current(usage.updated, name)
+}
+
+fn Table.has_any_current(self, uses: Uses) -> Bool {
+  uses.any((name, _) => @has_current(uses, name))
 }
