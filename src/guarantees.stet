@@ -35,10 +35,10 @@ pub proof fn no_use_predates_a_removal(table: Table, usage: Usage, column: Name)
 }
 
 spec fn predates_removal(table: Table, usage: Usage, column: Name) -> Bool {
-  removals = table.generations.get(column)?.outdated_before else 0
-  (usage.reads.get(column) is some(reading) and reading < removals)
-    or (usage.inserted.get(column) is some(inserted) and inserted < removals)
-    or (usage.updated.get(column) is some(updated) and updated < removals)
+  outdated_before = table.lineages.get(column)?.outdated_before else 0
+  (usage.reads.get(column) is some(reading) and reading < outdated_before)
+    or (usage.inserted.get(column) is some(inserted) and inserted < outdated_before)
+    or (usage.updated.get(column) is some(updated) and updated < outdated_before)
 }
 
 // **Inserts.** An insert writes every column that may be NOT NULL. An old one may be until its

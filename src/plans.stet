@@ -152,7 +152,7 @@ fn way_back(name: Name, table: Table, usage: Usage) -> Text {
   // Merely proposing a drop shuts out the versions that write rows without the column.
   if earlier.change is some(change)
       and change.checklist.is_untouched()
-      and Table(earlier.columns, earlier.generations).fits(usage) {
+      and Table(earlier.columns, earlier.lineages).fits(usage) {
     return "can start again after WITHDRAW {name}"
   }
 

@@ -8,7 +8,7 @@ import ./lineage { Generation, Lineage }
 import ./names { Name, VersionName }
 import ./problems { Fault }
 import ./refusal { Refusal }
-import ./tables { Columns, Generations, Part, Table }
+import ./tables { Columns, Lineages, Part, Table }
 import ./transitions
 import ./versions { Access, Mention, Status, Usage, Version }
 import ./wording
@@ -18,7 +18,7 @@ pub type State {
   pub readonly versions: store.Table<VersionName, Version> = store.Table(),
   history: store.Table<(Name, Int), Entry> = store.Table(),  // Each table's entries count from 1.
   // What's kept of a forgotten table, so that its outdated and tied uses stay so if it comes back.
-  forgotten: store.Table<Name, Generations> = store.Table(),
+  forgotten: store.Table<Name, Lineages> = store.Table(),
   // By table and dropped column (see state/drops.stet). They're kept apart from `tables`, so that
   // one VERSION needn't rewrite every table.
   past_writes: store.Table<(Name, Name), Writes> = store.Table(),

@@ -85,13 +85,13 @@ pub spec fn Change.drops(self, column: Name) -> Bool {
 }
 
 // The lineage of each name that a change has removed. Any other name is in generation 0.
-pub type Generations = Map<Name, Lineage>
+pub type Lineages = Map<Name, Lineage>
 
 // A change leaves `columns` alone until it's finished.
 pub type Table {
   pub readonly columns: Columns,
   pub readonly change: Change? = none,
-  pub readonly generations: Generations = Map(),
+  pub readonly lineages: Lineages = Map(),
 }
   claim if @change is some(change) { change.checklist.has(:fill) == not change.targets.is_empty() }
   claim if @change is some(change) {
@@ -101,7 +101,7 @@ pub type Table {
   // No use is tied to one old column while its name is to be made from another.
   claim if @change is some(change) {
     change.targets.all((name, target) => {
-      if @generations.get(name) is some(past) and past.outdated_before < past.generation {
+      if @lineages.get(name) is some(past) and past.outdated_before < past.generation {
         past.source == target.source
       } else {
         true
@@ -109,17 +109,17 @@ pub type Table {
     })
   }
 
-pub Table is store.Row
+pub Table is store.Row { lineages as "generations" }  // Earlier releases saved it under that name.
 
-pub fn Table.new(take columns: Columns, take generations: Generations) -> Table {
-  Table { columns, generations }
+pub fn Table.new(take columns: Columns, take lineages: Lineages) -> Table {
+  Table { columns, lineages }
 }
 
-pub fn Table.lineage(self, name: Name) -> Lineage { @generations.get(name) else Lineage.untied(0) }
+pub fn Table.lineage(self, name: Name) -> Lineage { @lineages.get(name) else Lineage.untied(0) }
 
 // A use of the name is outdated if it was described in an earlier generation than this.
 pub fn Table.outdated_before(self, name: Name) -> Generation {
-  @generations.get(name)?.outdated_before else 0
+  @lineages.get(name)?.outdated_before else 0
 }
 
 // Adds optional columns after the others. A change's new columns keep their names and their room,
@@ -136,7 +136,7 @@ pub fn Table.add_columns(edit self, added: Set<Name>) {
   check_width(@columns.size + (@change?.targets.size else 0) + added.size)
   for name in added {
     @columns[name] = :optional
-    if edit @generations.get(name) is some(past) { past = past.after_reuse(none) }
+    if edit @lineages.get(name) is some(past) { past = past.after_reuse(none) }
   }
 }
 
@@ -192,8 +192,7 @@ pub fn Table.propose(edit self, parts: [Part], omitted: Set<Name>, always_writte
     }
   }
 
-  claim identical(@columns, old @columns)
-    and (succeeds or identical(@generations, old @generations))
+  claim identical(@columns, old @columns) and (succeeds or identical(@lineages, old @lineages))
   claim if succeeds { transitions.is_replanned(old self, self) }
   claim if succeeds and @change is some(change) {
     every name: Name {
@@ -247,24 +246,23 @@ pub fn Table.propose(edit self, parts: [Part], omitted: Set<Name>, always_writte
   moves_constraints = sources.any((name, _) => @columns.get(name) == :required)
     or targets.any((_, target) => target.presence is :required)
   checklist = Checklist(not targets.is_empty(), moves_constraints)
-  outdate_other_ties(edit @generations, targets)
+  outdate_other_ties(edit @lineages, targets)
   @change = Change { sources, targets, checklist }
 }
 
 // Outdates each use of a new column's name that's tied to some other old column.
-fn outdate_other_ties(edit generations: Generations, targets: Map<Name, Target>) {
+fn outdate_other_ties(edit lineages: Lineages, targets: Map<Name, Target>) {
   claim every name: Name {
-    if (old generations).get(name) is some(was) {
+    if (old lineages).get(name) is some(was) {
       is_another = targets.get(name) is some(target) and target.source != was.source
-      generations.get(name) is some(now)
-        and transitions.is_lineage_after_reuse(is_another, was, now)
+      lineages.get(name) is some(now) and transitions.is_lineage_after_reuse(is_another, was, now)
     } else {
-      not generations.has(name)
+      not lineages.has(name)
     }
   }
 
   for name, target in targets {
-    if edit generations.get(name) is some(past) { past = past.after_reuse(target.source) }
+    if edit lineages.get(name) is some(past) { past = past.after_reuse(target.source) }
   }
 }
 
@@ -357,7 +355,7 @@ pub fn Table.make(edit self, move: Move, stage: Stage) -> Bool {
     }
   }
 
-  // Only the last move, forward or back, counts a removal, and it counts every part's.
+  // Only the last move, forward or back, alters a lineage, and it does so for every part.
   claim if result and old @change is some(was) {
     every name: Name {
       transitions.is_lineage_after_move(
@@ -371,7 +369,7 @@ pub fn Table.make(edit self, move: Move, stage: Stage) -> Bool {
     }
   }
 
-  claim if not result { identical(@generations, old @generations) }
+  claim if not result { identical(@lineages, old @lineages) }
 
   claim result == (old @change is some(was) and transitions.is_in_turn(was.checklist, move, stage))
   claim if result { transitions.is_move(old self, self, move, stage) }
@@ -383,7 +381,7 @@ pub fn Table.make(edit self, move: Move, stage: Stage) -> Bool {
     self = @after_change()
   } else if move is :undone and stage is :add {
     for name, target in change.targets {
-      edit past = @generations.get_or_insert(name, Lineage.untied(0))
+      edit past = @lineages.get_or_insert(name, Lineage.untied(0))
       past = past.after_rollback(target.source)
     }
   }
@@ -416,11 +414,11 @@ pub fn Table.after_change(self) -> Table {
   change = @change else return self
   var columns = @columns.filter((name, _) => not change.sources.has(name))
   for name, target in change.targets { columns[name] = target.presence }
-  names = @generations.keys() + change.sources.keys()
-  var generations = Map<Name, Lineage>()
+  names = @lineages.keys() + change.sources.keys()
+  var lineages: Lineages = Map()
   for at, name in names {
     invariant every each_name: Name {
-      if generations.get(each_name) is some(past) {
+      if lineages.get(each_name) is some(past) {
         transitions.is_lineage_after_move(
           change,
           :done,
@@ -434,10 +432,10 @@ pub fn Table.after_change(self) -> Table {
       }
     }
 
-    generations[name] = change.lineage_once_finished(name, @lineage(name))
+    lineages[name] = change.lineage_once_finished(name, @lineage(name))
   }
 
-  Table(columns, generations)
+  Table(columns, lineages)
 }
 
 fn Change.lineage_once_finished(self, name: Name, past: Lineage) -> Lineage {

@@ -96,7 +96,7 @@ pub fn is_move(before: Table, after: Table, move: Move, stage: Stage) -> Bool {
   was = before.change else return false
   if not is_in_turn(was.checklist, move, stage) { return false }
 
-  if not counts_removals(before, was, move, stage, after) { return false }
+  if not has_lineages_after_move(before, was, move, stage, after) { return false }
 
   if move is :done and stage is :remove {
     return after.change is none and is_outcome(before.columns, was, after.columns)
@@ -130,7 +130,7 @@ pub fn outcome(before: Columns, change: Change, name: Name) -> Presence? {
 // ## A name
 
 fn names_with_a_past(before: Table, after: Table) -> List<Name> {
-  before.generations.keys() + after.generations.keys()
+  before.lineages.keys() + after.lineages.keys()
 }
 
 // A name that comes to mean another column has its tied uses outdated. Any other stays as it is.
@@ -138,7 +138,13 @@ pub fn is_lineage_after_reuse(is_another: Bool, was: Lineage, now: Lineage) -> B
   if is_another { now.generation == was.generation and is_untied(now) } else { now == was }
 }
 
-fn counts_removals(before: Table, change: Change, move: Move, stage: Stage, after: Table) -> Bool {
+fn has_lineages_after_move(
+  before: Table,
+  change: Change,
+  move: Move,
+  stage: Stage,
+  after: Table,
+) -> Bool {
   (change.sources.keys() + change.targets.keys() + names_with_a_past(before, after)).all(name => {
     is_lineage_after_move(change, move, stage, name, before.lineage(name), after.lineage(name))
   })

@@ -4,7 +4,7 @@ part of state
 // The lineage of a column's name, whether or not its table is described.
 pub fn State.lineage(self, name: Name, column: Name) -> Lineage {
   @tables.read(name, table => table.lineage(column))
-    else @forgotten.read(name, generations => generations.get(column) else Lineage.untied(0))
+    else @forgotten.read(name, lineages => lineages.get(column) else Lineage.untied(0))
     else Lineage.untied(0)
 }
 
@@ -60,7 +60,7 @@ pub spec fn State.source_of(self, name: Name, column: Name) -> Name? {
   @tables.row(name)?.change?.targets.get(column)?.source
 }
 
-spec fn State.has_generations_of(self, other: State) -> Bool {
+spec fn State.has_lineages_of(self, other: State) -> Bool {
   every name: Name, column: Name { @lineage(name, column) == other.lineage(name, column) }
 }
 

@@ -8,15 +8,15 @@ pub fn State.table(self, name: Name) -> Table {
 }
 
 pub fn State.describe_table(edit self, name: Name, take columns: Columns) {
-  claim if succeeds { @has_generations_of(old self) }
+  claim if succeeds { @has_lineages_of(old self) }
 
   @check_no_change(name)
   if not @tables.has(name) and @tables.size() >= max_tables {
     fail Refusal(:limit, "there's room for {max_tables} tables")
   }
 
-  generations = @tables.get(name)?.generations else @forgotten.get(name) else Map()
-  @put_table(name, Table(columns, generations))
+  lineages = @tables.get(name)?.lineages else @forgotten.get(name) else Map()
+  @put_table(name, Table(columns, lineages))
   @forgotten.remove(name)
 }
 
@@ -29,11 +29,11 @@ pub fn State.add_columns(edit self, name: Name, added: Set<Name>) -> Table {
 }
 
 pub fn State.forget_table(edit self, name: Name) {
-  claim if succeeds { @has_generations_of(old self) }
+  claim if succeeds { @has_lineages_of(old self) }
 
-  generations = @table(name).generations
+  lineages = @table(name).lineages
   @check_no_change(name)
-  @forgotten.put(name, generations)
+  @forgotten.put(name, lineages)
   @tables.remove(name)
   @check_nothing_breaks(name)
 }
