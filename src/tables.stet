@@ -117,9 +117,13 @@ pub fn Table.new(take columns: Columns, take lineages: Lineages) -> Table {
 
 pub fn Table.lineage(self, name: Name) -> Lineage { @lineages.get(name) else Lineage.untied(0) }
 
-// A use of the name is outdated if it was described in an earlier generation than this.
 pub fn Table.outdated_before(self, name: Name) -> Generation {
   @lineages.get(name)?.outdated_before else 0
+}
+
+// Whether a use of the name that was described in that generation means a column that has gone.
+pub fn Table.is_outdated(self, name: Name, described: Generation) -> Bool {
+  described < @outdated_before(name)
 }
 
 // Adds optional columns after the others. A change's new columns keep their names and their room,
@@ -505,7 +509,7 @@ fn Table.knows(self, name: Name) -> Bool {
 
 // The outdated uses whose name belongs to another column. Until it does, theirs is simply missing.
 fn Table.outdated(self, uses: Uses) -> Uses {
-  uses.filter((name, generation) => generation < @outdated_before(name) and @knows(name))
+  uses.filter((name, described) => @is_outdated(name, described) and @knows(name))
 }
 
 fn Table.required_but_not_in(self, inserted: Uses) -> List<Name> {
@@ -596,7 +600,7 @@ fn Table.sources_of_current(self, change: Change, uses: Uses) -> Set<Name> {
 }
 
 fn Table.has_current(self, uses: Uses, name: Name) -> Bool {
-  uses.get(name) is some(described) and described >= @outdated_before(name)
+  uses.get(name) is some(described) and not @is_outdated(name, described)
 }
 
 fn Table.has_current_write(self, usage: Usage, name: Name) -> Bool {
@@ -604,5 +608,5 @@ fn Table.has_current_write(self, usage: Usage, name: Name) -> Bool {
 }
 
 fn Table.has_any_current(self, uses: Uses) -> Bool {
-  uses.any((name, _) => @has_current(uses, name))
+  uses.any((name, described) => not @is_outdated(name, described))
 }

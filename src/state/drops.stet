@@ -243,21 +243,21 @@ pub fn State.stale_columns(self, name: Name, table: Table) -> List<Name> {
 
   table.reversible_drops().filter(column => [Access.writes, :updates].any(access => {
     use = Mention { access, table_name: name, column, is_removed: false }
-    generation = table.outdated_before(column)
-    @has_user(:stopped, use, generation) and not @has_user(:running, use, generation)
+    @has_user(:stopped, use, table) and not @has_user(:running, use, table)
   }))
 }
 
-// Whether a version with that status has the use, and not as one from before that generation.
-fn State.has_user(self, status: Status, use: Mention, generation: Generation) -> Bool {
-  claim if generation == @lineage(use.table_name, use.column).outdated_before {
+// Whether a version with that status has the use of `table`, and it isn't outdated.
+fn State.has_user(self, status: Status, use: Mention, table: Table) -> Bool {
+  claim if table.outdated_before(use.column)
+      == @lineage(use.table_name, use.column).outdated_before {
     result == @has_current_use(status, use)
   }
 
   @versions.all().any(row => row.read(version => {
     version.status == status
       and version.generation_of(use) is some(described)
-      and described >= generation
+      and not table.is_outdated(use.column, described)
   }))
 }
 
