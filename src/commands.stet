@@ -65,11 +65,11 @@ spec fn has_lineages_after(command: Command, before: State, after: State) -> Boo
 
 // A use keeps the generation that it was described in, and so does a copy by FROM.
 spec fn has_uses_after(command: Command, before: State, after: State) -> Bool {
-  every name: VersionName, use: Mention {
+  every name: VersionName, use: Use {
     now = after.generation_of(name, use)
     match command {
       :describe_version(named, _, mentions)
-        if named == name and mentions.any(mention => mention.is_about(use)) =>
+        if named == name and mentions.any(mention => mention.use == use) =>
           now is none or now == before.generation(use.table_name, use.column)
       :describe_version(named, base, _) if named == name => now
         == if base is some(earlier) { before.generation_of(earlier, use) } else { none }
@@ -83,7 +83,7 @@ proof fn uses_keep_their_meaning(command: Command, before: State, after: State) 
   require has_lineages_after(command, before, after), has_uses_after(command, before, after)
   require before.has_no_future_use()
   claim after.has_no_future_use()
-  claim every name: VersionName, use: Mention {
+  claim every name: VersionName, use: Use {
     after.is_outdated(name, use) == is_outdated_after(command, before, after, name, use)
   }
 }
@@ -96,7 +96,7 @@ spec fn is_outdated_after(
   before: State,
   after: State,
   name: VersionName,
-  use: Mention,
+  use: Use,
 ) -> Bool {
   match command {
     :make(table_name, :done, :remove)
@@ -108,7 +108,7 @@ spec fn is_outdated_after(
       added.has(use.column)
     :describe_version(named, base, mentions) if named == name => base is some(earlier)
       and before.is_outdated(earlier, use)
-      and not mentions.any(mention => mention.is_about(use))
+      and not mentions.any(mention => mention.use == use)
     :forget_version(named) if named == name => false
     else => before.is_outdated(name, use)
   }
@@ -117,7 +117,7 @@ spec fn is_outdated_after(
 proof fn ties_last(command: Command, before: State, after: State) {
   require has_lineages_after(command, before, after), has_uses_after(command, before, after)
   require before.has_no_future_use()
-  claim every name: VersionName, use: Mention { is_tie_after(command, before, after, name, use) }
+  claim every name: VersionName, use: Use { is_tie_after(command, before, after, name, use) }
 }
 
 // A use is tied just when a rollback removes its column, and to the old column that that came from.
@@ -128,7 +128,7 @@ spec fn is_tie_after(
   before: State,
   after: State,
   name: VersionName,
-  use: Mention,
+  use: Use,
 ) -> Bool {
   source = before.source_of(use.table_name, use.column)
   is_rolled_back = command is :make(table_name, :undone, :add)
@@ -137,7 +137,7 @@ spec fn is_tie_after(
   has_tie = match command {
     :describe_version(named, base, mentions) if named == name => base is some(earlier)
       and before.is_tied(earlier, use)
-      and not mentions.any(mention => mention.is_about(use))
+      and not mentions.any(mention => mention.use == use)
     :forget_version(named) if named == name => false
     else =>
       before.is_tied(name, use) or (is_rolled_back and before.generation_of(name, use) is not none)

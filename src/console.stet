@@ -11,7 +11,7 @@ import ./reply
 import ./state { State }
 import ./tables { Table }
 import ./transitions
-import ./versions { Mention, Version }
+import ./versions { Use, Version }
 import ./wording
 
 const history_page_size = 100
@@ -80,7 +80,7 @@ pub fn run(edit state: State, command: Command, now: Moment) -> Text {
   }
 
   claim if succeeds and (old state).has_no_future_use() {
-    every name: VersionName, use: Mention {
+    every name: VersionName, use: Use {
       state.is_outdated(name, use) == is_outdated_after(command, old state, state, name, use)
     }
   } by {
@@ -88,13 +88,13 @@ pub fn run(edit state: State, command: Command, now: Moment) -> Text {
   }
 
   claim if succeeds and (old state).has_no_future_use() {
-    every name: VersionName, use: Mention { is_tie_after(command, old state, state, name, use) }
+    every name: VersionName, use: Use { is_tie_after(command, old state, state, name, use) }
   } by {
     ties_last(command, old state, state)
   }
 
   claim if succeeds and command is :start(name) {
-    every use: Mention { not (old state).is_outdated(name, use) }
+    every use: Use { not (old state).is_outdated(name, use) }
   }
 
   // The drop of an optional column holds inserts to writing it, if they all did so far.

@@ -3,7 +3,7 @@ import ./checklist { Move, Stage }
 import ./names { Name, VersionName }
 import ./refusal { Refusal }
 import ./tables { Columns, Part, Presence }
-import ./versions { Access, Mention }
+import ./versions { Access, Mention, Use }
 
 pub type Request = query(Query) | command(Command) | quit
 
@@ -176,12 +176,8 @@ fn parse_mentions(words: [Str]) -> List<Mention> {
     access = current else fail wrong_arguments("VERSION")
     (table_name, columns) = (word.strip_prefix("-") else word).cut('.')
     for column in (columns else fail wrong_arguments("VERSION")).split(',') {
-      mentions.push(Mention {
-        access,
-        table_name: parse_name(table_name),
-        column: parse_name(column),
-        is_removed: word.starts_with("-"),
-      })
+      use = Use { access, table_name: parse_name(table_name), column: parse_name(column) }
+      mentions.push(Mention { use, is_removed: word.starts_with("-") })
     }
   }
 

@@ -10,7 +10,7 @@ import ./problems { Fault }
 import ./refusal { Refusal }
 import ./tables { Columns, Lineages, Part, Table }
 import ./transitions
-import ./versions { Access, Mention, Status, Usage, Version }
+import ./versions { Access, Mention, Status, Usage, Use, Version }
 import ./wording
 
 pub type State {

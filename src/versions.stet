@@ -69,7 +69,7 @@ pub fn Usage.columns(self, access: Access) -> edit Uses {
   }
 }
 
-fn Usage.mention_count(self) -> Int { @reads.size + @inserted.size + @updated.size }
+fn Usage.use_count(self) -> Int { @reads.size + @inserted.size + @updated.size }
 
 // Only a version that has stopped is one to roll back to. One that's just described has never run.
 pub type Status = described | running | stopped
@@ -78,25 +78,23 @@ pub data Version { status: Status = :described, usages: Map<Name, Usage> = Map()
 
 pub type Access = reads | writes | updates
 
-// One column in a version's description, which is added or taken away.
-pub data Mention { access: Access, table_name: Name, column: Name, is_removed: Bool }
+// One read, insert or update of a column, which a version may or may not have.
+pub data Use { access: Access, table_name: Name, column: Name }
 
-pub spec fn Mention.is_about(self, use: Mention) -> Bool {
-  @table_name == use.table_name and @column == use.column and @access == use.access
-}
+// A use as a VERSION line names it, to add it to the description or to take it away.
+pub data Mention { use: Use, is_removed: Bool }
 
 // `generation` is the one that the column's name is in today.
 pub fn Version.apply(edit self, mention: Mention, generation: Generation) {
   // A mention adds or takes away its own read or write, and no other is lost or gained.
-  claim every other: Mention {
-    @has(other)
-      == if mention.is_about(other) { not mention.is_removed } else { (old self).has(other) }
+  claim every other: Use {
+    @has(other) == if mention.use == other { not mention.is_removed } else { (old self).has(other) }
   }
 
   // Only the use that it adds comes to mean today's column.
-  claim every other: Mention {
+  claim every other: Use {
     @generation_of(other)
-      == if not mention.is_about(other) {
+      == if mention.use != other {
         (old self).generation_of(other)
       } else if mention.is_removed {
         none
@@ -107,34 +105,34 @@ pub fn Version.apply(edit self, mention: Mention, generation: Generation) {
 
   // That's worded in `has`, so this ties each keyword to the list that the guarantees are about.
   claim if not mention.is_removed {
-    @usages.get(mention.table_name) is some(now) and match mention.access {
-      :reads => now.reads.has(mention.column)
-      :writes => now.inserted.has(mention.column)
-      :updates => now.updated.has(mention.column)
+    @usages.get(mention.use.table_name) is some(now) and match mention.use.access {
+      :reads => now.reads.has(mention.use.column)
+      :writes => now.inserted.has(mention.use.column)
+      :updates => now.updated.has(mention.use.column)
     }
   }
 
-  edit usage = @usages.get_or_insert(mention.table_name, Usage {})
-  edit columns = usage.columns(mention.access)
+  use = mention.use
+  edit usage = @usages.get_or_insert(use.table_name, Usage {})
+  edit columns = usage.columns(use.access)
   if mention.is_removed {
-    columns.retain((name, _) => name != mention.column)
+    columns.retain((name, _) => name != use.column)
   } else {
-    columns[mention.column] = generation
+    columns[use.column] = generation
   }
 
-  if usage.mention_count() == 0 { @usages.retain((name, _) => name != mention.table_name) }
+  if usage.use_count() == 0 { @usages.retain((name, _) => name != use.table_name) }
 }
 
-// Whether the version already reads or writes the column, as the mention says.
-pub fn Version.has(self, mention: Mention) -> Bool {
-  usage = @usages.get(mention.table_name) else return false
-  usage.columns(mention.access).has(mention.column)
+pub fn Version.has(self, use: Use) -> Bool {
+  usage = @usages.get(use.table_name) else return false
+  usage.columns(use.access).has(use.column)
 }
 
-// The generation for which that read or write was described, if the version has it.
-pub fn Version.generation_of(self, mention: Mention) -> Generation? {
-  usage = try @usages.get(mention.table_name)
-  usage.columns(mention.access).get(mention.column)
+// The generation for which the use was described, if the version has it.
+pub fn Version.generation_of(self, use: Use) -> Generation? {
+  usage = try @usages.get(use.table_name)
+  usage.columns(use.access).get(use.column)
 }
 
 // Those of the columns that the version inserts or updates where `other` doesn't.
@@ -144,7 +142,7 @@ pub fn Version.writes_beyond(
   table_name: Name,
   columns: Set<Name>,
 ) -> List<Name> {
-  claim every use: Mention {
+  claim every use: Use {
     if use.table_name == table_name
         and columns.has(use.column)
         and use.access is not :reads
@@ -164,16 +162,11 @@ pub fn Version.writes_beyond(
       columns.keys().filter(column => written.has(column))
     }
 
-    in_both.filter(column => not other.has(Mention {
-      access,
-      table_name,
-      column,
-      is_removed: false,
-    }))
+    in_both.filter(column => not other.has(Use { access, table_name, column }))
   })
 }
 
-pub fn Version.mention_count(self) -> Int { @usages.map((_, usage) => usage.mention_count()).sum() }
+pub fn Version.use_count(self) -> Int { @usages.map((_, usage) => usage.use_count()).sum() }
 
 // What the version is doing with a table now, if anything.
 pub fn Version.running_usage(self, table_name: Name) -> Usage? {

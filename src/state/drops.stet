@@ -98,7 +98,7 @@ pub fn State.cautions(self, name: VersionName) -> List<Text> {
 
 // The dropped columns that have been inserted, or updated, where the version doesn't do that.
 fn State.written_less(self, version: Version, name: Name, dropped: Set<Name>) -> Set<Name> {
-  claim every use: Mention {
+  claim every use: Use {
     if use.table_name == name
         and dropped.has(use.column)
         and use.access is not :reads
@@ -110,7 +110,7 @@ fn State.written_less(self, version: Version, name: Name, dropped: Set<Name>) ->
 
   var at_risk = Set<Name>()
   for each in @versions.all() {
-    invariant every key: VersionName, use: Mention {
+    invariant every key: VersionName, use: Use {
       if @versions.row(key) is some(other)
           and other.status is not :described
           and not _rest.rows_left().has(key)
@@ -132,22 +132,22 @@ fn State.written_less(self, version: Version, name: Name, dropped: Set<Name>) ->
 }
 
 fn State.once_written_beyond(self, version: Version, name: Name) -> List<Name> {
-  claim every use: Mention {
+  claim every use: Use {
     if use.table_name == name and @has_past_write(use) and not version.has(use) {
       result.has(use.column)
     }
   }
 
   @past_writes.all().under(name).to_list().filter_map((((_, column), past)) => {
-    inserting = Mention { access: :writes, table_name: name, column, is_removed: false }
+    inserting = Use { access: :writes, table_name: name, column }
     writes_less = (past.inserted and not version.has(inserting))
-      or (past.updated and not version.has(Mention { ..inserting, access: :updates }))
+      or (past.updated and not version.has(Use { ..inserting, access: :updates }))
     if writes_less { some(column) } else { none }
   })
 }
 
 // A version that has run has the use, or had it before its description went.
-spec fn State.has_been_made(self, use: Mention) -> Bool {
+spec fn State.has_been_made(self, use: Use) -> Bool {
   @has_past_write(use) or any name: VersionName {
     @versions.row(name) is some(version) and version.status is not :described and version.has(use)
   }
@@ -163,7 +163,7 @@ data Writes { inserted: Bool = false, updated: Bool = false }
 
 // The version's description is about to go, but if it has run, the open drops still go by it.
 fn State.keep_past_writes(edit self, name: VersionName) {
-  claim every use: Mention {
+  claim every use: Use {
     is_due = @versions.row(name) is some(saved)
       and saved.status is not :described
       and @is_dropped_write(use)
@@ -175,7 +175,7 @@ fn State.keep_past_writes(edit self, name: VersionName) {
   if version.status is :described { return }
 
   for table_name, usage in version.usages {
-    invariant every use: Mention {
+    invariant every use: Use {
       is_due = @is_dropped_write(use) and version.has(use) and not _rest.has(use.table_name)
       @has_past_write(use) == ((old self).has_past_write(use) or is_due)
     }
@@ -185,7 +185,7 @@ fn State.keep_past_writes(edit self, name: VersionName) {
 }
 
 fn State.keep_dropped_writes(edit self, name: Name, usage: Usage) {
-  claim every use: Mention {
+  claim every use: Use {
     is_due = use.table_name == name
       and @is_dropped_write(use)
       and usage.columns(use.access).has(use.column)
@@ -194,7 +194,7 @@ fn State.keep_dropped_writes(edit self, name: Name, usage: Usage) {
 
   dropped = @tables.read(name, table => table.reversible_drops()) else return
   for at, column in dropped {
-    invariant every use: Mention {
+    invariant every use: Use {
       is_due = use.table_name == name
         and use.access is not :reads
         and dropped[..at].has(use.column)
@@ -214,13 +214,13 @@ fn State.keep_dropped_writes(edit self, name: Name, usage: Usage) {
 
 fn State.forget_past_writes(edit self, name: Name) { _ = @past_writes.remove_range(:under(name)) }
 
-spec fn State.has_past_write(self, use: Mention) -> Bool {
+spec fn State.has_past_write(self, use: Use) -> Bool {
   past = @past_writes.row((use.table_name, use.column)) else return false
   (use.access is :writes and past.inserted) or (use.access is :updates and past.updated)
 }
 
 // It's an insert or an update of a column that's being dropped, and that a rollback may still need.
-spec fn State.is_dropped_write(self, use: Mention) -> Bool {
+spec fn State.is_dropped_write(self, use: Use) -> Bool {
   change = @tables.row(use.table_name)?.change else return false
   use.access is not :reads and change.drops(use.column) and change.checklist.can_roll_back()
 }
@@ -228,7 +228,7 @@ spec fn State.is_dropped_write(self, use: Mention) -> Bool {
 // The cautions have just the same writes to go by.
 spec fn State.has_dropped_writes_of(self, other: State) -> Bool {
   opaque
-  every use: Mention {
+  every use: Use {
     if other.is_dropped_write(use) { @has_been_made(use) == other.has_been_made(use) }
   }
 }
@@ -242,13 +242,13 @@ pub fn State.stale_columns(self, name: Name, table: Table) -> List<Name> {
   }
 
   table.reversible_drops().filter(column => [Access.writes, :updates].any(access => {
-    use = Mention { access, table_name: name, column, is_removed: false }
+    use = Use { access, table_name: name, column }
     @has_user(:stopped, use, table) and not @has_user(:running, use, table)
   }))
 }
 
 // Whether a version with that status has the use of `table`, and it isn't outdated.
-fn State.has_user(self, status: Status, use: Mention, table: Table) -> Bool {
+fn State.has_user(self, status: Status, use: Use, table: Table) -> Bool {
   claim if table.outdated_before(use.column)
       == @lineage(use.table_name, use.column).outdated_before {
     result == @has_current_use(status, use)
@@ -269,11 +269,11 @@ spec fn State.may_be_stale(self, name: Name, column: Name) -> Bool {
 }
 
 spec fn State.is_left_to_stopped(self, access: Access, table_name: Name, column: Name) -> Bool {
-  use = Mention { access, table_name, column, is_removed: false }
+  use = Use { access, table_name, column }
   @has_current_use(:stopped, use) and not @has_current_use(:running, use)
 }
 
-spec fn State.has_current_use(self, status: Status, use: Mention) -> Bool {
+spec fn State.has_current_use(self, status: Status, use: Use) -> Bool {
   any name: VersionName {
     @versions.row(name) is some(version)
       and version.status == status

@@ -14,21 +14,21 @@ pub fn State.generation(self, name: Name, column: Name) -> Generation {
 
 // ## Terms for the claims
 
-pub spec fn State.generation_of(self, name: VersionName, use: Mention) -> Generation? {
+pub spec fn State.generation_of(self, name: VersionName, use: Use) -> Generation? {
   version = @versions.row(name) else return none
   version.generation_of(use)
 }
 
 // The version has that use, and it means a column that has been removed. `console.run` claims just
 // when that comes about.
-pub spec fn State.is_outdated(self, name: VersionName, use: Mention) -> Bool {
+pub spec fn State.is_outdated(self, name: VersionName, use: Use) -> Bool {
   opaque
   @generation_of(name, use) is some(described)
     and described < @lineage(use.table_name, use.column).outdated_before
 }
 
 // The version has that use, which a rollback has tied to an old column, and it isn't outdated.
-pub spec fn State.is_tied(self, name: VersionName, use: Mention) -> Bool {
+pub spec fn State.is_tied(self, name: VersionName, use: Use) -> Bool {
   opaque
   past = @lineage(use.table_name, use.column)
   @generation_of(name, use) is some(described)
@@ -36,14 +36,12 @@ pub spec fn State.is_tied(self, name: VersionName, use: Mention) -> Bool {
 }
 
 // The old column that such a use is tied to, unless a change has removed that since.
-pub spec fn State.tied_to(self, use: Mention) -> Name? {
-  @lineage(use.table_name, use.column).source
-}
+pub spec fn State.tied_to(self, use: Use) -> Name? { @lineage(use.table_name, use.column).source }
 
 // No use was described for a generation that's still to come.
 pub spec fn State.has_no_future_use(self) -> Bool {
   opaque
-  every name: VersionName, use: Mention {
+  every name: VersionName, use: Use {
     if @generation_of(name, use) is some(described) {
       described <= @generation(use.table_name, use.column)
     }
@@ -71,7 +69,7 @@ pub proof fn outdated_versions_cannot_run(
   state: State,
   name: VersionName,
   version: Version,
-  use: Mention,
+  use: Use,
 ) {
   require state.versions.row(name) is some(saved) and identical(saved, version)
   claim if state.is_outdated(name, use) { not state.can_run(version) }
@@ -84,7 +82,7 @@ pub proof fn outdated_versions_cannot_run(
 }
 
 // No use that's tied to one old column can mean a new column that's made from another.
-pub proof fn tied_uses_keep_their_source(state: State, name: VersionName, use: Mention) {
+pub proof fn tied_uses_keep_their_source(state: State, name: VersionName, use: Use) {
   claim if state.is_tied(name, use)
       and state.source_of(use.table_name, use.column) is some(source) {
     state.tied_to(use) == source

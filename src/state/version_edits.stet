@@ -2,7 +2,7 @@
 part of state
 
 const max_versions = 200
-const max_mentions = 10_000
+const max_uses = 10_000
 
 pub fn State.version(self, name: VersionName) -> Version {
   @versions.get(name) else fail Refusal(:missing, "there's no version {name}")
@@ -26,8 +26,8 @@ pub fn State.describe_version(
 
   // The uses that the line names mean today's columns, and the others what they meant in the base.
   claim if succeeds {
-    every use: Mention {
-      if mentions.any(mention => mention.is_about(use)) {
+    every use: Use {
+      if mentions.any(mention => mention.use == use) {
         @generation_of(name, use) is none
           or @generation_of(name, use) == @generation(use.table_name, use.column)
       } else {
@@ -47,8 +47,8 @@ pub fn State.describe_version(
 
   spec inherited = version
   for at, mention in mentions {
-    invariant every use: Mention {
-      if mentions[..at].any(done => done.is_about(use)) {
+    invariant every use: Use {
+      if mentions[..at].any(done => done.use == use) {
         version.generation_of(use) is none
           or version.generation_of(use) == @generation(use.table_name, use.column)
       } else {
@@ -56,15 +56,16 @@ pub fn State.describe_version(
       }
     }
 
-    if mention.is_removed and not version.has(mention) {
-      fail Refusal(:missing, "{mention.table_name}.{mention.column} isn't there to take away")
+    named = mention.use
+    if mention.is_removed and not version.has(named) {
+      fail Refusal(:missing, "{named.table_name}.{named.column} isn't there to take away")
     }
 
-    version.apply(mention, @generation(mention.table_name, mention.column))
+    version.apply(mention, @generation(named.table_name, named.column))
   }
 
-  if version.mention_count() > max_mentions {
-    fail Refusal(:limit, "a version can have {max_mentions} reads and writes")
+  if version.use_count() > max_uses {
+    fail Refusal(:limit, "a version can have {max_uses} reads and writes")
   }
 
   @keep_past_writes(name)
@@ -90,7 +91,7 @@ pub fn State.start(edit self, name: VersionName) {
       })
 
   claim if succeeds {
-    every use: Mention { not (old self).is_outdated(name, use) }
+    every use: Use { not (old self).is_outdated(name, use) }
   }
 
   @check_not_running(name)
@@ -99,7 +100,7 @@ pub fn State.start(edit self, name: VersionName) {
     fail Refusal { code: :breaks, message: "{name} can't start now", details: @obstacles(name) }
   }
 
-  prove every use: Mention { not @is_outdated(name, use) } by {
+  prove every use: Use { not @is_outdated(name, use) } by {
     outdated_versions_cannot_run(self, name, version, use)
   }
 
