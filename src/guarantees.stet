@@ -41,6 +41,21 @@ spec fn predates_removal(table: Table, usage: Usage, column: Name) -> Bool {
     or (usage.updated.get(column) is some(updated) and updated < outdated_before)
 }
 
+// The stages go by current uses alone, and in a version that fits, those are all of them.
+proof fn fitting_writes_are_current(table: Table, usage: Usage) {
+  require table.fits(usage)
+  claim table.has_any_current(usage.inserted) == not usage.inserted.is_empty()
+  claim table.has_any_current(usage.updated) == not usage.updated.is_empty()
+
+  if usage.inserted.keys().first() is some(column) {
+    no_use_predates_a_removal(table, usage, column)
+  }
+
+  if usage.updated.keys().first() is some(column) {
+    no_use_predates_a_removal(table, usage, column)
+  }
+}
+
 // **Inserts.** An insert writes every column that may be NOT NULL. An old one may be until its
 // constraints stage is done, and a new one from when that stage begins.
 pub proof fn inserts_write_required_columns(table: Table, usage: Usage, column: Name) {
@@ -115,6 +130,8 @@ pub proof fn old_columns_are_kept_up(
       and (usage.inserted.has(column) or usage.updated.has(column)) {
     usage.inserted.has(source) or usage.updated.has(source)
   }
+
+  fitting_column_is_sound(table, usage, source)
 }
 
 // **Added columns.** The open change has no plan for an added column, so no stage or rollback is to
@@ -212,6 +229,7 @@ proof fn fitting_column_is_sound(table: Table, usage: Usage, column: Name) {
   claim is_sound(table, usage, column)
 
   no_use_predates_a_removal(table, usage, column)
+  fitting_writes_are_current(table, usage)
   prove is_sound_read(table, usage.reads, column)
   prove is_sound_write(table, usage.inserted, not usage.inserted.is_empty(), column)
   prove is_sound_write(table, usage.updated, false, column)
@@ -291,10 +309,28 @@ pub proof fn only_deploys_wait_for_versions(
 
   prove every column: Name {
     after.outdated_before(column) == before.outdated_before(column) or not uses(usage, column)
+  } by {
+    moves_outdate_only_old_columns(before, after, move, stage, column)
+    fitting_column_is_sound(before, usage, column)
   }
 
   sound_versions_fit(before, usage)
   sound_versions_fit(after, usage)
+}
+
+proof fn moves_outdate_only_old_columns(
+  before: Table,
+  after: Table,
+  move: Move,
+  stage: Stage,
+  column: Name,
+) {
+  require transitions.is_move(before, after, move, stage)
+  claim if after.outdated_before(column) != before.outdated_before(column) {
+    before.change is some(change)
+      and change.sources.has(column)
+      and change.checklist.has_begun(:remove)
+  }
 }
 
 // Nor does a running version ever hold up an ADD.
