@@ -1,6 +1,9 @@
 // A change with several parts.
 import random
-import ./sessions { back_label, do_stages, hint, next_label, send, send_all, state_after, status }
+import ./sessions {
+  back_label, do_stages, hint, next_label, remarks_by_column, send, send_all, state_after, status,
+  undo_replies,
+}
 import ./state { State }
 
 // ## Proposing
@@ -210,14 +213,7 @@ test "an update keeps in step just the parts that it writes, and holds up their 
 test "each UNDO covers every part that has the stage, in the proposal's order" {
   var state = state_after(["TABLE t a! b c! d", "PROPOSE t DROP c, SPLIT b z y!, RENAME a x"])
   do_stages(edit state, "t", ["add", "write_both", "fill", "move_reads", "constraints"])
-
-  var replies = List<Text>()
-  while hint(edit state, "t", back_label) is some(line) {
-    reply = status(edit state, line)
-    if line.starts_with("UNDO ") { replies.push(reply) }
-  }
-
-  expect replies == [
+  expect undo_replies(edit state, "t") == [
     "OK constraints is being undone. Make c, a NOT NULL. Allow NULL in y, x.",
     "OK move_reads is being undone. Versions may read c again. Deploy until every reader reads b in place of z, y. Deploy until every reader reads a in place of x.",
     "OK fill is being undone. Stop any fill that's running. The values can stay, but they won't count as filled. Take off any default, index or key that you gave z, y, x.",
@@ -266,13 +262,8 @@ fn random_uses(edit rng: random.Rng, columns: [Str]) -> Text {
   uses
 }
 
-// Each of CHECK's problems and cautions, as a line for each column that it names.
 fn remarks(edit state: State, uses: Str) -> List<Text> {
-  send(edit state, "VERSION v {uses}").lines()[1..].flat_map(line => {
-    (before, rest) = line.cut_text(" t.")
-    (columns, after) = (rest else panic("a remark names its columns")).cut(' ')
-    columns.trim_suffix(",").split(',').map(column => "{before} {column} {after else ""}")
-  })
+  remarks_by_column(send(edit state, "VERSION v {uses}"))
 }
 
 test "at any point, a version's problems and cautions are those that each part would give alone" (

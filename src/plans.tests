@@ -1,4 +1,6 @@
-import ./sessions { back_label, hint, next_label, send, send_all, shop, state_after, status }
+import ./sessions {
+  back_label, hint, next_label, send, send_all, shop, state_after, status, undo_replies,
+}
 import ./state { State }
 
 test "a rename says what would break, and is expanded into stages" {
@@ -82,29 +84,24 @@ test "a table with a proposal can't be corrected or forgotten until that's withd
 }
 
 // Does every stage that can be undone, and then returns the reply to each UNDO on the way back.
-fn undo_replies(proposal: Str) -> List<Text> {
-  var state = state_after(["TABLE t id! name!", "PROPOSE t {proposal}"]), replies = List<Text>()
+fn undo_replies_for(proposal: Str) -> List<Text> {
+  var state = state_after(["TABLE t id! name!", "PROPOSE t {proposal}"])
   while hint(edit state, "t", next_label) is some(line) and not line.ends_with("stop_writes") {
     send_all(edit state, [line])
   }
 
-  while hint(edit state, "t", back_label) is some(line) {
-    reply = status(edit state, line)
-    if line.starts_with("UNDO ") { replies.push(reply) }
-  }
-
-  replies
+  undo_replies(edit state, "t")
 }
 
 test "each UNDO says what to do to which columns" {
-  expect undo_replies("SPLIT name a! b") == [
+  expect undo_replies_for("SPLIT name a! b") == [
     "OK constraints is being undone. Make name NOT NULL. Allow NULL in a.",
     "OK move_reads is being undone. Deploy until every reader reads name in place of a, b.",
     "OK fill is being undone. Stop any fill that's running. The values can stay, but they won't count as filled. Take off any default, index or key that you gave a, b.",
     "OK write_both is being undone. Deploy until nothing writes a, b.",
     "OK add is being undone. Remove a, b.",
   ]
-  expect undo_replies("DROP name") == [
+  expect undo_replies_for("DROP name") == [
     "OK constraints is being undone. Make name NOT NULL.",
     "OK move_reads is being undone. Versions may read name again.",
   ]

@@ -1,7 +1,9 @@
 // A removed column's name may be used again, but the versions from before don't mean the new
 // column.
 import random
-import ./sessions { do_stages, finish, hint, next_label, send, send_all, state_after }
+import ./sessions {
+  do_stages, finish, hint, next_label, outdated, remarks_by_column, send, send_all, state_after,
+}
 import ./state { State }
 
 // o1 has stopped, and its column has been renamed away.
@@ -23,8 +25,6 @@ fn with_another_price() -> State {
   finish(edit state, "orders")
   state
 }
-
-fn outdated(use: Str) -> Text { "\n  {use}, which was removed after it was described" }
 
 fn both_problems(version: Str) -> Text {
   outdated("{version} reads orders.price") + outdated("{version} writes orders.price")
@@ -188,29 +188,20 @@ test "nothing says that a version may start, from when a change removes a column
 // ## What an outdated use is blamed for
 
 // CHECK's problems with the uses, as a line for each column. Those that are an outdated use's own
-// are left out.
+// are left out, and so are cautions.
 fn other_problems(state: State, line: Str) -> List<Text> {
   var draft = copy state
-  send(edit draft, "VERSION v {line}")
-    .lines()[1..]
-    .filter(
-      problem => not ["was removed", "wouldn't exist", "writes less"].any(
-        own => problem.contains(own)
-      )
-    )
-    .flat_map(problem => {
-      (before, rest) = problem.cut_text(" t.")
-      (columns, after) = (rest else panic("a problem names its columns")).cut(' ')
-      columns.trim_suffix(",").split(',').map(column => "{before} {column} {after else ""}")
-    })
+  left_out = ["was removed", "wouldn't exist", "writes less"]
+  remarks_by_column(send(edit draft, "VERSION v {line}"))
+    .filter(remark => not left_out.any(words => remark.contains(words)))
 }
 
 // She mends an outdated use by naming it again or by taking it away. A problem is only worth her
 // while if it's still there however she does that, and an inserter is held to what any insert is.
-fn check_blame(state: State, outdated: [Text], current: [Text]) {
+fn check_blame(state: State, early_uses: [Text], current: [Text]) {
   blamed = other_problems(state, "FROM early READS t.id {current.join(" ")}")
   var mendings: List<Text> = ["READS t.id {current.join(" ")}"]
-  for use in outdated { mendings += mendings.map(line => "{line} {use}") }
+  for use in early_uses { mendings += mendings.map(line => "{line} {use}") }
 
   outcomes = mendings.map(line => (line, other_problems(state, line)))
   is_inserter = mendings.any(line => line.contains("WRITES"))
@@ -222,7 +213,7 @@ fn check_blame(state: State, outdated: [Text], current: [Text]) {
     )
   })
 
-  expect (outdated, current, blamed) == (outdated, current, lasting)
+  expect (early_uses, current, blamed) == (early_uses, current, lasting)
 }
 
 fn draw_uses(edit rng: random.Rng, count: Size) -> List<Text> {
@@ -232,10 +223,10 @@ fn draw_uses(edit rng: random.Rng, count: Size) -> List<Text> {
 
 test "at each point of a change, an outdated use gets only its own problem" (seed: u64) {
   var rng = random.new(seed)
-  outdated = draw_uses(edit rng, 1 + rng.below(3))
+  early_uses = draw_uses(edit rng, 1 + rng.below(3))
   var state = state_after([
     "TABLE t id a b x y gone",
-    "VERSION early {outdated.join(" ")}",
+    "VERSION early {early_uses.join(" ")}",
     "PROPOSE t DROP a, DROP b, DROP x, DROP y, DROP gone",
   ])
   finish(edit state, "t")
@@ -247,7 +238,7 @@ test "at each point of a change, an outdated use gets only its own problem" (see
     "STOP writer",
   ])
   while hint(edit state, "t", next_label) is some(line) {
-    check_blame(state, outdated, draw_uses(edit rng, rng.below(3)))
+    check_blame(state, early_uses, draw_uses(edit rng, rng.below(3)))
     send_all(edit state, [line])
   }
 }

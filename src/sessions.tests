@@ -52,11 +52,6 @@ pub fn state_after(lines: [Str]) -> State {
 // Returns only the reply's first line.
 pub fn status(edit state: State, line: Str) -> Text { send(edit state, line).cut('\n').0 }
 
-// A line of caution, as it's added to a reply.
-pub fn caution(version: Str, column: Str) -> Text {
-  "\n  {version} writes less of {column} than a version that has run. If it replaces that one, confirm stop_writes first."
-}
-
 pub const next_label = "Next: "
 pub const back_label = "Rollback: all the way, starting with "
 
@@ -122,4 +117,34 @@ pub fn do_stages(edit state: State, table: Str, stages: [Str]) {
 // Makes every backward move that's left in the table's change.
 pub fn roll_back(edit state: State, table: Str) {
   while hint(edit state, table, back_label) is some(line) { send_all(edit state, [line]) }
+}
+
+// Rolls the table's change back, and returns the first line of the reply to each UNDO.
+pub fn undo_replies(edit state: State, table: Str) -> List<Text> {
+  var replies = List<Text>()
+  while hint(edit state, table, back_label) is some(line) {
+    reply = status(edit state, line)
+    if line.starts_with("UNDO ") { replies.push(reply) }
+  }
+
+  replies
+}
+
+// ## The lines under a reply
+
+// A line of caution, as it's added to a reply.
+pub fn caution(version: Str, column: Str) -> Text {
+  "\n  {version} writes less of {column} than a version that has run. If it replaces that one, confirm stop_writes first."
+}
+
+// The problem with a use such as "v1 reads t.a", as it's added to a reply.
+pub fn outdated(use: Str) -> Text { "\n  {use}, which was removed after it was described" }
+
+// The problems or the cautions in a reply about table t, as a line for each column that they name.
+pub fn remarks_by_column(reply: Str) -> List<Text> {
+  reply.lines()[1..].flat_map(line => {
+    (before, rest) = line.cut_text(" t.")
+    (columns, after) = (rest else panic("a remark names its columns")).cut(' ')
+    columns.trim_suffix(",").split(',').map(column => "{before} {column} {after else ""}")
+  })
 }

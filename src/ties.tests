@@ -1,7 +1,7 @@
 // A rolled-back change's new names may be tried again, but the versions from then still mean
 // columns that are made from its old ones.
 import random
-import ./sessions { do_stages, finish, roll_back, send, send_all, state_after }
+import ./sessions { do_stages, finish, outdated, roll_back, send, send_all, state_after }
 import ./state { State }
 
 // v2 copies name to label, and that rename has been rolled all the way back.
@@ -18,10 +18,6 @@ fn rolled_back() -> State {
   state
 }
 
-fn outdated(use: Str) -> Text {
-  "\n  {use} p.label, which was removed after it was described"
-}
-
 const offer = "v2 can start again after APPROVE p write_both"
 
 test "a rolled-back version can't write a column that's now made from another" {
@@ -29,9 +25,10 @@ test "a rolled-back version can't write a column that's now made from another" {
   expect send(edit state, "PROPOSE p RENAME title label").ends_with("v2 can't start again")
   do_stages(edit state, "p", ["add"])
   send_all(edit state, ["APPROVE p write_both"])
-  expect send(edit state, "START v2") == "ERR breaks: v2 can't start now{outdated("v2 writes")}"
+  expect send(edit state, "START v2")
+    == "ERR breaks: v2 can't start now{outdated("v2 writes p.label")}"
   expect send(edit state, "VERSION v3 FROM v2 READS p.name")
-    == "OK v3 is described, and can't run now{outdated("v3 writes")}"
+    == "OK v3 is described, and can't run now{outdated("v3 writes p.label")}"
   expect send(edit state, "VERSION v4 FROM v2 WRITES p.label")
     == "OK v4 is described, and can run now"
 }
@@ -45,8 +42,10 @@ test "it may try again from the same old column, but can't write one that ADD ad
     "VERSION v4 READS p.label",
     "ADD p label",
   ])
-  expect send(edit state, "START v2") == "ERR breaks: v2 can't start now{outdated("v2 writes")}"
-  expect send(edit state, "START v3") == "ERR breaks: v3 can't start now{outdated("v3 writes")}"
+  expect send(edit state, "START v2")
+    == "ERR breaks: v2 can't start now{outdated("v2 writes p.label")}"
+  expect send(edit state, "START v3")
+    == "ERR breaks: v3 can't start now{outdated("v3 writes p.label")}"
   expect send(edit state, "START v4") == "OK v4 is running"
 }
 
@@ -65,7 +64,8 @@ test "a column that has taken the old column's name is a different old column" {
     finish(edit state, "p")
   }
 
-  expect send(edit state, "CHECK reader") == "OK reader can't run now{outdated("reader reads")}"
+  expect send(edit state, "CHECK reader")
+    == "OK reader can't run now{outdated("reader reads p.label")}"
 }
 
 test "a proposal that never began ties nothing" {
