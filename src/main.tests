@@ -148,6 +148,18 @@ test "they agree after a connection is reset during a slow save" {
   )
 }
 
+// Sends the line while anything may fail. The queries then have to give one set of answers or the
+// other, and the one that the reply promised.
+fn check_kept_whole_or_not_at_all(line: Str, queries: [Str], if_lost: [Text], if_kept: [Text]) {
+  reply = simulate(() => send("writer", line))
+  let_saves_finish()
+
+  shown = queries.map(query => send("reader", query))
+  if shown != if_kept { expect shown == if_lost }
+  if reply.starts_with("OK") { expect shown == if_kept }
+  if reply.contains("wasn't recorded") { expect shown == if_lost }
+}
+
 const views = ["TABLES users", "CHECKLIST users", "VERSIONS"]
 
 // What the views show after one of the rename's lines, if nothing has failed.
@@ -165,14 +177,7 @@ test "whatever fails, a start, a confirmation or a last stage is kept whole or n
   )
   with_server(() => {
     rename_through(last)
-    reply = simulate(() => send("writer", line))
-    let_saves_finish()
-
-    shown = views.map(view => send("reader", view))
-    is_kept = shown == views_after(line)
-    if not is_kept { expect shown == views_after(last) }
-    if reply.starts_with("OK") { expect is_kept }
-    if reply.contains("wasn't recorded") { expect not is_kept }
+    check_kept_whole_or_not_at_all(line, views, views_after(last), views_after(line))
   })
 }
 
@@ -346,13 +351,7 @@ test "whatever fails, all of a change's parts are finished or rolled back, or no
 
   with_server(() => {
     expect not send("setup", cleanup_before(next).join("\n")).contains("ERR")
-    reply = simulate(() => send("writer", line))
-    let_saves_finish()
-
-    shown = queries.map(query => send("reader", query))
-    if shown != if_kept { expect shown == if_lost }
-    if reply.starts_with("OK") { expect shown == if_kept }
-    if reply.contains("wasn't recorded") { expect shown == if_lost }
+    check_kept_whole_or_not_at_all(line, queries, if_lost, if_kept)
   })
 }
 
@@ -385,15 +384,12 @@ test "whatever fails, an ADD adds all of its columns or none, and the checklist 
   with_server(() => {
     rename_through("APPROVE users add")
     checklist = send("setup", "CHECKLIST users")
-    reply = simulate(() => send("writer", "ADD users avatar bio"))
-    let_saves_finish()
-
-    shown = send("reader", "TABLES users")
-    is_kept = shown == "OK users id! name! email avatar bio"
-    if not is_kept { expect shown == "OK users id! name! email" }
-    if reply.starts_with("OK") { expect is_kept }
-    if reply.contains("wasn't recorded") { expect not is_kept }
-    expect send("reader", "CHECKLIST users") == checklist
+    check_kept_whole_or_not_at_all(
+      "ADD users avatar bio",
+      ["TABLES users", "CHECKLIST users"],
+      if_lost: ["OK users id! name! email", checklist],
+      if_kept: ["OK users id! name! email avatar bio", checklist],
+    )
   })
 }
 
