@@ -244,91 +244,3 @@ test "the checklist says how far back each stopped version is" {
   expect send(edit state, "CHECKLIST users")
     .ends_with("v1 can't start again\n      v2 can't start again\n      v3 can start again now")
 }
-
-test "a required column is still inserted until its drop is confirmed" {
-  var state = state_after([
-    "TABLE t id! code!",
-    "VERSION v2 WRITES t.id",
-    "PROPOSE t DROP code",
-    "APPROVE t move_reads",
-    "DONE t move_reads",
-    "APPROVE t constraints",
-    "DONE t constraints",
-    "APPROVE t stop_writes",
-  ])
-  expect send(edit state, "START v2").ends_with("v2 inserts rows without the required t.code")
-  send_all(edit state, ["CONFIRM t stop_writes", "START v2"])
-}
-
-test "inserts that all wrote an optional column keep doing so until its drop is confirmed" {
-  var state = state_after([
-    "TABLE t id! note",
-    "VERSION v1 WRITES t.id,note",
-    "VERSION v2 FROM v1 WRITES -t.note",
-    "START v1",
-    "PROPOSE t DROP note",
-    "APPROVE t move_reads",
-    "DONE t move_reads",
-    "APPROVE t stop_writes",
-  ])
-  expect send(edit state, "START v2")
-    .ends_with("v2 would let t.note go stale, which needs stop_writes to be confirmed")
-  send_all(edit state, ["CONFIRM t stop_writes", "START v2"])
-}
-
-test "updates that all wrote a column keep doing so until its drop is confirmed" {
-  var state = state_after([
-    "TABLE t id! note",
-    "VERSION v1 {each("WRITES", "UPDATES")} t.id UPDATES t.note",
-    "VERSION v2 FROM v1 UPDATES -t.note",
-    "START v1",
-    "PROPOSE t DROP note",
-    "APPROVE t move_reads",
-    "DONE t move_reads",
-    "APPROVE t stop_writes",
-  ])
-  expect send(edit state, "START v2")
-    .ends_with("v2 would let t.note go stale, which needs stop_writes to be confirmed")
-  send_all(edit state, ["CONFIRM t stop_writes", "START v2"])
-}
-
-test "a version that may or may not end a dropped column's writes comes with a caution" {
-  var state = state_after([
-    "TABLE t id! note",
-    "VERSION app WRITES t.id,note",
-    "VERSION importer WRITES t.id",
-    "START app",
-    "START importer",
-    "PROPOSE t DROP note",
-  ])
-  caution = "  v2 writes less of t.note than a version that has run. If it replaces that one, confirm stop_writes first."
-  expect send(edit state, "VERSION v2 WRITES t.id")
-    == "OK v2 is described, and can run now\n{caution}"
-  expect send(edit state, "CHECK v2") == "OK v2 can run now\n{caution}"
-  expect send(edit state, "START v2") == "OK v2 is running\n{caution}"
-}
-
-test "only the running versions' inserts decide what a drop asks of later ones" {
-  var state = state_after([
-    "TABLE t id! note",
-    "TABLE u id",
-    "VERSION stopped WRITES t.id",
-    "VERSION updater UPDATES t.id WRITES u.id",
-    "START stopped",
-    "STOP stopped",
-    "START updater",
-    "PROPOSE t DROP note",
-  ])
-  expect status(edit state, "START stopped") == "ERR breaks: stopped can't start now"
-}
-
-test "a drop doesn't ask inserts to write a column that some already left out" {
-  var state = state_after([
-    "TABLE t id! note",
-    "VERSION v1 WRITES t.id",
-    "VERSION v2 FROM v1",
-    "START v1",
-    "PROPOSE t DROP note",
-  ])
-  expect send(edit state, "START v2") == "OK v2 is running"
-}

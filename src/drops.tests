@@ -1,7 +1,99 @@
-// A drop has no new column to compare the old one with, so these tests compare a version with the
-// one that it replaces.
+// What a drop asks of the versions that write its table, and its cautions and warnings.
 import ./sessions { caution, finish, send, send_all, state_after }
 import ./state { State }
+
+// ## Who must go on writing
+
+test "a required column is still inserted until its drop is confirmed" {
+  var state = state_after([
+    "TABLE t id! code!",
+    "VERSION v2 WRITES t.id",
+    "PROPOSE t DROP code",
+    "APPROVE t move_reads",
+    "DONE t move_reads",
+    "APPROVE t constraints",
+    "DONE t constraints",
+    "APPROVE t stop_writes",
+  ])
+  expect send(edit state, "START v2").ends_with("v2 inserts rows without the required t.code")
+  send_all(edit state, ["CONFIRM t stop_writes", "START v2"])
+}
+
+test "inserts that all wrote an optional column keep doing so until its drop is confirmed" {
+  var state = state_after([
+    "TABLE t id! note",
+    "VERSION v1 WRITES t.id,note",
+    "VERSION v2 FROM v1 WRITES -t.note",
+    "START v1",
+    "PROPOSE t DROP note",
+    "APPROVE t move_reads",
+    "DONE t move_reads",
+    "APPROVE t stop_writes",
+  ])
+  expect send(edit state, "START v2")
+    .ends_with("v2 would let t.note go stale, which needs stop_writes to be confirmed")
+  send_all(edit state, ["CONFIRM t stop_writes", "START v2"])
+}
+
+test "updates that all wrote a column keep doing so until its drop is confirmed" {
+  var state = state_after([
+    "TABLE t id! note",
+    "VERSION v1 {each("WRITES", "UPDATES")} t.id UPDATES t.note",
+    "VERSION v2 FROM v1 UPDATES -t.note",
+    "START v1",
+    "PROPOSE t DROP note",
+    "APPROVE t move_reads",
+    "DONE t move_reads",
+    "APPROVE t stop_writes",
+  ])
+  expect send(edit state, "START v2")
+    .ends_with("v2 would let t.note go stale, which needs stop_writes to be confirmed")
+  send_all(edit state, ["CONFIRM t stop_writes", "START v2"])
+}
+
+test "a version that may or may not end a dropped column's writes comes with a caution" {
+  var state = state_after([
+    "TABLE t id! note",
+    "VERSION app WRITES t.id,note",
+    "VERSION importer WRITES t.id",
+    "START app",
+    "START importer",
+    "PROPOSE t DROP note",
+  ])
+  expect send(edit state, "VERSION v2 WRITES t.id")
+    == "OK v2 is described, and can run now{caution("v2", "t.note")}"
+  expect send(edit state, "CHECK v2") == "OK v2 can run now{caution("v2", "t.note")}"
+  expect send(edit state, "START v2") == "OK v2 is running{caution("v2", "t.note")}"
+}
+
+test "only the running versions' inserts decide what a drop asks of later ones" {
+  var state = state_after([
+    "TABLE t id! note",
+    "TABLE u id",
+    "VERSION stopped WRITES t.id",
+    "VERSION updater UPDATES t.id WRITES u.id",
+    "START stopped",
+    "STOP stopped",
+    "START updater",
+    "PROPOSE t DROP note",
+  ])
+  expect send(edit state, "START stopped").starts_with("ERR breaks: stopped can't start now\n")
+}
+
+test "a drop doesn't ask inserts to write a column that some already left out" {
+  var state = state_after([
+    "TABLE t id! note",
+    "VERSION v1 WRITES t.id",
+    "VERSION v2 FROM v1",
+    "START v1",
+    "PROPOSE t DROP note",
+  ])
+  expect send(edit state, "START v2") == "OK v2 is running"
+}
+
+// ## One version in place of another
+// A drop has no new column to compare the old one with, so these tests compare a version with the
+// one that it replaces.
 
 // What a version's inserts, or its updates, write in the table.
 type Written = nothing | others | note
