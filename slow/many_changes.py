@@ -8,8 +8,7 @@ import sys
 import tempfile
 
 sys.path.insert(0, str(pathlib.Path(__file__).parent.parent / "test"))
-import run
-from run import longest, send
+from harness import Server, copy_version, describe_wide_version, longest, send, send_each
 
 TABLES, COLUMNS, VERSIONS = longest("t", 1000), longest("c", 1600), longest("v", 200)
 
@@ -19,9 +18,8 @@ def check_most_cautions(console):
     for table in TABLES:
         send(console, f"TABLE {table} {' '.join(COLUMNS)}")
     for version, first in zip(VERSIONS, range(0, 1000, 6)):
-        send(console, f"VERSION {version} READS {TABLES[0]}.{COLUMNS[0]}")
-        for table in TABLES[first : first + 6]:
-            send(console, f"VERSION {version} FROM {version} UPDATES {table}.{','.join(COLUMNS)}")
+        updates = [f"UPDATES {table}.{','.join(COLUMNS)}" for table in TABLES[first : first + 6]]
+        describe_wide_version(console, version, [f"READS {TABLES[0]}.{COLUMNS[0]}", *updates])
         for verb in ["START", "STOP"]:
             send(console, f"{verb} {version}")
 
@@ -34,8 +32,7 @@ def check_most_cautions(console):
         assert send(console, line).count("writes less of") == 1000 * 1599
 
     # The cautions outlast every version that they came from.
-    for version in VERSIONS[: len(range(0, 1000, 6))]:
-        send(console, f"FORGET VERSION {version}")
+    send_each(console, "FORGET VERSION", VERSIONS[: len(range(0, 1000, 6))])
     assert send(console, f"CHECK {reader}").count("writes less of") == 1000 * 1599
 
 
@@ -43,28 +40,19 @@ def check_most_renames(console):
     """200 stopped versions, each of which has ten uses in every table."""
     for table in TABLES:
         send(console, f"TABLE {table} {' '.join(COLUMNS[:805])}")
-    first = VERSIONS[0]
-    send(console, f"VERSION {first} READS {TABLES[0]}.{COLUMNS[0]}")
-    for table in TABLES:
-        uses = f"READS {table}.{COLUMNS[0]} UPDATES {table}.{','.join(COLUMNS[:9])}"
-        send(console, f"VERSION {first} FROM {first} {uses}")
-    for version in VERSIONS[1:]:
-        send(console, f"VERSION {version} FROM {first}")
-    for version in VERSIONS:
-        send(console, f"START {version}")
+    updated = ",".join(COLUMNS[:9])
+    pieces = [f"READS {table}.{COLUMNS[0]} UPDATES {table}.{updated}" for table in TABLES]
+    describe_wide_version(console, VERSIONS[0], pieces)
+    copy_version(console, VERSIONS[0], VERSIONS[1:])
+    send_each(console, "START", VERSIONS)
 
     renames = ", ".join(f"RENAME {a} {b}" for a, b in zip(COLUMNS[10:805], longest("n", 795)))
     for table in TABLES:
         send(console, f"PROPOSE {table} {renames}")
-    for version in VERSIONS:
-        send(console, f"STOP {version}")
+    send_each(console, "STOP", VERSIONS)
     assert send(console, f"CHECKLIST {TABLES[0]}").count("can start again now") == 200
 
 
 for check in [check_most_cautions, check_most_renames]:
-    with tempfile.TemporaryDirectory() as folder:
-        try:
-            check(run.start(folder))
-            run.stop()
-        finally:
-            run.server.kill()
+    with tempfile.TemporaryDirectory() as folder, Server(folder) as server:
+        check(server.connect())

@@ -1,7 +1,8 @@
 #!/usr/bin/env python3
 """Corrects the most versions, and rolls back the widest change, in the built server."""
-import run
-from run import longest, send
+from harness import (
+    EVERY_ACCESS, Server, copy_version, describe_wide_version, extend_version, longest, send, uses,
+)
 
 
 def check_most_corrections(console):
@@ -9,16 +10,13 @@ def check_most_corrections(console):
     table, columns, new = "t" * 64, longest("c", 1600), longest("n", 1598)
     first, *others = versions = longest("v", 200)
     send(console, f"TABLE {table} {' '.join(columns)}")
-    send(console, f"VERSION {first} READS {table}.{','.join(columns)}")
-    for access in ["WRITES", "UPDATES"]:
-        send(console, f"VERSION {first} FROM {first} {access} {table}.{','.join(columns)}")
+    describe_wide_version(console, first, uses(EVERY_ACCESS, table, columns))
     for version in versions:
         for line in [f"VERSION {version} FROM {first}", f"START {version}", f"STOP {version}"]:
             send(console, line)
 
     send(console, f"PROPOSE {table} {', '.join(f'DROP {name}' for name in columns[1:])}")
-    for version in versions:
-        send(console, f"VERSION {version} FROM {first}")
+    copy_version(console, first, versions)
     send(console, f"FORGET VERSION {first}")
     reply = send(console, f"VERSION {first} READS {table}.{columns[0]}")
     assert reply.count("writes less of") == 1599
@@ -30,10 +28,8 @@ def check_most_corrections(console):
         send(console, line)
 
     send(console, f"TABLE {table} {columns[0]} {columns[1]}")
-    for access in ["READS", "WRITES", "UPDATES"]:
-        send(console, f"VERSION {first} FROM {first} {access} {table}.{','.join(new)}")
-    for version in others:
-        send(console, f"VERSION {version} FROM {first}")
+    extend_version(console, first, uses(EVERY_ACCESS, table, new))
+    copy_version(console, first, others)
     for source, outdated in [(columns[0], 0), (columns[0], 0), (columns[1], 2)]:
         send(console, f"PROPOSE {table} SPLIT {source} {' '.join(new)}")
         assert send(console, f"CHECK {others[-1]}").count("1578 more, which was removed") == outdated
@@ -49,8 +45,5 @@ def check_most_corrections(console):
     assert f" u.{','.join(names[-3:])}, which" in reply
 
 
-try:
-    check_most_corrections(run.start())
-    run.stop()
-finally:
-    run.server.kill()
+with Server() as server:
+    check_most_corrections(server.connect())

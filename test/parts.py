@@ -1,30 +1,27 @@
 #!/usr/bin/env python3
 """Takes the changes with the most parts through the built server."""
-import run
-from run import longest, send
+from harness import (
+    EVERY_ACCESS, Server, copy_version, describe_wide_version, longest, send, send_each, uses,
+)
 
 
 def check_most_parts(console):
     """800 renames and 1,599 drops, under 200 versions that use every column in every way."""
     (renamed, dropped), columns, new = longest("t", 2), longest("c", 1600), longest("n", 800)
     versions = longest("v", 200)
-    send(console, f"VERSION {versions[0]} READS {dropped}.{columns[0]}")
+    pieces = []
     for table, names in [(renamed, columns[:800]), (dropped, columns)]:
         send(console, f"TABLE {table} {' '.join(names)}")
-        for access in ["READS", "WRITES", "UPDATES"]:
-            mentions = f"{access} {table}.{','.join(names)}"
-            send(console, f"VERSION {versions[0]} FROM {versions[0]} {mentions}")
-    for version in versions[1:]:
-        send(console, f"VERSION {version} FROM {versions[0]}")
-    for version in versions:
-        send(console, f"START {version}")
+        pieces += uses(EVERY_ACCESS, table, names)
+    describe_wide_version(console, versions[0], pieces)
+    copy_version(console, versions[0], versions[1:])
+    send_each(console, "START", versions)
 
     renames = ", ".join(f"RENAME {old} {name}" for old, name in zip(columns, new))
     drops = ", ".join(f"DROP {name}" for name in columns[1:])
     for table, parts in [(renamed, renames), (dropped, drops)]:
         assert send(console, f"PROPOSE {table} {parts}").count("still writes") == 200
-    for version in versions:
-        send(console, f"STOP {version}")
+    send_each(console, "STOP", versions)
     reply = send(console, f"VERSION {versions[0]} READS {dropped}.{columns[0]}")
     assert reply.count("writes less of") == 1599
     reply = send(console, f"APPROVE {dropped} move_reads")
@@ -44,8 +41,5 @@ def check_most_parts(console):
     assert send(console, f"HISTORY {dropped}").count(f"drop {dropped}.") == 100 * 1599
 
 
-try:
-    check_most_parts(run.start())
-    run.stop()
-finally:
-    run.server.kill()
+with Server() as server:
+    check_most_parts(server.connect())

@@ -1,71 +1,29 @@
 #!/usr/bin/env python3
-"""Runs the built server on real sockets: a kill, a web page's request, and the largest sizes.
-
-The test runner sets PROGRAM and PORT, and starts this in an empty folder.
-"""
-import os
-import socket
-import subprocess
-import time
-
-PORT = int(os.environ["PORT"])
-MAX_SECONDS = 10  # The server cuts off a query that computes for longer than this.
-server = None
+"""Runs the built server on real sockets: a kill, a web page's request, and the largest sizes."""
+from harness import Server, copy_version, describe_wide_version, longest, send, send_each, uses
 
 
-def start(folder="data"):
-    global server
-    command = [os.environ["PROGRAM"], "--port", str(PORT), "--data", folder]
-    server = subprocess.Popen(command, stdout=subprocess.PIPE)
-    assert server.stdout.readline().startswith(b"listening"), "the server didn't start"
-    return connect()
-
-
-def stop():
-    server.terminate()
-    assert server.wait(20) == 0, "the server didn't stop cleanly"
-
-
-def connect():
-    return socket.create_connection(("127.0.0.1", PORT), timeout=60).makefile("rw")
-
-
-def send(console, line, expected="OK"):
-    began = time.monotonic()
-    console.write(line + "\n")
-    console.flush()
-    reply = "".join(iter(lambda: console.readline() or "\n", "\n"))
-    assert reply.startswith(expected), f"{line[:80]} got {reply[:200]!r}"
-    took = time.monotonic() - began
-    assert took < MAX_SECONDS, f"{line[:20]} took {took:.1f} s, for {len(reply)} bytes"
-    return reply
-
-
-def check_kill(console):
+def check_kill(server):
+    console = server.connect()
     for line in ["TABLE users id! name", "PROPOSE users DROP name", "APPROVE users move_reads"]:
         send(console, line)
     send(console, "ADD users bio")
     server.kill()
-    server.wait()
-    console = start()
+    server.start()
+    console = server.connect()
     assert "[>] move_reads" in send(console, "CHECKLIST users")
     assert send(console, "TABLES users") == "OK users id! name bio\n"
-    return console
 
 
-def check_web_page(console):
-    page = connect()
+def check_web_page(server):
+    page = server.connect()
     try:
         page.write("POST / HTTP/1.1\r\nHost: a\r\n\r\nDONE users move_reads\n")
         page.flush()
         page.read()
     except ConnectionError:
         pass  # The server may reset the connection.
-    assert "[>] move_reads" in send(console, "CHECKLIST users")
-
-
-def longest(prefix, count):
-    return [f"{prefix}{i}".ljust(64, "_") for i in range(count)]
+    assert "[>] move_reads" in send(server.connect(), "CHECKLIST users")
 
 
 def check_largest(console):
@@ -79,16 +37,11 @@ def check_largest(console):
         send(console, f"TABLE small{i} id")
 
     versions = longest("v", 200)
-    send(console, f"VERSION {versions[0]} READS {table}.{columns[0]}")
-    for name, names in used.items():
-        for access in ["READS", "WRITES"]:
-            mentions = f"{access} {name}.{','.join(names)}"
-            send(console, f"VERSION {versions[0]} FROM {versions[0]} {mentions}")
+    pieces = [piece for name in used for piece in uses(["READS", "WRITES"], name, used[name])]
+    describe_wide_version(console, versions[0], pieces)
     send(console, f"VERSION {versions[0]} FROM {versions[0]} READS small0.id", "ERR limit")
-    for version in versions[1:]:
-        send(console, f"VERSION {version} FROM {versions[0]}")
-    for version in versions:
-        send(console, f"START {version}")
+    copy_version(console, versions[0], versions[1:])
+    send_each(console, "START", versions)
 
     send(console, f"TABLE {wide[0]} {'! '.join(longest('x', 1600))}", "ERR breaks")
     plan = send(console, f"PROPOSE {table} SPLIT {columns[0]} {'! '.join(parts)}")
@@ -103,8 +56,7 @@ def check_largest(console):
         assert send(console, f"ADD {name} {' '.join(added)}") == f"OK {name} has 1,600 columns\n"
     send(console, f"ADD small2 {' '.join(f'{i:x}' for i in range(27000))}", "ERR limit")
 
-    for version in versions:
-        send(console, f"STOP {version}")
+    send_each(console, "STOP", versions)
     for stage in ["write_both", "fill", "move_reads"]:
         if stage != "write_both":
             send(console, f"APPROVE {table} {stage}")
@@ -160,13 +112,9 @@ def check_many_wide_tables(console):
         send(console, line)
 
 
-if __name__ == "__main__":
-    try:
-        console = check_kill(start())
-        check_web_page(console)
-        check_largest(console)
-        stop()
-        check_many_wide_tables(start("wide"))
-        stop()
-    finally:
-        server.kill()
+with Server() as server:
+    check_kill(server)
+    check_web_page(server)
+    check_largest(server.connect())
+with Server("wide") as server:
+    check_many_wide_tables(server.connect())
