@@ -42,8 +42,16 @@ spec fn predates_removal(table: Table, usage: Usage, column: Name) -> Bool {
 }
 
 // The stages go by current uses alone, and in a version that fits, those are all of them.
-proof fn fitting_writes_are_current(table: Table, usage: Usage) {
+proof fn fitting_uses_are_current(table: Table, usage: Usage) {
   require table.fits(usage)
+  claim every name: Name {
+    table.has_current(usage.reads, name) == usage.reads.has(name)
+      and table.has_current(usage.inserted, name) == usage.inserted.has(name)
+      and table.has_current(usage.updated, name) == usage.updated.has(name)
+  } by {
+    no_use_predates_a_removal(table, usage, name)
+  }
+
   claim table.has_any_current(usage.inserted) == not usage.inserted.is_empty()
   claim table.has_any_current(usage.updated) == not usage.updated.is_empty()
 
@@ -229,8 +237,18 @@ proof fn fitting_column_is_sound(table: Table, usage: Usage, column: Name) {
   claim is_sound(table, usage, column)
 
   no_use_predates_a_removal(table, usage, column)
-  fitting_writes_are_current(table, usage)
+  fitting_uses_are_current(table, usage)
   prove is_sound_read(table, usage.reads, column)
+
+  // These two steps keep the search for the last two short.
+  prove if table.change is some(change) and not change.checklist.has_begun(:stop_writes) {
+    not table.old_left_behind(change, usage).has(column)
+  }
+
+  prove if table.change is some(change) and change.checklist.is_done(:write_both) {
+    not table.new_left_behind(change, usage).has(column)
+  }
+
   prove is_sound_write(table, usage.inserted, not usage.inserted.is_empty(), column)
   prove is_sound_write(table, usage.updated, false, column)
 }

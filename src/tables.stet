@@ -488,8 +488,9 @@ pub fn Table.columns_at_stake(self, usage: Usage, stage: Stage) -> List<Name> {
 
 fn Table.columns_at_fault(self, fault: Fault, usage: Usage) -> List<Name> {
   match fault {
-    :reads_missing => usage.reads.keys().filter(name => not @knows(name))
-    :writes_missing => usage.written().filter(name => not @knows(name))
+    :reads_missing => @missing(usage.reads)
+    :writes_missing => @missing(usage.inserted)
+      + @missing(usage.updated).filter(name => not usage.inserted.has(name))
     :reads_outdated => @outdated(usage.reads).keys()
     :writes_outdated =>
       Usage { inserted: @outdated(usage.inserted), updated: @outdated(usage.updated) }.written()
@@ -505,6 +506,15 @@ fn Table.columns_at_fault(self, fault: Fault, usage: Usage) -> List<Name> {
 // A change's new columns count from when it's proposed, since it has its own faults for them.
 fn Table.knows(self, name: Name) -> Bool {
   @columns.has(name) or (@change is some(change) and change.targets.has(name))
+}
+
+// This copies only the names that it returns, since a checklist asks it of every stopped version.
+fn Table.missing(self, uses: Uses) -> List<Name> {
+  claim every column: Name {
+    result.has(column) == (uses.has(column) and not @knows(column))
+  }
+
+  uses.filter_map((name, _) => if @knows(name) { none } else { some(name) })
 }
 
 // The outdated uses whose name belongs to another column. Until it does, theirs is simply missing.
@@ -571,7 +581,7 @@ fn Table.new_left_behind(self, change: Change, usage: Usage) -> List<Name> {
   must_insert = usage.inserts()
   updates_new = @sources_of_current(change, usage.updated)
   left_behind = change.targets.filter((name, target) => {
-    must_update = @has_current(usage.updated, target.source) or updates_new.has(target.source)
+    must_update = updates_new.has(target.source) or @has_current(usage.updated, target.source)
     (must_insert and not usage.inserted.has(name)) or (must_update and not usage.updated.has(name))
   })
 
@@ -586,12 +596,12 @@ fn Table.sources_of_current(self, change: Change, uses: Uses) -> Set<Name> {
   }
 
   var found = Set<Name>()
-  for name, _ in uses {
+  for name, described in uses {
     invariant every done, target in change.targets {
       if @has_current(uses, done) and not _rest.has(done) { found.has(target.source) }
     }
 
-    if change.targets.get(name) is some(target) and @has_current(uses, name) {
+    if change.targets.get(name) is some(target) and not @is_outdated(name, described) {
       found.add(target.source)
     }
   }
