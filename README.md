@@ -1,18 +1,28 @@
 # Safe Table Change Rehearsal
 
-A TCP console for renaming, splitting or dropping columns while old and new versions of an
-application run side by side. You describe your tables and versions, and propose a change. It says
-what would break, expands the change into safe stages, and keeps their checklist, with how far you
-can still roll back.
+This is a TCP console for renaming, splitting or dropping a database's columns while old and new
+versions of an application run side by side. You describe your tables and versions, and propose a
+change. The console says what would break, expands the change into safe stages, and keeps their
+checklist, with how far you can still roll back.
 
 It never connects to your database or your deploys, so it knows only what you tell it.
 
+## Running it
+Build the server, and start it. It saves what you tell it in the folder that `--data` names.
+
     stet build
     tmp/main --port 7070 --data data
+
+Then connect from another terminal, and type one command on each line. `HELP` lists them.
+
     nc 127.0.0.1 7070
 
-## A session
-Your lines are marked `>`.
+## A change from start to end
+This session splits the column `name` into `first` and `last`. Your lines are marked `>`. Like each
+example here, it starts on an empty server.
+
+**Describe what's running, and propose the change.** The reply says what would break if you made it in
+one step, and lists the stages, each with the versions that are in its way.
 
 ```
 > TABLE users id! name email
@@ -40,7 +50,12 @@ OK split users.name into first, last
   [ ] remove (one-way): Remove name.
   Next: APPROVE users add
   Rollback: nothing to undo
+```
 
+**Add the new columns.** For each stage, you approve it, do its work in your own database or deploy, and
+then record it as done.
+
+```
 > APPROVE users add
 OK add is approved. Add first, last, allowing NULL.
   Next: DONE users add
@@ -50,7 +65,11 @@ OK add is approved. Add first, last, allowing NULL.
 OK add is done
   Next: APPROVE users write_both
   Rollback: all the way, starting with UNDO users add
+```
 
+**Deploy a version that writes both.** The stage can't be done while the old version is running.
+
+```
 > APPROVE users write_both
 OK write_both is approved. Deploy until every writer writes first, last as well as name.
   Next: DONE users write_both
@@ -73,20 +92,100 @@ OK v1 is stopped
 OK write_both is done
   Next: APPROVE users fill
   Rollback: all the way, starting with UNDO users write_both
+```
+
+**Fill the old rows, and move the reads.** At any point, `CHECKLIST` shows where you are, and how far you
+would have to roll back to run an earlier version again.
+
+```
+> APPROVE users fill
+OK fill is approved. Fill first, last from name in every row, even one that has a value. Then give first, last any default, index or key that they need.
+  Next: DONE users fill
+  Rollback: all the way, starting with UNDO users fill
+
+> DONE users fill
+OK fill is done
+  Next: APPROVE users move_reads
+  Rollback: all the way, starting with UNDO users fill
+
+> APPROVE users move_reads
+OK move_reads is approved. Deploy until every reader reads first, last in place of name.
+  Next: DONE users move_reads
+  Rollback: all the way, starting with UNDO users move_reads
+
+> VERSION v3 FROM v2 READS -users.name users.first,last
+OK v3 is described, and can run now
+
+> START v3
+OK v3 is running
+
+> STOP v2
+OK v2 is stopped
+
+> DONE users move_reads
+OK move_reads is done
+  Next: APPROVE users stop_writes
+  Rollback: all the way, starting with UNDO users move_reads
 
 > CHECKLIST users
 OK split users.name into first, last
   [x] add: Add first, last, allowing NULL.
   [x] write_both: Deploy until every writer writes first, last as well as name.
-  [ ] fill: Fill first, last from name in every row, even one that has a value. Then give first, last any default, index or key that they need.
-  [ ] move_reads: Deploy until every reader reads first, last in place of name.
-      v2 still reads users.name
+  [x] fill: Fill first, last from name in every row, even one that has a value. Then give first, last any default, index or key that they need.
+  [x] move_reads: Deploy until every reader reads first, last in place of name.
   [ ] stop_writes (one-way): Deploy until nothing writes name.
-      v2 still writes users.name
+      v3 still writes users.name
   [ ] remove (one-way): Remove name.
-  Next: APPROVE users fill
-  Rollback: all the way, starting with UNDO users write_both
+  Next: APPROVE users stop_writes
+  Rollback: all the way, starting with UNDO users move_reads
       v1 can start again after UNDO users write_both
+      v2 can start again after UNDO users move_reads
+```
+
+**Stop writing the old column.** This ends the chance of rollback, so `APPROVE` only warns, and you have
+to confirm it.
+
+```
+> APPROVE users stop_writes
+WAIT stop_writes is one-way. users.name will go stale. No stage can be undone after that, and no version that reads it can start.
+  Next: CONFIRM users stop_writes
+  Rollback: all the way, starting with UNDO users move_reads
+
+> CONFIRM users stop_writes
+OK stop_writes is approved. Deploy until nothing writes name.
+  Next: DONE users stop_writes
+  Rollback: ended when stop_writes was confirmed
+
+> VERSION v4 FROM v3 WRITES -users.name
+OK v4 is described, and can run now
+
+> START v4
+OK v4 is running
+
+> STOP v3
+OK v3 is stopped
+
+> DONE users stop_writes
+OK stop_writes is done
+  Next: APPROVE users remove
+  Rollback: ended when stop_writes was confirmed
+```
+
+**Remove the old column.** Its values will be lost, so this needs a confirmation of its own.
+
+```
+> APPROVE users remove
+WAIT remove is one-way. The values in users.name will be lost for good.
+  Next: CONFIRM users remove
+  Rollback: ended when stop_writes was confirmed
+
+> CONFIRM users remove
+OK remove is approved. Remove name.
+  Next: DONE users remove
+  Rollback: ended when stop_writes was confirmed
+
+> DONE users remove
+OK the change is finished: users id! email first last
 ```
 
 ## Commands
