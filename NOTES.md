@@ -30,7 +30,6 @@ Each of these holds for every part of a change, whatever its other parts are, an
 These are the rules that neither SPEC.md nor README.md gives.
 
 ### Lines and limits
-- There's no sign-in, and the server listens only on the loopback address.
 - A table's or column's name is 1 to 64 ASCII letters, digits or `_`, and a version's may have `.-+` too.
   Names are compared exactly, so `Name` isn't `name`. Keywords and stages may be in either case.
 - The limits are 1,000 tables, 1,600 columns in a table (with every part's new ones), 200 versions,

@@ -205,12 +205,28 @@ OK the change is finished: users id! email first last
 | `WITHDRAW users` | Gives up a change that has no stage begun, or has been rolled all the way back. |
 | `HISTORY users`, `HISTORY users 20` | Shows the last 100 proposals and moves with their times, or those up to a number. |
 | `TABLES [name]`, `VERSIONS [name]`, `FORGET TABLE\|VERSION name` | List, show or remove descriptions. |
-| `HELP`, `QUIT` | |
+| `HELP`, `QUIT` | List the commands, or close the connection. |
 
 A reply is a line that begins with `OK`, `WAIT` or `ERR code:`, any number of indented lines, and an
 empty line. `WAIT` asks for a confirmation. `ERR` changes nothing, except that `ERR down` says when
 it can't be sure. The server closes the connection after that, and after a line that doesn't begin
-with a command, so that the rest of a pasted script doesn't run. Nothing is lost by reconnecting.
+with a command, so that no later line runs. Nothing is lost by reconnecting.
+
+## Limits to know of
+- **A pasted script runs on after most refusals, and a move is for whichever proposal is open.** If a
+  mistyped `PROPOSE` is refused, the `APPROVE` and `CONFIRM` lines after it apply to the table's earlier
+  proposal. So read each reply before you send the next move.
+- **A drop may refuse a version that only updates another column,** even one that `ADD` has just added.
+  That happens if all the table's running writers wrote the dropped column at the `PROPOSE`.
+- **A drop may refuse an inserter that was stopped at the `PROPOSE`** and leaves the column out, though it
+  would have been let through had it been running then. Both of these refusals last until you confirm
+  `stop_writes` or withdraw the drop.
+- **A version that inserts rows of defaults alone can't be described.** With no column in `WRITES`, a
+  version is taken not to insert into that table.
+- **If the journal in the data folder has been cut short, the server starts without its last commands,**
+  and only its log says so.
+- **There's no sign-in.** The server listens only on the loopback address, but any user of the machine
+  can send it any command.
 
 ## The stages
 A change skips those that it has no work for.
