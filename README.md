@@ -229,7 +229,7 @@ with a command, so that no later line runs. Nothing is lost by reconnecting.
   can send it any command.
 
 ## The stages
-A change skips those that it has no work for.
+A change goes through these stages in order, and skips those that it has no work for.
 
 | Stage | Once it's approved, a version may | It can't be done while a running version |
 |-|-|-|
@@ -241,10 +241,14 @@ A change skips those that it has no work for.
 | `stop_writes` (one-way, and ends rollback) | leave the old column unwritten | writes the old column |
 | `remove` the old column (one-way) | | |
 
+Rollback ends when `stop_writes` is confirmed, and not when it's done, because its work may begin at any
+time after that.
+
 After a stage is done, a version that would have held it up can't start, unless you undo the stage.
 A checklist ends with a line for each stopped version, which names the move that would let it start
 again. That may be an `UNDO`, a `WITHDRAW`, or a move forward if no rollback would do.
 
+### What the console can't check
 `fill` also tells you to give the new columns their defaults, indexes and keys, and its `UNDO` to take
 them off. That's only a reminder: **the console can't check defaults, indexes or keys,** since all that
 it knows of a column is its name and its `!`.
@@ -259,6 +263,7 @@ The line refuses nothing, and **the console can't know what's deployed.** It nam
 never deployed too. It doesn't name one that's `stopped` or forgotten, even if that's still running, or
 one that you describe after the warning, unless you `APPROVE` again.
 
+### Dropping a column
 In a drop, go on writing the column until `stop_writes` is confirmed. Where the console can't tell
 whether a version would end those writes, `VERSION`, `CHECK` and `START` add a line of caution. From
 the `PROPOSE` on, describing a version again or forgetting it takes away no caution. A version that had
@@ -357,11 +362,16 @@ name:
   was recorded before it had the second ties nothing.
 
 ## What's proved
-A version *fits* a table if it can run against it at the current stage. "A version that fits", below,
-says what that rules out. Each rule holds for every part of a change.
+In short, it's proved that no stage or rollback removes a column that a running version uses, that
+reads move to a new column only after every writer maintains it and its fill is done, and that no move
+ends rollback but your confirmation of `stop_writes`.
 
 The proofs are about what the console records and refuses, given what you tell it. They assume that
 the store gives back what was saved. What a reply says, a warning included, is only tested.
+
+The rest of this section gives the details. A version *fits* a table if it can run against it at the
+current stage, and "A version that fits", below, says what that rules out. Each rule holds for every
+part of a change.
 
 **What's saved.** These are checked at each save. The first rests on that check, and the commands are
 proved never to break the other two.
@@ -403,17 +413,17 @@ proved never to break the other two.
   inserts and updates of the column count as having run. The column is found to be at risk for any
   version that lacks one of those. That a reply then has the caution is only tested.
 
-**A version that fits**
-- doesn't use the old column once its removal is confirmed, or a new column before it's added or
+**A version that fits.**
+- It doesn't use the old column once its removal is confirmed, or a new column before it's added or
   while a rollback removes it.
-- doesn't read a new column until the fill is done. From when the fill begins until the change ends,
+- It doesn't read a new column until the fill is done. From when the fill begins until the change ends,
   its inserts write every new column. Its updates write all of a part's new columns if they write any
   of that part's, old or new.
-- writes every required column when it inserts. It may leave out a required old one only after
+- It writes every required column when it inserts. It may leave out a required old one only after
   rollback has ended.
-- writes the old column in any insert or update that writes one of its new ones, while rollback is
+- It writes the old column in any insert or update that writes one of its new ones, while rollback is
   open.
-- goes on writing a column that's being dropped, while rollback is open, in two cases. If every running
+- It goes on writing a column that's being dropped, while rollback is open, in two cases. If every running
   version's inserts wrote the column at the `PROPOSE`, its inserts do. If the table had running writers
   then, and they all wrote the column, it inserts or updates the column, or writes nothing in the table.
 
@@ -431,37 +441,57 @@ command is only tested.
   version can hold up only the `DONE` or `UNDONE` of a deploy, and never an `UNDO`.
 
 ## What's only tested
-- Parsing all but a move, so also which columns a `TABLE`, `ADD`, `VERSION` or `PROPOSE` line names,
-  and the refusal of one that's listed twice.
-- The order of added columns and of `ADD`'s refusals, and that a crash keeps all of an `ADD` or none.
-- That parts and their columns keep the proposal's order, and that a change leaves the table a column.
-- That a version's description is put together from all of its line, and from what `FROM` copies.
-- Every reply's words. That includes each stage's instruction, the lists of what would break, what
-  `CHECK` says, and that a one-way stage's warning names every old column, and each described version
-  that it would harm.
-- That an outdated use gets only its own problem, and that problems keep the description's order.
-- That a version's problems and cautions are those that each part would give alone. A test compares
-  them for random parts and versions, forward and back through the checklist.
-- The lines that say when a stopped version can start again. A test makes each move and tries
-  `START`, for every version of a small table at each point of a drop, a rename, a split,
-  and a drop with a rename.
-- The cautions in a drop, and that they last until the proposal goes or `stop_writes` is confirmed. One
+Tests check each of these, but no proof does.
+
+**Reading a line.**
+- Every line but a move is parsed as this page says. That covers which columns a `TABLE`, `ADD`,
+  `VERSION` or `PROPOSE` line names, and the refusal of one that's listed twice.
+- A version's description is put together from all of its line, and from what `FROM` copies.
+- Added columns, parts and their columns keep the order of their line, and `ADD`'s refusals come in the
+  order above.
+- A change leaves the table a column.
+
+**Replies.**
+- Each reply has the right words. That includes each stage's instruction, the lists of what would break,
+  what `CHECK` says, and the examples on this page.
+- A one-way stage's warning names every old column, and each described version that it would harm.
+- An outdated use gets only its own problem, and problems keep the description's order.
+- `CHECK`, `VERSION` and the checklists agree with `START` about an outdated use, for each way that a
+  name can go and come back.
+- A version's problems and cautions are those that each part would give alone. A test compares them
+  for random parts and versions, forward and back through the checklist.
+- A stopped version can start again just when its line says. A test makes each move and tries `START`,
+  for every version of a small table at each point of a drop, a rename, a split, and a drop with a
+  rename.
+- A drop gives its cautions, and they last until the proposal goes or `stop_writes` is confirmed. One
   test has each kind of version replace each other kind, and another checks them after random commands.
-- That every reply with a Rollback line has the warning just when it should.
-- That `CHECK`, `VERSION` and the checklists agree with `START` about an outdated use, for each way
-  that a name can go and come back.
-- That a fair command is accepted, and in good time at the largest sizes. The very largest are in
+- Every reply with a Rollback line has the warning of a stale column just when it should.
+
+**The whole server.**
+- A fair command is accepted, and in good time at the largest sizes. The very largest are in
   slow/many_changes.py, which is run by hand.
-- That no version ever reads a stale value. Two tests type random commands against a pretend
-  database. One goes deep into a single change, and the other uses every command that changes
-  anything, on two tables.
-- That what's recorded survives crashes and races, for all of a change's parts or none, and what the
-  history holds. That history is never rewritten is checked at each save.
-- That a change which an earlier release saved carries on.
+- No version ever reads a stale value. Two tests type random commands against a pretend database. One
+  goes deep into a single change, and the other uses every command that changes anything, on two tables.
+- What's recorded survives crashes and races. A crash keeps all of an `ADD` or none, and all of a
+  change's parts or none.
+- The history holds each proposal and move. That it's never rewritten is checked at each save.
+- A change that an earlier release saved carries on.
 
 ## The code
-`checklist` has the order of the stages, `tables` has what each asks of a version, and `guarantees`
-has what follows from that. `lineage` tells apart the columns that have had one name. `state` is
-what's saved, and `transitions` is how that may change. `talk` handles a connection, `protocol` parses
-its lines, `console` carries them out as `commands` specifies, and `plans` and `wording` put the
-results into words.
+The modules are in src/. `stet prove` checks the proofs, `stet test --scripts` runs the tests, and
+AGENTS.md says which file has the tests of what.
+
+- `main` starts the server, and `talk` handles a connection. `protocol` parses its lines, with the
+  `names` that they may have, and `console` carries them out as `commands` specifies.
+- `plans` and `wording` put the results into words. `reply` gives a reply its shape, and `refusal` has
+  the codes that follow `ERR`.
+- `checklist` has the order of the stages. `tables` has a table, its change and what each stage asks of
+  a version, `problems` lists the ways to fall short of that, and `guarantees` has what follows from it.
+- `versions` has what a version reads and writes, and `lineage` tells apart the columns that have had
+  one name.
+- `state` is what's saved, and `transitions` is how that may change. The parts of `state` are in
+  src/state/:
+  - `table_edits` and `version_edits` make the changes, and `history` records the proposals and moves.
+  - `fitting` says whether versions fit their tables, and what would break.
+  - `reuse` says when a use is outdated or tied.
+  - `drops` has all of a drop's bookkeeping: who must go on writing, the cautions and the stale columns.
