@@ -220,7 +220,7 @@ with a command, so that no later line runs. Nothing is lost by reconnecting.
   That happens if all the table's running writers wrote the dropped column at the `PROPOSE`.
 - **A drop may refuse an inserter that was stopped at the `PROPOSE`** and leaves the column out, though it
   would have been let through had it been running then. Both of these refusals last until you confirm
-  `stop_writes` or withdraw the drop.
+  `stop_writes`, or withdraw or replace the proposal.
 - **A version that inserts rows of defaults alone can't be described.** With no column in `WRITES`, a
   version is taken not to insert into that table.
 - **If the journal in the data folder has been cut short, the server starts without its last commands,**
