@@ -609,11 +609,12 @@ fn Table.sources_of_current(self, change: Change, uses: Uses) -> Set<Name> {
   found
 }
 
-fn Table.has_current(self, uses: Uses, name: Name) -> Bool {
+// These two are inline, since a checklist asks them of every new column for every stopped version.
+inline fn Table.has_current(self, uses: Uses, name: Name) -> Bool {
   uses.get(name) is some(described) and not @is_outdated(name, described)
 }
 
-fn Table.has_current_write(self, usage: Usage, name: Name) -> Bool {
+inline fn Table.has_current_write(self, usage: Usage, name: Name) -> Bool {
   @has_current(usage.inserted, name) or @has_current(usage.updated, name)
 }
 
