@@ -55,6 +55,7 @@ proof fn fitting_uses_are_current(table: Table, usage: Usage) {
   claim table.has_any_current(usage.inserted) == not usage.inserted.is_empty()
   claim table.has_any_current(usage.updated) == not usage.updated.is_empty()
 
+  // A list that has any use has a first one, and that one is current.
   if usage.inserted.keys().first() is some(column) {
     no_use_predates_a_removal(table, usage, column)
   }
